@@ -1,0 +1,3 @@
+# caltraps
+
+A Stet package that aims date-handling functions at month ends, leap days and clock changes, and says which kind of boundary breaks them.
