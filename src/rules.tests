@@ -1,0 +1,52 @@
+import tzdata
+import ./helpers { berlin_2024, instant }
+
+test "an offset applies from the very instant of its change" {
+  at = instant("2024-03-31T01:00:00Z")
+  expect berlin_2024().offset_at(at - tick) == 1h
+  expect berlin_2024().offset_at(at) == 2h
+}
+
+test "changes are sorted, and one that's given twice counts once" {
+  changes = berlin_2024().changes
+  expect Rules.new(1h, [changes[1], changes[0], changes[1]]).changes == changes
+}
+
+test "contradictory or impossible offsets are refused" {
+  at = Moment.epoch()
+  expect Rules.new(0s, [
+    Change { at, offset: 1h },
+    Change { at, offset: 2h },
+  ]) fails :conflicting_changes(_)
+  expect Rules.new(26h + tick, []) fails :offset_too_large(_)
+  expect Rules.new(0s, [Change { at, offset: -27h }]) fails :offset_too_large(_)
+  expect Rules.new(26h, [Change { at, offset: -26h }]).changes.size == 1
+}
+
+test "a zone gives its changes" {
+  rules = Rules.from_zone(tzdata.load("Europe/Berlin") else panic("tzdata has Berlin"))
+  expect rules.first_offset == 53m + 28s
+  expect rules.changes.filter(change => time.date(change.at).year == 2024) == berlin_2024().changes
+}
+
+type Hour = Int where -26 <= it <= 26
+
+test "a wall time is first reached where a scan finds it" (
+  first: Hour,
+  offsets: Map<Hour, Hour>,
+  wall: Hour,
+) {
+  epoch = Moment.epoch()
+  rules = Rules.new(1h * first, offsets.map((hour, offset) => Change {
+    at: epoch + 1h * hour,
+    offset: 1h * offset,
+  }))
+
+  var hour = -60, offset: Int = first
+  while hour + offset < wall {
+    hour += 1
+    if Hour.of(hour) is some(key) and offsets.get(key) is some(changed) { offset = changed }
+  }
+
+  expect rules.first_reaching(epoch + 1h * wall) == epoch + 1h * hour
+}
