@@ -4,7 +4,11 @@
 pub module
 
 import ./src/rules
+import ./src/traps
 
 pub type Change = rules.Change
 pub type Rules = rules.Rules
 pub type RulesError = rules.RulesError
+
+pub type Trap = traps.Trap
+pub type Boundary = traps.Boundary

@@ -1,0 +1,105 @@
+// Finds the boundaries in a span of years, and chooses the instants to try around each.
+
+import time
+import ./rules { Change, Rules, tick }
+
+// Dates run from the year 0 to 9999, and a case looks some way past each end of the span.
+pub type Year = Int where 1 <= it <= 9998
+
+// Both years are included.
+pub data Span { first: Year, last: Year } where first <= last
+
+pub table Trap   | title: Str {
+  skipped_time   | "skipped local time"
+  repeated_time  | "repeated local time"
+  same_offset    | "change that keeps the offset"
+  leap_day       | "leap day"
+  short_february | "end of a 28-day February"
+  short_month    | "end of a 30-day month"
+  month_end      | "end of a 31-day month"
+  year_end       | "year end"
+}
+
+// One place where a trap lies. `at` is the instant of a clock change, or the local midnight that
+// ends a month. `width` is the amount of time that's skipped, repeated or added as a leap day.
+pub data Boundary { trap: Trap, at: Moment, width: Duration }
+
+// Lists the span's clock changes, and then its month ends.
+pub fn boundaries(rules: Rules, span: Span) -> List<Boundary> {
+  clock_changes(rules, span) + month_ends(rules, span)
+}
+
+fn clock_changes(rules: Rules, span: Span) -> List<Boundary> {
+  claim every change in rules.changes {
+    if span.has(change.at) { result.any(boundary => boundary.at == change.at) }
+  }
+
+  var found = List<Boundary>(), before = rules.first_offset
+  for change in rules.changes {
+    if span.has(change.at)
+        or span.has(change.at + before - tick)
+        or span.has(change.at + change.offset) {
+      found.push(clock_change(change, before))
+    }
+
+    before = change.offset
+  }
+
+  found
+}
+
+fn Span.has(self, at: Moment) -> Bool { @first <= time.date(at).year <= @last }
+
+fn clock_change(change: Change, before: Duration) -> Boundary {
+  jump = change.offset - before
+  trap: Trap = if jump > 0s {
+    :skipped_time
+  } else if jump < 0s {
+    :repeated_time
+  } else {
+    :same_offset
+  }
+
+  Boundary { trap, at: change.at, width: jump.abs() }
+}
+
+fn month_ends(rules: Rules, span: Span) -> List<Boundary> {
+  first = time.YearMonth { year: span.first, month: 1 }
+  last = time.YearMonth { year: span.last, month: 12 }
+  first.through(last).map(month => month_end(rules, month.last_day()))
+}
+
+fn month_end(rules: Rules, last_day: time.Date) -> Boundary {
+  trap = month_trap(last_day.month, last_day.day)
+  at = rules.first_reaching(last_day.start_of_day() + 24h)
+  Boundary { trap, at, width: if trap == :leap_day { 24h } else { 0s } }
+}
+
+table month_trap(month: time.Month, days: time.Day) -> Trap {
+  2  | 29 => :leap_day
+  2  | _  => :short_february
+  12 | _  => :year_end
+  _  | 30 => :short_month
+  _  | _  => :month_end
+}
+
+// How far a case extends on each side. It takes in the whole of the day before and the day after,
+// even if one has 25 hours.
+internal fn Boundary.radius(self) -> Duration { 25h + @width }
+
+const probe_spacing = 30m
+
+// Lists the instants to try, in no particular order. `center` is the boundary's own instant or that
+// of a control, so that both get the same pattern.
+internal fn Boundary.probes(self, center: Moment) -> List<Moment> {
+  claim result.has(center - 1us) and result.has(center) and result.has(center + 1us)
+
+  steps = @radius() / probe_spacing
+  var instants = List<Moment>()
+  for step in -steps..=steps { instants.push(center + probe_spacing * step) }
+
+  // Repeated local times start a width before the change, and end a width after it.
+  instants + around(center - @width) + around(center + @width) + around(center)
+}
+
+fn around(at: Moment) -> List<Moment> { [at - tick, at, at + tick] }
