@@ -87,6 +87,12 @@ internal fn Rules.first_reaching(self, wall: Moment) -> Moment {
   max(start, wall - offset)
 }
 
+// Whether no change is near enough to a stretch of time to share a day or a local time with it.
+internal fn Rules.is_steady(self, start: Moment, end: Moment) -> Bool {
+  max_jump = max_offset * 2
+  @count_through(start - max_jump) == @count_through(end + max_jump)
+}
+
 // Counts the changes at or before an instant.
 fn Rules.count_through(self, at: Moment) -> Int {
   @changes.partition_point(change => change.at <= at)
