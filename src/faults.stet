@@ -1,0 +1,19 @@
+// What a trial asks of a function, and what it can find wrong.
+
+// A period includes its start and leaves out its end.
+pub data Period { start: Moment, end: Moment }
+
+pub fn Period.has(self, at: Moment) -> Bool { @start <= at < @end }
+
+// A function is asked about every probe, and then about the instants that its answers point to, if
+// those are in the window. The probes are in order of time.
+pub data Trial { probes: List<Moment>, window: Period }
+
+// `at` is the instant that was asked about, or where a gap or an overlap starts.
+pub data Fault { at: Moment, problem: Problem }
+
+pub type Problem =
+  | failed(Text)     // The function failed, with this message.
+  | outside(Period)  // The instant was assigned to a period that doesn't hold it.
+  | gap(Period, Period)
+  | overlap(Period, Period)
