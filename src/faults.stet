@@ -17,3 +17,6 @@ pub type Problem =
   | outside(Period)  // The instant was assigned to a period that doesn't hold it.
   | gap(Period, Period)
   | overlap(Period, Period)
+  | no_occurrence
+  | not_advancing(Moment)    // This occurrence isn't later than the instant that was asked about.
+  | changed(Moment, Moment)  // The first was promised and hasn't come yet, but now it's the second.

@@ -1,5 +1,6 @@
 import time
-import ./rules { Change, Rules }
+import ./faults { Period, Trial }
+import ./rules { Change, Rules, tick }
 
 pub fn instant(text: Str) -> Moment { time.parse(text) else panic("{text} isn't a timestamp") }
 
@@ -9,4 +10,14 @@ pub fn berlin_2024() -> Rules {
     Change { at: instant("2024-03-31T01:00:00Z"), offset: 2h },
     Change { at: instant("2024-10-27T01:00:00Z"), offset: 1h },
   ])
+}
+
+pub fn us(count: Int) -> Moment { Moment.epoch() + tick * count }
+pub fn period(start: Int, end: Int) -> Period { Period { start: us(start), end: us(end) } }
+pub fn trial_at(probe: Int) -> Trial { Trial { probes: [us(probe)], window: period(-100, 100) } }
+
+pub data NoSuchDate {}
+
+pub NoSuchDate is Shown {
+  fn text(self) -> Text { "no such date" }
 }

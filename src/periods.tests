@@ -1,5 +1,4 @@
-fn us(count: Int) -> Moment { Moment.epoch() + tick * count }
-fn period(start: Int, end: Int) -> Period { Period { start: us(start), end: us(end) } }
+import ./helpers { NoSuchDate, period, trial_at, us }
 
 fn tens(at: Moment) -> Period {
   start = at.round_down(10us)
@@ -10,8 +9,6 @@ fn tens(at: Moment) -> Period {
 fn tens_but(at: Moment, odd: Period) -> Period {
   if period(10, 20).has(at) { odd } else { tens(at) }
 }
-
-fn trial_at(probe: Int) -> Trial { Trial { probes: [us(probe)], window: period(-100, 100) } }
 
 test "periods that meet have no fault" { expect find_fault(trial_at(each(-11..11)), tens) is none }
 
@@ -42,12 +39,6 @@ test "an empty or backward period holds nothing" {
 test "an end that's outside the window isn't followed" {
   trial = Trial { probes: [us(15)], window: period(12, 18) }
   expect find_fault(trial, at => tens_but(at, period(10, 21))) is none
-}
-
-data NoSuchDate {}
-
-NoSuchDate is Shown {
-  fn text(self) -> Text { "no such date" }
 }
 
 test "a function's own failure is a fault" {
