@@ -6,7 +6,7 @@ pub data Period { start: Moment, end: Moment }
 pub fn Period.has(self, at: Moment) -> Bool { @start <= at < @end }
 
 // A function is asked about every probe, and then about the instants that its answers point to, if
-// those are in the window. The probes are in order of time.
+// those are in the window.
 pub data Trial { probes: List<Moment>, window: Period }
 
 // `at` is the instant that was asked about, or where a gap or an overlap starts.

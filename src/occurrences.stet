@@ -1,7 +1,7 @@
 // Checks that a function's occurrences advance.
 
 import ./faults { Fault, Problem, Trial }
-import ./rules { tick }
+import ./sampling
 
 // What a next-occurrence function is meant to do.
 pub data Schedule {
@@ -12,37 +12,19 @@ pub data Schedule {
   ends: Moment? = none,
 }
 
-data Answer { at: Moment, next: Moment? }
+type Answer = sampling.Answer<Moment?>
 
-// Returns the earliest fault that the trial finds.
 pub fn find_fault<E: Shown>(
   trial: Trial,
   schedule: Schedule,
   next_after: fn(Moment) -> Moment? fails E,
 ) -> Fault? {
-  advance_fault(gather(trial, next_after) catch fault { return fault }, schedule)
+  answers = sampling.gather(trial, next_after, edges) catch fault { return fault }
+  advance_fault(answers, schedule)
 }
 
-// Asks about the probes, and just before and at the occurrences that follow them. The answers are
-// in order of time.
-fn gather<E: Shown>(trial: Trial, next_after: fn(Moment) -> Moment? fails E) -> List<Answer>
-    fails Fault {
-  var answers = trial.probes.map(at => ask(at, next_after))
-  var occurrences = answers.filter_map(answer => answer.next)
-  occurrences.dedup()
-  for occurrence in occurrences {
-    for at in [occurrence - tick, occurrence] {
-      if trial.window.has(at) { answers.push(ask(at, next_after)) }
-    }
-  }
-
-  answers.sort_by(answer => answer.at)
-  answers
-}
-
-fn ask<E: Shown>(at: Moment, next_after: fn(Moment) -> Moment? fails E) -> Answer fails Fault {
-  next = next_after(at) catch e { fail Fault { at, problem: :failed("{e}") } }
-  Answer { at, next }
+fn edges(next: Moment?) -> List<Moment> {
+  if next is some(at) { [at] } else { [] }
 }
 
 fn advance_fault(answers: [Answer], schedule: Schedule) -> Fault? {
@@ -54,12 +36,12 @@ fn advance_fault(answers: [Answer], schedule: Schedule) -> Fault? {
   // A loop that waits for each of these occurrences never spins on the spot or goes back.
   claim if result is none {
     every answer in answers {
-      if answer.next is some(next) { next > answer.at }
+      if answer.value is some(next) { next > answer.at }
     }
   }
 
   for index, answer in answers {
-    promised = if index > 0 and not schedule.is_relative { answers[index - 1].next } else { none }
+    promised = if index > 0 and not schedule.is_relative { answers[index - 1].value } else { none }
     if problem_with(answer, promised, schedule) is some(problem) {
       return Fault { at: answer.at, problem }
     }
@@ -70,7 +52,7 @@ fn advance_fault(answers: [Answer], schedule: Schedule) -> Fault? {
 
 fn problem_with(answer: Answer, promised: Moment?, schedule: Schedule) -> Problem? {
   pending = if promised is some(due) and answer.at < due { promised } else { none }
-  next = answer.next else {
+  next = answer.value else {
     is_over = pending is none and schedule.ends is some(end) and answer.at >= end
     return if is_over { none } else { :no_occurrence }
   }
@@ -81,12 +63,12 @@ fn problem_with(answer: Answer, promised: Moment?, schedule: Schedule) -> Proble
 }
 
 spec fn advances(answer: Answer, schedule: Schedule) -> Bool {
-  match answer.next {
+  match answer.value {
     some(next) => next > answer.at
     none => schedule.ends is some(end) and end <= answer.at
   }
 }
 
 spec fn keeps_promise(earlier: Answer, later: Answer) -> Bool {
-  if earlier.next is some(due) and later.at < due { later.next == due } else { true }
+  if earlier.value is some(due) and later.at < due { later.value == due } else { true }
 }

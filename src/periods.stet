@@ -1,35 +1,16 @@
 // Checks that a function's periods tile time.
 
 import ./faults { Fault, Period, Trial }
-import ./rules { tick }
+import ./sampling
 
-data Answer { at: Moment, period: Period }
+type Answer = sampling.Answer<Period>
 
-// Returns the earliest fault that the trial finds.
 pub fn find_fault<E: Shown>(trial: Trial, period_of: fn(Moment) -> Period fails E) -> Fault? {
-  tiling_fault(gather(trial, period_of) catch fault { return fault })
-}
-
-// Asks about the probes, and about both sides of each end of their periods. The answers are in
-// order of time.
-fn gather<E: Shown>(trial: Trial, period_of: fn(Moment) -> Period fails E) -> List<Answer>
-    fails Fault {
-  var answers = trial.probes.map(at => ask(at, period_of))
-  var periods = answers.map(answer => answer.period)
-  periods.dedup()
-  for period in periods {
-    for at in [period.start - tick, period.start, period.end - tick, period.end] {
-      if trial.window.has(at) { answers.push(ask(at, period_of)) }
-    }
+  answers = sampling.gather(trial, period_of, period => [period.start, period.end]) catch fault {
+    return fault
   }
 
-  answers.sort_by(answer => answer.at)
-  answers
-}
-
-fn ask<E: Shown>(at: Moment, period_of: fn(Moment) -> Period fails E) -> Answer fails Fault {
-  period = period_of(at) catch e { fail Fault { at, problem: :failed("{e}") } }
-  Answer { at, period }
+  tiling_fault(answers)
 }
 
 fn tiling_fault(answers: [Answer]) -> Fault? {
@@ -40,8 +21,8 @@ fn tiling_fault(answers: [Answer]) -> Fault? {
   claim if result is none {
     every a in answers {
       every b in answers {
-        (if b.at == a.period.end { b.period.start == a.period.end })
-          and (if b.at.micros() == a.period.start.micros() - 1 { b.period.end == a.period.start })
+        (if b.at == a.value.end { b.value.start == a.value.end })
+          and (if b.at.micros() == a.value.start.micros() - 1 { b.value.end == a.value.start })
       }
     }
   }
@@ -49,15 +30,13 @@ fn tiling_fault(answers: [Answer]) -> Fault? {
   for index, answer in answers {
     invariant is_tiling(answers[..index])
     invariant every i in 0..index {
-      answers[i].period == answers[index - 1].period
-        or answers[i].period.end <= answers[index - 1].period.start
+      answers[i].value == answers[index - 1].value
+        or answers[i].value.end <= answers[index - 1].value.start
     }
 
-    if index > 0 and overlap(answers[index - 1].period, answer.period) is some(fault) {
-      return fault
-    }
+    if index > 0 and overlap(answers[index - 1].value, answer.value) is some(fault) { return fault }
 
-    if not answer.period.has(answer.at) { return stray_fault(answers, index) }
+    if not answer.value.has(answer.at) { return stray_fault(answers, index) }
   }
 
   none
@@ -66,8 +45,8 @@ fn tiling_fault(answers: [Answer]) -> Fault? {
 // Each instant is in its period, and any two periods are the same or share no time.
 spec fn is_tiling(answers: [Answer]) -> Bool {
   every a in answers {
-    a.period.start <= a.at < a.period.end and every b in answers {
-      a.period == b.period or a.period.end <= b.period.start or b.period.end <= a.period.start
+    a.value.start <= a.at < a.value.end and every b in answers {
+      a.value == b.value or a.value.end <= b.value.start or b.value.end <= a.value.start
     }
   }
 }
@@ -81,12 +60,12 @@ fn overlap(earlier: Period, later: Period) -> Fault? {
 // Describes an instant that isn't in its period. It's a gap if one period ends right there, and the
 // next one that the function gives starts later.
 fn stray_fault(answers: [Answer], index: Int) -> Fault {
-  Answer { at, period } = answers[index]
-  if index > 0 and answers[index - 1].period.end == at {
-    earlier = answers[index - 1].period
-    next = answers[index..].first_where(answer => answer.period != earlier)
-    if next is some(later) and later.period.start > at {
-      return Fault { at, problem: :gap(earlier, later.period) }
+  (at, period) = (answers[index].at, answers[index].value)
+  if index > 0 and answers[index - 1].value.end == at {
+    earlier = answers[index - 1].value
+    next = answers[index..].first_where(answer => answer.value != earlier)
+    if next is some(later) and later.value.start > at {
+      return Fault { at, problem: :gap(earlier, later.value) }
     }
   }
 
