@@ -5,8 +5,14 @@ pub module
 
 import time
 import ./src/cases
+import ./src/blame
+import ./src/faults
+import ./src/occurrences
+import ./src/periods
+import ./src/report
 import ./src/rules
 import ./src/traps { Span, Year }
+import ./src/trials
 
 pub type Change = rules.Change
 pub type Rules = rules.Rules
@@ -16,6 +22,17 @@ pub type Trap = traps.Trap
 pub type Boundary = traps.Boundary
 pub type Case = cases.Case
 pub type Reach = cases.Reach
+
+pub type Period = faults.Period
+pub type Schedule = occurrences.Schedule
+
+pub type Report = report.Report
+pub type Group = report.Group
+pub type Incident = blame.Incident
+pub type Failure = trials.Failure
+pub type Control = trials.Control
+pub type Fault = faults.Fault
+pub type Problem = faults.Problem
 
 // The cases for one zone and one span of years, in order of time. It can check many functions.
 pub type Plan { rules: Rules, pub readonly cases: List<Case> }
@@ -44,4 +61,24 @@ pub fn Plan.new(rules: Rules, first_year: Int, last_year: Int) -> Plan fails Inv
   }
 
   fail InvalidSpan { first_year, last_year }
+}
+
+// Checks that each instant is in the period that `period_of` gives it, and that adjacent periods
+// meet with no gap or overlap. If `period_of` fails, that's reported as a fault.
+pub fn Plan.check_periods<E: Shown>(self, period_of: fn(Moment) -> Period fails E) -> Report {
+  @check(trial => periods.find_fault(trial, period_of))
+}
+
+// Checks that `next_after` always gives an occurrence that's strictly later, and keeps to it until
+// it has come. If `next_after` fails, that's reported as a fault.
+pub fn Plan.check_occurrences<E: Shown>(
+  self,
+  schedule: Schedule = Schedule {},
+  next_after: fn(Moment) -> Moment? fails E,
+) -> Report {
+  @check(trial => occurrences.find_fault(trial, schedule, next_after))
+}
+
+fn Plan.check(self, find_fault: fn(faults.Trial) -> Fault?) -> Report {
+  report.build(@cases, trials.run(@cases, find_fault))
 }

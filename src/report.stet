@@ -1,0 +1,51 @@
+// The result of a check, grouped by the trap responsible.
+
+import ./blame { Incident }
+import ./cases { Case }
+import ./faults { Fault }
+import ./traps { Trap }
+import ./trials { Findings }
+
+// The incidents that one trap is blamed for, and how many of its cases were tried.
+pub data Group { trap: Trap, tried: Int, incidents: List<Incident> }
+
+pub type Report {
+  pub readonly tried: Int,
+  pub readonly groups: List<Group>,
+  // Incidents for which no trap can be blamed.
+  pub readonly unexplained: List<Incident>,
+  // Faults on control days, where the days around the trap itself were sound.
+  pub readonly ordinary_faults: List<Fault>,
+}
+
+pub fn build(cases: [Case], findings: Findings) -> Report {
+  claim result.passed() == (findings.failures.is_empty() and findings.ordinary_faults.is_empty())
+
+  // A trap is blamed only when a case of it failed, and the matching ordinary case passed.
+  claim every group in result.groups {
+    findings.failures.any(failure => failure.trap() == group.trap and failure.control is :passed)
+  }
+
+  incidents = blame.incidents(cases, findings.failures)
+  Report {
+    tried: cases.size,
+    groups: Trap.all.filter_map(trap => group(trap, cases, incidents)),
+    unexplained: incidents.filter(incident => incident.cause is none),
+    ordinary_faults: findings.ordinary_faults,
+  }
+}
+
+fn group(trap: Trap, cases: [Case], incidents: [Incident]) -> Group? {
+  blamed = incidents.filter(incident => incident.cause?.trap() == trap)
+  if blamed.is_empty() { return none }
+  Group { trap, tried: cases.count(case => case.boundary.trap == trap), incidents: blamed }
+}
+
+// Whether no fault was found at all.
+pub fn Report.passed(self) -> Bool {
+  @groups.is_empty() and @unexplained.is_empty() and @ordinary_faults.is_empty()
+}
+
+// Lists the traps that are blamed. A function that fails every day has none, so ask `passed` to
+// learn whether it's sound.
+pub fn Report.blamed(self) -> List<Trap> { @groups.map(group => group.trap) }
