@@ -6,6 +6,6 @@ test "a span that's backward or off the calendar is refused" {
 test "the first and last years have all their cases and controls" {
   year = each(1, 9998)
   plan = Plan.new(Rules.new(each(-26h, 26h), []), year, year)
-  expect plan.cases.size == 12
+  expect plan.cases.size == 13
   expect plan.cases.all(case => case.near_control is not none and case.far_control is not none)
 }

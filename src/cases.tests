@@ -5,7 +5,7 @@ import ./rules { Change }
 const year_2024 = Span { first: 2024, last: 2024 }
 
 test "a clock change has a control in its own month, and one well clear of it" {
-  spring = build(berlin_2024(), year_2024)[2]
+  spring = build(berlin_2024(), year_2024)[3]
   expect spring.boundary.trap == :skipped_time
   expect spring.control(:near) == instant("2024-03-17T02:00:00+01:00")
   expect spring.control(:far) == instant("2024-06-09T02:00:00+02:00")
@@ -13,7 +13,7 @@ test "a clock change has a control in its own month, and one well clear of it" {
 
 test "a control moves on a week to avoid a clock change" {
   rules = Rules.new(0s, [Change { at: instant("2024-02-15T12:00:00Z"), offset: 1h }])
-  expect build(rules, year_2024)[0].near_control == instant("2024-02-22T00:00:00+01:00")
+  expect build(rules, year_2024)[1].near_control == instant("2024-02-22T00:00:00+01:00")
 }
 
 test "clocks that change every day leave no control" {

@@ -63,8 +63,10 @@ fn clock_change(change: Change, before: Duration) -> Boundary {
   Boundary { trap, at: change.at, width: jump.abs() }
 }
 
+// The first is the year end that opens the span. Without it, a fault there would be seen only from
+// the end of January, and blamed on that.
 fn month_ends(rules: Rules, span: Span) -> List<Boundary> {
-  first = time.YearMonth { year: span.first, month: 1 }
+  first = time.YearMonth { year: span.first - 1, month: 12 }
   last = time.YearMonth { year: span.last, month: 12 }
   first.through(last).map(month => month_end(rules, month.last_day()))
 }

@@ -6,6 +6,7 @@ test "a year in Berlin has two clock changes, and month ends at local midnight" 
   expect boundaries(berlin_2024(), only(2024)).map(each => (each.trap, each.at, each.width)) == [
     (Trap.skipped_time, instant("2024-03-31T02:00:00+01:00"), 1h),
     (Trap.repeated_time, instant("2024-10-27T03:00:00+02:00"), 1h),
+    (Trap.year_end, instant("2024-01-01T00:00:00+01:00"), 0s),
     (Trap.month_end, instant("2024-02-01T00:00:00+01:00"), 0s),
     (Trap.leap_day, instant("2024-03-01T00:00:00+01:00"), 24h),
     (Trap.month_end, instant("2024-04-01T00:00:00+02:00"), 0s),
@@ -23,9 +24,9 @@ test "a year in Berlin has two clock changes, and month ends at local midnight" 
 
 test "the widest span has each month end once, and leap days by the Gregorian rule" {
   found = boundaries(Rules.new(0s, []), Span { first: 1, last: 9998 })
-  expect found.size == 9998 * 12
+  expect found.size == 1 + 9998 * 12
   var end = instant("0001-01-01T00:00:00Z")
-  for index, boundary in found {
+  for index, boundary in found[1..] {
     year = index / 12 + 1
     is_leap = year % 4 == 0 and (year % 100 != 0 or year % 400 == 0)
     lengths = [31, if is_leap { 29 } else { 28 }, 31, 30, 31, 30, 31, 31, 30, 31, 30, 31]
@@ -52,7 +53,7 @@ test "a change that keeps the offset is still a boundary" {
 }
 
 test "a leap day is tried from the day before it to the day after it" {
-  leap_day = month_ends(Rules.new(0s, []), only(2024))[1]
+  leap_day = month_ends(Rules.new(0s, []), only(2024))[2]
   expect leap_day.probes(leap_day.at).has(
     instant(
       each(

@@ -29,7 +29,7 @@ test "a month from now passes as a relative schedule" {
     here.start_of_day(try today(here, at).plus_months(1))
   })
 
-  expect report.passed() and report.tried == 24
+  expect report.passed() and report.tried == 25
 }
 
 test "a period may run off the calendar" {
