@@ -51,15 +51,18 @@ fn stretch(failure: Failure) -> Period {
   }
 }
 
-// The share of a trap's cases that failed while their controls passed. It counts one case more than
-// there are, so that six failures out of six weigh more than one out of one.
-fn suspicion(trap: Trap, cases: [Case], failures: [Failure]) -> F64 {
+// The share of a trap's cases that failed while their controls passed, and then their number, so
+// that six failures out of six weigh more than one out of one.
+type Suspicion = (F64, Int)
+
+fn suspicion(trap: Trap, cases: [Case], failures: [Failure]) -> Suspicion {
+  tried = cases.count(case => case.boundary.trap == trap)
   failed = failures.count(failure => failure.trap() == trap and failure.control is :passed)
-  F64(failed) / F64(cases.count(case => case.boundary.trap == trap) + 1)
+  (if tried == 0 { 0.0 } else { F64(failed) / F64(tried) }, failed)
 }
 
 // Picks the failure whose trap is the most suspect, or among equals, the closest to its fault.
-fn cause(cluster: [Failure], suspicions: [F64]) -> Failure? {
+fn cause(cluster: [Failure], suspicions: [Suspicion]) -> Failure? {
   claim if result is some(chosen) { chosen.control is :passed and cluster.has(chosen) }
 
   // The ordinary days right here aren't known to be sound, so the traps may all be bystanders.

@@ -42,6 +42,16 @@ test "of two traps that always fail, the one that also fails alone is blamed" {
   expect found == [:month_end, :month_end]
 }
 
+test "a trap that always fails is blamed before one that often does" {
+  failures = [
+    near(30, :skipped_time),
+    near(31, :month_end),
+    near(90, :month_end),
+    near(150, :month_end),
+  ]
+  expect verdicts(failures, [case_on(210, :month_end)])[0] == :skipped_time
+}
+
 test "a case that runs into another's fault isn't blamed, and doesn't excuse it" {
   control = each(Control.passed, Control.failed(fault_on(100)))
   expect verdicts([near(60, :leap_day), far(70, :skipped_time, 60, control)]) == [:leap_day]
