@@ -11,7 +11,7 @@ import ./trials { Failure }
 // The cause is the one of the failures whose trap is blamed, if any is.
 pub data Incident { failures: List<Failure>, cause: Failure? }
 
-// Lists the incidents in order of time.
+// Lists the incidents in order of time, which is the order that the cases have to be in.
 pub fn incidents(cases: [Case], failures: [Failure]) -> List<Incident> {
   // A trap is blamed only when its matching ordinary case passed.
   claim every incident in result {
@@ -23,7 +23,7 @@ pub fn incidents(cases: [Case], failures: [Failure]) -> List<Incident> {
 
   suspicions = Trap.all.map(trap => suspicion(trap, cases, failures))
   clusters(failures)
-    .map(cluster => Incident { failures: cluster, cause: cause(cluster, suspicions) })
+    .map(cluster => Incident { failures: cluster, cause: cause(cluster, cases, suspicions) })
 }
 
 // Gathers the failures whose stretches overlap, directly or through others.
@@ -45,9 +45,14 @@ fn clusters(failures: [Failure]) -> List<List<Failure>> {
 // The time that a failure involves, from the days around its boundary to those around its fault.
 fn stretch(failure: Failure) -> Period {
   boundary = failure.case.boundary
+
+  // A far failure says nothing about its boundary unless its control passed. Counting those days
+  // would only join incidents that have different causes.
+  is_bystander = failure.reach == :far and failure.control is not :passed
+  origin = if is_bystander { failure.fault.at } else { boundary.at }
   Period {
-    start: min(boundary.at, failure.fault.at) - boundary.radius(),
-    end: max(boundary.at, failure.fault.at) + boundary.radius(),
+    start: min(origin, failure.fault.at) - boundary.radius(),
+    end: max(origin, failure.fault.at) + boundary.radius(),
   }
 }
 
@@ -62,7 +67,7 @@ fn suspicion(trap: Trap, cases: [Case], failures: [Failure]) -> Suspicion {
 }
 
 // Picks the failure whose trap is the most suspect, or among equals, the closest to its fault.
-fn cause(cluster: [Failure], suspicions: [Suspicion]) -> Failure? {
+fn cause(cluster: [Failure], cases: [Case], suspicions: [Suspicion]) -> Failure? {
   claim if result is some(chosen) { chosen.control is :passed and cluster.has(chosen) }
 
   // The ordinary days right here aren't known to be sound, so the traps may all be bystanders.
@@ -70,8 +75,18 @@ fn cause(cluster: [Failure], suspicions: [Suspicion]) -> Failure? {
     return none
   }
 
-  cluster.filter(failure => failure.control is :passed).max_by(failure => {
-    distance = (failure.fault.at - failure.case.boundary.at).abs()
-    (suspicions[Int(failure.trap())], failure.reach == :near, -distance)
-  })
+  cluster
+    .filter(failure => failure.control is :passed and is_in_view(failure, cases))
+    .max_by(failure => {
+      distance = (failure.fault.at - failure.case.boundary.at).abs()
+      (suspicions[Int(failure.trap())], failure.reach == :near, -distance)
+    })
+}
+
+// A far fault that's outside the span may belong to a trap there, which has no case to claim it.
+fn is_in_view(failure: Failure, cases: [Case]) -> Bool {
+  if failure.reach == :near { return true }
+  cases.first() is some(first)
+    and cases.last() is some(last)
+    and first.boundary.at <= failure.fault.at <= last.boundary.at
 }

@@ -19,9 +19,11 @@ fn far(number: Int, trap: Trap, fault_day: Int, control: Control = :passed) -> F
   Failure { case: case_on(number, trap), reach: :far, fault: fault_on(fault_day), control }
 }
 
+fn in_order(cases: [Case]) -> List<Case> { cases.sorted_by(case => case.boundary.at) }
+
 // Lists each incident's culprit.
 fn verdicts(failures: [Failure], passing: [Case] = []) -> List<Trap?> {
-  incidents(failures.map(failure => failure.case) + passing, failures)
+  incidents(in_order(failures.map(failure => failure.case) + passing), failures)
     .map(incident => incident.cause?.trap())
 }
 
@@ -57,6 +59,22 @@ test "a case that runs into another's fault isn't blamed, and doesn't excuse it"
   expect verdicts([near(60, :leap_day), far(70, :skipped_time, 60, control)]) == [:leap_day]
 }
 
+test "a bystander doesn't join two incidents" {
+  bystander = far(92, :repeated_time, 60, :failed(fault_on(180)))
+  failures = [
+    near(60, :short_february),
+    far(91, :month_end, 121),
+    bystander,
+    near(121, :short_month),
+  ]
+  expect verdicts(failures) == [:short_february, :short_month]
+}
+
+test "a far fault is blamed only if it's in the span" {
+  expect verdicts([far(0, :year_end, 5)], [case_on(31, :month_end)]) == [:year_end]
+  expect verdicts([far(0, :year_end, each(-31, 40))], [case_on(31, :month_end)]) == [none]
+}
+
 test "nothing is blamed where the ordinary days nearby fail too" {
   expect verdicts([near(30, :skipped_time), near(31, :month_end, :failed(fault_on(45)))]) == [none]
 }
@@ -69,7 +87,8 @@ test "each failure is in one incident, and an incident whose controls all passed
     reach,
   })
 
-  found = incidents(failures.map(failure => failure.case), failures)
+  span_ends: List<Case> = [case_on(0, :year_end), case_on(365, :year_end)]
+  found = incidents(in_order(failures.map(failure => failure.case) + span_ends), failures)
   kept = found.flat_map(incident => incident.failures)
   expect kept.size == failures.size and failures.all(failure => kept.has(failure))
   for incident in found {
