@@ -80,5 +80,5 @@ pub fn Plan.check_occurrences<E: Shown>(
 }
 
 fn Plan.check(self, find_fault: fn(faults.Trial) -> Fault?) -> Report {
-  report.build(@cases, trials.run(@cases, find_fault))
+  report.build(@rules, @cases, trials.run(@cases, find_fault))
 }

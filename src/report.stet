@@ -3,13 +3,16 @@
 import ./blame { Incident }
 import ./cases { Case }
 import ./faults { Fault }
+import ./rules { Rules }
 import ./traps { Trap }
 import ./trials { Findings }
+import ./wording
 
 // The incidents that one trap is blamed for, and how many of its cases were tried.
 pub data Group { trap: Trap, tried: Int, incidents: List<Incident> }
 
 pub type Report {
+  rules: Rules,
   pub readonly tried: Int,
   pub readonly groups: List<Group>,
   // Incidents for which no trap can be blamed.
@@ -18,7 +21,7 @@ pub type Report {
   pub readonly ordinary_faults: List<Fault>,
 }
 
-pub fn build(cases: [Case], findings: Findings) -> Report {
+pub fn build(rules: Rules, cases: [Case], findings: Findings) -> Report {
   claim result.passed() == (findings.failures.is_empty() and findings.ordinary_faults.is_empty())
 
   // A trap is blamed only when a case of it failed, and the matching ordinary case passed.
@@ -28,6 +31,7 @@ pub fn build(cases: [Case], findings: Findings) -> Report {
 
   incidents = blame.incidents(cases, findings.failures)
   Report {
+    rules,
     tried: cases.size,
     groups: Trap.all.filter_map(trap => group(trap, cases, incidents)),
     unexplained: incidents.filter(incident => incident.cause is none),
@@ -49,3 +53,49 @@ pub fn Report.passed(self) -> Bool {
 // Lists the traps that are blamed. A function that fails every day has none, so ask `passed` to
 // learn whether it's sound.
 pub fn Report.blamed(self) -> List<Trap> { @groups.map(group => group.trap) }
+
+// Fails with the report itself if any fault was found, so that a test stops and shows it.
+pub fn Report.ensure_passed(self) fails Report {
+  if not @passed() { fail self }
+}
+
+// The text shows this many examples under each heading, and counts the rest.
+const max_examples = 3
+
+pub Report is Shown {
+  fn text(self) -> Text {
+    if @passed() { return "All {@tried} cases passed." }
+
+    var parts: List<Text> = ["Faults were found among {@tried} cases."]
+    for blamed in @groups {
+      heading = "Blamed: {blamed.trap.title} ({blamed.incidents.size} of {blamed.tried})"
+      parts.push(
+        section(heading, blamed.incidents, incident => wording.incident_lines(@rules, incident))
+      )
+    }
+
+    if not @unexplained.is_empty() {
+      parts.push(
+        section(
+          "No trap is blamed",
+          @unexplained,
+          incident => wording.incident_lines(@rules, incident),
+        )
+      )
+    }
+
+    if not @ordinary_faults.is_empty() {
+      parts.push(section("On ordinary days", @ordinary_faults, fault => [
+        wording.fault_line(@rules, fault),
+      ]))
+    }
+
+    parts.join("\n\n")
+  }
+}
+
+fn section<T>(heading: Str, items: [T], describe: fn(T) -> List<Text>) -> Text {
+  var lines = items.first_items(max_examples).flat_map(describe)
+  if items.size > max_examples { lines.push("and {items.size - max_examples} more") }
+  "{heading}\n  {lines.join("\n  ")}"
+}

@@ -1,0 +1,41 @@
+import ./faults { Problem }
+import ./helpers { berlin_2024, us }
+
+test "the two readings of a repeated hour are told apart" {
+  change = berlin_2024().changes[1].at
+  expect instant(berlin_2024(), change - 1h) == "2024-10-27T02:00+02:00"
+  expect instant(berlin_2024(), change - 1us) == "2024-10-27T02:59:59.999999+02:00"
+  expect instant(berlin_2024(), change) == "2024-10-27T02:00+01:00"
+}
+
+test "an odd offset or instant is shown as it is" {
+  expect instant(Rules.new(-44m - 30s, []), us(0)) == "1969-12-31T23:15:30-00:44:30"
+  expect instant(berlin_2024(), us(1 << 58)) == "288230376151711744 microseconds from 1970"
+}
+
+test "each problem has its words" {
+  [one, two, three] = [us(0) + 1h, us(0) + 2h, us(0) + 3h]
+  (early, late) = (Period { start: us(0), end: one }, Period { start: two, end: three })
+  problems: List<Problem> = [
+    :failed("no such date"),
+    :outside(early),
+    :outside(late),
+    :gap(early, late),
+    :overlap(Period { start: one, end: three }, late),
+    :no_occurrence,
+    :not_advancing(one),
+    :changed(two, three),
+  ]
+
+  lines = problems.map(problem => fault_line(Rules.new(0s, []), Fault { at: one, problem }))
+  expect lines.map(line => line.replace("1970-01-01T", "").replace("+00:00", "")) == [
+    "the function failed at 01:00: no such date",
+    "01:00 was given [00:00, 01:00), which leaves out its end",
+    "01:00 was given [02:00, 03:00), which doesn't hold it",
+    "no period covers [01:00, 02:00)",
+    "[01:00, 03:00) overlaps [02:00, 03:00)",
+    "there's no occurrence after 01:00",
+    "the occurrence after 01:00 is 01:00, which isn't later",
+    "the next occurrence was 02:00, but at 01:00 it's 03:00",
+  ]
+}

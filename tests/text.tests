@@ -1,0 +1,53 @@
+import caltraps { Plan, Report, Rules, Schedule }
+import time
+
+// Checks a daily reminder that's lost on some days.
+fn lost_on(is_lost: fn(time.Date) -> Bool) -> Report {
+  Plan.new(Rules.new(0s, []), 2024, 2024).check_occurrences(at => {
+    if is_lost(time.date(at)) { none } else { at.round_down(24h) + 24h }
+  })
+}
+
+test "a report that passed says so" {
+  report = lost_on(_ => false)
+  report.ensure_passed()
+  expect "{report}" == "All 13 cases passed."
+}
+
+test "a report keeps what's blamed apart from what isn't" {
+  report = lost_on(date => date.month == 2 or (date.month, date.day) == (7, 15))
+  expect report.ensure_passed() fails Report { .. }
+  expect "{report}" == """
+    Faults were found among 13 cases.
+
+    Blamed: leap day (1 of 1)
+      leap day at 2024-03-01T00:00+00:00
+        there's no occurrence after 2024-02-27T23:00+00:00
+        the ordinary case at 2024-03-15T00:00+00:00 passed
+
+    No trap is blamed
+      end of a 31-day month at 2024-02-01T00:00+00:00
+        there's no occurrence after 2024-02-01T00:00+00:00
+        the ordinary case at 2024-02-15T00:00+00:00 failed too
+
+    On ordinary days
+      there's no occurrence after 2024-07-15T00:00+00:00
+    """
+}
+
+test "a long list is cut short, and the rest are counted" {
+  expect "{lost_on(_ => true)}".ends_with("failed too\n  and 10 more")
+}
+
+test "a report says when a fault is outside the span" {
+  last_noon = time.parse("2024-12-31T12:00:00Z") else panic("that's a timestamp")
+  month = 24h * 30
+  report = Plan.new(Rules.new(0s, []), 2024, 2024)
+    .check_occurrences(Schedule { is_relative: true }, at => if at == last_noon + month {
+      none
+    } else {
+      at + month
+    })
+
+  expect report.blamed().is_empty() and "{report}".ends_with("the fault is outside the span")
+}
