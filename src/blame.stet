@@ -18,8 +18,13 @@ pub fn incidents(cases: [Case], failures: [Failure]) -> List<Incident> {
     if incident.cause is some(cause) { cause.control is :passed and incident.failures.has(cause) }
   }
 
-  // No failure is left out.
+  // No failure is left out, and none is made up.
   claim every failure in failures { result.any(incident => incident.failures.has(failure)) }
+  claim every incident in result {
+    every failure in incident.failures { failures.has(failure) }
+  }
+
+  claim result.is_empty() == failures.is_empty()
 
   suspicions = Trap.all.map(trap => suspicion(trap, cases, failures))
   clusters(failures)
@@ -29,6 +34,11 @@ pub fn incidents(cases: [Case], failures: [Failure]) -> List<Incident> {
 // Gathers the failures whose stretches overlap, directly or through others.
 fn clusters(failures: [Failure]) -> List<List<Failure>> {
   claim every failure in failures { result.any(cluster => cluster.has(failure)) }
+  claim every cluster in result {
+    every failure in cluster { failures.has(failure) }
+  }
+
+  claim result.size <= failures.size
 
   var found = List<List<Failure>>(), cluster = List<Failure>(), end = Moment.epoch()
   for failure in failures.sorted_by(failure => stretch(failure).start) {

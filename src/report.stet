@@ -29,20 +29,48 @@ pub fn build(rules: Rules, cases: [Case], findings: Findings) -> Report {
     findings.failures.any(failure => failure.trap() == group.trap and failure.control is :passed)
   }
 
+  // No failure is left out.
+  claim every failure in findings.failures {
+    result.unexplained.any(incident => incident.failures.has(failure))
+      or result.groups.any(group => group.incidents.any(incident => incident.failures.has(failure)))
+  }
+
+  claim result.ordinary_faults == findings.ordinary_faults
+
   incidents = blame.incidents(cases, findings.failures)
   Report {
     rules,
     tried: cases.size,
-    groups: Trap.all.filter_map(trap => group(trap, cases, incidents)),
+    groups: groups(cases, incidents),
     unexplained: incidents.filter(incident => incident.cause is none),
     ordinary_faults: findings.ordinary_faults,
   }
 }
 
-fn group(trap: Trap, cases: [Case], incidents: [Incident]) -> Group? {
-  blamed = incidents.filter(incident => incident.cause?.trap() == trap)
-  if blamed.is_empty() { return none }
-  Group { trap, tried: cases.count(case => case.boundary.trap == trap), incidents: blamed }
+fn groups(cases: [Case], incidents: [Incident]) -> List<Group> {
+  claim every group in result {
+    incidents.any(incident => incident.cause?.trap() == group.trap)
+  }
+
+  claim every incident in incidents {
+    incident.cause is none or result.any(group => group.incidents.has(incident))
+  }
+
+  var found = List<Group>()
+  for index, trap in Trap.all {
+    invariant every incident in incidents {
+      if incident.cause is some(cause) and Int(cause.trap()) < index {
+        found.any(group => group.incidents.has(incident))
+      }
+    }
+
+    blamed = incidents.filter(incident => incident.cause?.trap() == trap)
+    if blamed.is_empty() { continue }
+    tried = cases.count(case => case.boundary.trap == trap)
+    found.push(Group { trap, tried, incidents: blamed })
+  }
+
+  found
 }
 
 // Whether no fault was found at all.

@@ -17,6 +17,13 @@ pub data Findings { failures: List<Failure> = [], ordinary_faults: List<Fault> =
 pub fn Failure.trap(self) -> Trap { @case.boundary.trap }
 
 pub fn run(cases: [Case], find_fault: fn(Trial) -> Fault?) -> Findings {
+  // A control is said to have passed only if the same trial on its ordinary day found nothing.
+  claim every failure in result.failures {
+    (failure.control is :passed)
+      == (failure.case.control(failure.reach) is some(center)
+        and find_fault(trial(failure.case.boundary, center, failure.reach)) is none)
+  }
+
   var findings = Findings {}
   for case in cases {
     if try_case(case, :near, find_fault) is some(failure) {
