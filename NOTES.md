@@ -13,3 +13,12 @@
 5. A trap is blamed only when its matching ordinary case passed.
 6. An ordinary day really is ordinary: it has no clock change, month end or leap day.
 7. No failure is left out of the report, even when no trap can be blamed for it.
+
+## Other rules
+- A span lies within the years 1 to 9998, since cases and controls look past its ends.
+- The year end that opens the span is tried, as well as the one that closes it.
+- A function is also asked about instants outside the span. A control may fall up to three weeks before it or 50 weeks after it, and a period's ends are followed anywhere in the years 0 to 9999.
+- An offset more than 26 hours from UTC is refused, and so are two different offsets for one instant. The same change given twice counts once.
+- A case reports only the first fault that it finds.
+- No trap is blamed for an incident in which a case failed near its boundary, and its control failed too or couldn't be found. Nor is one blamed for a far-off fault outside the span.
+- A report's text shows three examples under each heading, and counts the rest.
