@@ -42,7 +42,7 @@ Blamed: repeated local time (1 of 1)
     the ordinary case at 2025-10-12T03:00+02:00 passed
 ```
 
-In a test, call `report.ensure_passed()`, which fails with the report. `stet run demo/main.stet` runs a longer example.
+In a test, call `report.ensure_passed()`, which fails with the report's text. `stet run demo/main.stet` runs a longer example.
 
 | Call | What it does |
 |-|-|

@@ -27,6 +27,7 @@ pub type Period = faults.Period
 pub type Schedule = occurrences.Schedule
 
 pub type Report = report.Report
+pub type CheckFailed = report.CheckFailed
 pub type Group = report.Group
 pub type Incident = blame.Incident
 pub type Failure = trials.Failure

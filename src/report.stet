@@ -82,9 +82,16 @@ pub fn Report.passed(self) -> Bool {
 // learn whether it's sound.
 pub fn Report.blamed(self) -> List<Trap> { @groups.map(group => group.trap) }
 
-// Fails with the report itself if any fault was found, so that a test stops and shows it.
-pub fn Report.ensure_passed(self) fails Report {
-  if not @passed() { fail self }
+// It holds the report's text, since a test prints a failure's fields, and a report's would begin
+// with all of the zone's changes.
+pub data CheckFailed { report: Text }
+
+pub CheckFailed is Shown {
+  fn text(self) -> Text { @report }
+}
+
+pub fn Report.ensure_passed(self) fails CheckFailed {
+  if not @passed() { fail CheckFailed { report: "{self}" } }
 }
 
 // The text shows this many examples under each heading, and counts the rest.

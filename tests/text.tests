@@ -1,4 +1,4 @@
-import caltraps { Plan, Report, Rules, Schedule }
+import caltraps { CheckFailed, Plan, Report, Rules, Schedule }
 import time
 
 // Checks a daily reminder that's lost on some days.
@@ -16,7 +16,7 @@ test "a report that passed says so" {
 
 test "a report keeps what's blamed apart from what isn't" {
   report = lost_on(date => date.month == 2 or (date.month, date.day) == (7, 15))
-  expect report.ensure_passed() fails Report { .. }
+  expect report.ensure_passed() fails CheckFailed { .. }
   expect "{report}" == """
     Faults were found among 13 cases.
 
