@@ -2,7 +2,7 @@
 
 ## Open questions
 - **Is a period a label or a stretch of time?** It's taken to be a start and an exclusive end, since labels such as "2024-W01" can't show a gap.
-- **Whose years make up the span?** A clock change is in the span if it is in UTC, or on the local clock just before or after it, so that no reading leaves one out.
+- **Whose years make up the span?** Month ends go by the local clock. A clock change is tried if it's within three days of the span in UTC, so that neither reading leaves one out.
 - **Is it a fault for a reminder to fire twice in a repeated hour, or not at all in a skipped one?** It's taken not to be. Both advance, and both are right for an hourly job.
 
 ## Rules that must always hold
@@ -17,7 +17,7 @@
 ## Other rules
 - A span lies within the years 1 to 9998, since cases and controls look past its ends.
 - The year end that opens the span is tried, as well as the one that closes it.
-- A function is also asked about instants outside the span. A control may fall up to three weeks before it or 50 weeks after it, and a period's ends are followed anywhere in the years 0 to 9999.
+- A function is also asked about instants outside the span. A control may fall up to a month before it or a year after it, and a period's ends are followed anywhere in the years 0 to 9999.
 - An offset more than 26 hours from UTC is refused, and so are two different offsets for one instant. The same change given twice counts once.
 - A case reports only the first fault that it finds.
 - No trap is blamed for an incident in which a case failed near its boundary, and its control failed too or couldn't be found. Nor is one blamed for a far-off fault outside the span.

@@ -31,16 +31,14 @@ pub fn boundaries(rules: Rules, span: Span) -> List<Boundary> {
 
 fn clock_changes(rules: Rules, span: Span) -> List<Boundary> {
   claim every change in rules.changes {
-    if span.has(change.at) { result.any(boundary => boundary.at == change.at) }
+    if span.first <= time.date(change.at).year <= span.last {
+      result.any(boundary => boundary.at == change.at)
+    }
   }
 
   var found = List<Boundary>(), before = rules.first_offset
   for change in rules.changes {
-    if span.has(change.at)
-        or span.has(change.at + before - tick)
-        or span.has(change.at + change.offset) {
-      found.push(clock_change(change, before))
-    }
+    if span.is_near(change.at) { found.push(clock_change(change, before)) }
 
     before = change.offset
   }
@@ -48,7 +46,11 @@ fn clock_changes(rules: Rules, span: Span) -> List<Boundary> {
   found
 }
 
-fn Span.has(self, at: Moment) -> Bool { @first <= time.date(at).year <= @last }
+// Three days cover any offset, and the days that are tried around the span's first and last year
+// ends. A change there needs a case, or its faults would be blamed on the year end.
+fn Span.is_near(self, at: Moment) -> Bool {
+  @first <= time.date(at + 72h).year and time.date(at - 72h).year <= @last
+}
 
 fn clock_change(change: Change, before: Duration) -> Boundary {
   jump = change.offset - before

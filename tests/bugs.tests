@@ -154,6 +154,12 @@ test "the day that Samoa skipped is blamed, and not the year end beside it" {
   expect report.blamed() == [:skipped_time]
 }
 
+// Stockholm's clocks went back 14 seconds just as 1900 was about to begin.
+test "a change just before the span is blamed, and not the year end that opens it" {
+  here = place("Europe/Stockholm")
+  expect check(:day_of_24_hours, plan(here, 1900, 1903), here).blamed() == [:repeated_time]
+}
+
 test "a function that's wrong every day fails, with no trap blamed" {
   here = place("Europe/Berlin")
   report = plan(here, 2024, 2024).check_periods(at => {
