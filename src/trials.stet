@@ -24,6 +24,13 @@ pub fn run(cases: [Case], find_fault: fn(Trial) -> Fault?) -> Findings {
         and find_fault(trial(failure.case.boundary, center, failure.reach)) is none)
   }
 
+  // Every case is run, and one whose trial finds a fault is listed.
+  claim every case in cases {
+    (find_fault(trial(case.boundary, case.boundary.at, :near)) is none
+        and find_fault(trial(case.boundary, case.boundary.at, :far)) is none)
+      or result.failures.any(failure => failure.case == case)
+  }
+
   var findings = Findings {}
   for case in cases {
     if try_case(case, :near, find_fault) is some(failure) {

@@ -1,5 +1,4 @@
 import caltraps { Change, Period, Plan, Rules, Schedule }
-import time
 import zone
 import ./samples { NoSuchDate, day, month, place, plan, today, week }
 

@@ -1,4 +1,4 @@
-import caltraps { CheckFailed, Plan, Report, Rules, Schedule }
+import caltraps { CheckFailed, Period, Plan, Report, Rules, Schedule }
 import time
 
 // Checks a daily reminder that's lost on some days.
@@ -50,4 +50,18 @@ test "a report says when a fault is outside the span" {
     })
 
   expect report.blamed().is_empty() and "{report}".ends_with("the fault is outside the span")
+}
+
+test "a function that gives nonsense is reported, and never crashes the check" (
+  start: Duration,
+  end: Duration,
+) {
+  plan = Plan.new(Rules.new(0s, []), 2024, 2024)
+  for report in [
+    plan.check_periods(at => Period { start: at + start, end: at + end }),
+    plan.check_occurrences(at => at + end),
+  ] {
+    expect "{report}".starts_with(if report.passed() { "All 13" } else { "Faults were found" })
+    if end <= 0s { expect not report.passed() and report.blamed().is_empty() }
+  }
 }
