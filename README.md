@@ -72,8 +72,10 @@ It samples time, and doesn't know what your function is for. Periods that tile a
 - A plan has a case for every supplied change whose UTC year is in the span, and a trial's instants include those just before, at and just after its center. That your function is then called with them is only tested.
 - The periods that a trial collected pass exactly when each holds its instant and no two different ones overlap. Those on the two sides of an end then meet exactly. Collecting them is only tested.
 - The occurrences that a trial collected pass only if each is later than the instant asked about.
-- A trap is blamed only if one of its cases failed while that case's control passed. A control counts as passed only if its trial found nothing (proved for functions without side effects).
+- A trap is blamed only if one of its cases failed while that case's control passed.
 - Every failure that was found is in the report's fields, and the report passes exactly when nothing was found.
+
+The last two start from the recorded results. That every case is run, and that a control is recorded as passed only if its trial found nothing, is proved for the demo's functions and only tested for others.
 
 ## What's only tested
 - Month ends and leap days, against the Gregorian rule for all the years 1 to 9998.
