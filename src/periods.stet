@@ -29,10 +29,6 @@ fn tiling_fault(answers: [Answer]) -> Fault? {
 
   for index, answer in answers {
     invariant is_tiling(answers[..index])
-    invariant every i in 0..index {
-      answers[i].value == answers[index - 1].value
-        or answers[i].value.end <= answers[index - 1].value.start
-    }
 
     if index > 0 and overlap(answers[index - 1].value, answer.value) is some(fault) { return fault }
 
