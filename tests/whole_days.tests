@@ -2,8 +2,8 @@
 
 import caltraps { Period, Report, Trap }
 import time { Date }
-import zone { Zone }
-import ./samples { NoSuchDate, month, place, plan, plus_days, today, week }
+import zone { Offset, Zone }
+import ./samples { NoSuchDate, date, month, place, plan, plus_days, today, week }
 
 fn plus_months(start: Date, count: Int) -> Date { start.plus_months(count) else fail NoSuchDate {} }
 
@@ -68,4 +68,38 @@ test "a week that's a day short is blamed on the clocks, since month ends fail l
   })
 
   expect tally(report) == [(Trap.repeated_time, 1, 1)]
+}
+
+type BillingDay = Int where 29 <= it <= 30
+type Year = Int where 1965 <= it <= 1975
+type ExtraYears = Int where 0 <= it <= 4
+type Hours = Int where -12 <= it <= 14
+type Minutes = Int where -12 * 60 < it < 12 * 60
+
+// The clocks jump each year on one day, and jump back half a year later. They do it at noon, so
+// that every day keeps its midnight.
+fn seasonal_zone(usual: Duration, jump: Duration, month_number: Int, day: Int) -> Zone {
+  var changes = List<(Moment, Offset)>()
+  for year in 1960..=1985 {
+    noon = date(year, month_number, 1).with_day(day).start_of_day() + 12h
+    changes.push((noon - usual, offset(usual + jump)))
+    changes.push((noon + 24h * 182 - usual - jump, offset(usual)))
+  }
+
+  Zone.from_changes(offset(usual), changes)
+}
+
+fn offset(ahead: Duration) -> Offset { Offset { seconds: ahead.seconds(), name: "LOCAL" } }
+
+test "a February billing bug gets the blame that it gets in UTC, whenever the clocks change" (
+  billing_day: BillingDay,
+  first: Year,
+  extra: ExtraYears,
+  usual: Hours,
+  jump: Minutes,
+  day: time.Day,
+) {
+  here = seasonal_zone(1h * usual, 1m * jump, each(1..=6), day)
+  report = plan(here, first, first + extra).check_periods(at => billing(billing_day, here, at))
+  expect tally(report) == tally(check_billing(billing_day, "UTC", first, first + extra))
 }
