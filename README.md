@@ -66,6 +66,10 @@ If your function fails, that's reported as a fault. If it may panic, pass `at =>
 
 **Blame.** Failures that touch the same days are one incident, with at most one culprit. Of the traps whose controls passed, that's the one that fails most regularly across the span. This is evidence and not certainty, and a span of several years with a leap year gives the best.
 
+**Whole days.** A fault is off by whole days if it shows one or two periods, and all their starts and ends have the same local time of day. Suppose that a clock change of under 24 hours would be blamed for such a fault, and a month end of any kind could be blamed for the same incident. If the two traps failed the same share of their cases, with passing controls, the month end is blamed, and the clock change is listed as also failing. This applies only to periods.
+
+A function's answers can't always settle the cause, so a clock change can still be blamed for a calendar bug beside it, or the reverse. Checking the function in UTC helps to tell them apart, since no clocks change there. Have the function work in UTC too, and give the plan `Rules.new(0s, [])`.
+
 It samples time, and doesn't know what your function is for. Periods that tile at the wrong hour pass, and so does a reminder that consistently fires twice in a repeated hour or leaves out a day.
 
 ## What's proved
@@ -81,4 +85,5 @@ The last two start from the recorded results. That every case is run, and that a
 - Month ends and leap days, against the Gregorian rule for all the years 1 to 9998.
 - That controls are ordinary days which match their traps, for three years of every zone in tzdata.
 - Which trap gets the blame, on familiar bugs in real zones, and that sound functions pass.
+- The rule for whole days, and that one February billing bug gets the same blame as in UTC, in generated zones.
 - The report's text.

@@ -4,7 +4,8 @@
 // failures that touch the same days make one incident, and at most one trap is blamed for it.
 
 import ./cases { Case }
-import ./faults { Period }
+import ./faults { Fault, Period }
+import ./rules { Rules }
 import ./traps { Trap }
 import ./trials { Failure }
 
@@ -12,7 +13,7 @@ import ./trials { Failure }
 pub data Incident { failures: List<Failure>, cause: Failure? }
 
 // Lists the incidents in order of time, which is the order that the cases have to be in.
-pub fn incidents(cases: [Case], failures: [Failure]) -> List<Incident> {
+pub fn incidents(rules: Rules, cases: [Case], failures: [Failure]) -> List<Incident> {
   // A trap is blamed only when its matching ordinary case passed.
   claim every incident in result {
     if incident.cause is some(cause) { cause.control is :passed and incident.failures.has(cause) }
@@ -28,7 +29,7 @@ pub fn incidents(cases: [Case], failures: [Failure]) -> List<Incident> {
 
   suspicions = Trap.all.map(trap => suspicion(trap, cases, failures))
   clusters(failures)
-    .map(cluster => Incident { failures: cluster, cause: cause(cluster, cases, suspicions) })
+    .map(cluster => Incident { failures: cluster, cause: cause(rules, cluster, cases, suspicions) })
 }
 
 // Gathers the failures whose stretches overlap, directly or through others.
@@ -76,8 +77,8 @@ fn suspicion(trap: Trap, cases: [Case], failures: [Failure]) -> Suspicion {
   (if tried == 0 { 0.0 } else { F64(failed) / F64(tried) }, failed)
 }
 
-// Picks the failure whose trap is the most suspect, or among equals, the closest to its fault.
-fn cause(cluster: [Failure], cases: [Case], suspicions: [Suspicion]) -> Failure? {
+// Picks the failure to blame for an incident, if there's one that can be.
+fn cause(rules: Rules, cluster: [Failure], cases: [Case], suspicions: [Suspicion]) -> Failure? {
   claim if result is some(chosen) { chosen.control is :passed and cluster.has(chosen) }
 
   // The ordinary days right here aren't known to be sound, so the traps may all be bystanders.
@@ -85,12 +86,49 @@ fn cause(cluster: [Failure], cases: [Case], suspicions: [Suspicion]) -> Failure?
     return none
   }
 
-  cluster
-    .filter(failure => failure.control is :passed and is_in_view(failure, cases))
-    .max_by(failure => {
-      distance = (failure.fault.at - failure.case.boundary.at).abs()
-      (suspicions[Int(failure.trap())], failure.reach == :near, -distance)
-    })
+  suspects = cluster.filter(failure => failure.control is :passed and is_in_view(failure, cases))
+  leader = try most_suspect(suspects, suspicions)
+  if not yields_to_month_end(rules, leader) { return leader }
+
+  month_ends = suspects.filter(failure => {
+    not failure.trap().is_clock_change() and share(failure, suspicions) == share(leader, suspicions)
+  })
+
+  most_suspect(month_ends, suspicions) else leader
+}
+
+// Picks the failure whose trap is the most suspect, or among equals, the closest to its fault.
+fn most_suspect(suspects: [Failure], suspicions: [Suspicion]) -> Failure? {
+  suspects.max_by(failure => {
+    distance = (failure.fault.at - failure.case.boundary.at).abs()
+    (suspicions[Int(failure.trap())], failure.reach == :near, -distance)
+  })
+}
+
+fn share(failure: Failure, suspicions: [Suspicion]) -> F64 { suspicions[Int(failure.trap())].0 }
+
+// A clock change of under a day is a less likely cause of a fault of whole days than a month end
+// that fails just as regularly.
+fn yields_to_month_end(rules: Rules, failure: Failure) -> Bool {
+  failure.trap().is_clock_change()
+    and failure.case.boundary.width < 24h
+    and is_off_by_whole_days(rules, failure.fault)
+}
+
+// Whether a fault shows periods, and they all start and end at the same local time of day.
+fn is_off_by_whole_days(rules: Rules, fault: Fault) -> Bool {
+  edges: List<Moment> = match fault.problem {
+    :outside(given) => [given.start, given.end]
+    :gap(earlier, later) | :overlap(earlier, later) => [
+      earlier.start,
+      earlier.end,
+      later.start,
+      later.end,
+    ]
+    :failed(_) | :no_occurrence | :not_advancing(_) | :changed(_, _) => return false
+  }
+
+  edges.all(edge => rules.time_of_day(edge) == rules.time_of_day(edges[0]))
 }
 
 // A far fault that's outside the span may belong to a trap there, which has no case to claim it.

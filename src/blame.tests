@@ -1,5 +1,5 @@
 import ./cases { Reach }
-import ./faults { Fault }
+import ./faults { Problem }
 import ./traps { Boundary }
 import ./trials { Control }
 
@@ -19,11 +19,12 @@ fn far(number: Int, trap: Trap, fault_day: Int, control: Control = :passed) -> F
   Failure { case: case_on(number, trap), reach: :far, fault: fault_on(fault_day), control }
 }
 
+fn utc() -> Rules { Rules.new(0s, []) }
 fn in_order(cases: [Case]) -> List<Case> { cases.sorted_by(case => case.boundary.at) }
 
 // Lists each incident's culprit.
 fn verdicts(failures: [Failure], passing: [Case] = []) -> List<Trap?> {
-  incidents(in_order(failures.map(failure => failure.case) + passing), failures)
+  incidents(utc(), in_order(failures.map(failure => failure.case) + passing), failures)
     .map(incident => incident.cause?.trap())
 }
 
@@ -79,6 +80,78 @@ test "nothing is blamed where the ordinary days nearby fail too" {
   expect verdicts([near(30, :skipped_time), near(31, :month_end, :failed(fault_on(45)))]) == [none]
 }
 
+fn days(start: Int, end: Int) -> Period { Period { start: day(start), end: day(end) } }
+
+// A clock change that would be blamed before a month end on day 59, as it's closer to their fault.
+fn clocks_with(problem: Problem, trap: Trap = :skipped_time, width: Duration = 1h) -> Failure {
+  case = Case { ..case_on(86, trap), boundary: Boundary { trap, at: day(86), width } }
+  Failure { case, reach: :near, fault: Fault { at: day(86), problem }, control: :passed }
+}
+
+fn whole_days() -> Problem { :outside(days(58, 86)) }
+
+test "any month end is blamed before any clock change, for any fault of whole days" {
+  problem =
+    each(whole_days(), :gap(days(58, 86), days(88, 119)), :overlap(days(58, 89), days(86, 119)))
+  (clock_trap, width) =
+    each((Trap.skipped_time, 1h), (Trap.repeated_time, 24h - 1us), (Trap.same_offset, 0s))
+  month_trap = each(Trap.leap_day, :short_february, :short_month, :month_end, :year_end)
+  expect verdicts([far(59, month_trap, 86), clocks_with(problem, clock_trap, width)])
+    == [month_trap]
+}
+
+test "whole days may start at any time of day" {
+  problem: Problem = :outside(Period { start: day(58) + 9h, end: day(86) + 9h })
+  expect verdicts([far(59, :leap_day, 86), clocks_with(problem)]) == [:leap_day]
+}
+
+test "a clock change keeps the blame if any start or end is at another time of day" {
+  late_start = Period { start: day(58) + 1us, end: day(86) }
+  late_end = Period { start: day(58), end: day(86) + 1us }
+  odd = each(late_start, late_end)
+  problem = each(Problem.outside(odd), :gap(odd, days(88, 119)), :overlap(days(30, 60), odd))
+  expect verdicts([far(59, :leap_day, 86), clocks_with(problem)]) == [:skipped_time]
+}
+
+test "a clock change keeps the blame for a fault that shows no period" {
+  problem = each(
+    Problem.failed("no such date"),
+    :no_occurrence,
+    :not_advancing(day(85)),
+    :changed(day(87), day(88)),
+  )
+  expect verdicts([far(59, :leap_day, 86), clocks_with(problem)]) == [:skipped_time]
+}
+
+test "a clock change of a day or more keeps the blame for whole days" {
+  clocks = clocks_with(whole_days(), width: each(24h, 25h))
+  expect verdicts([far(59, :leap_day, 86), clocks]) == [:skipped_time]
+}
+
+test "a month end that fails less regularly doesn't take the blame for whole days" {
+  failures = [far(59, :month_end, 86), clocks_with(whole_days())]
+  expect verdicts(failures, [case_on(200, :month_end)]) == [:skipped_time]
+  expect verdicts(failures, [case_on(200, :month_end), case_on(450, :skipped_time)]) == [:month_end]
+}
+
+test "a month end that can't be blamed doesn't take the blame for whole days" {
+  // Each trap fails half of its cases with a passing control, but the leap day does so elsewhere.
+  clocks = clocks_with(whole_days())
+  bystander = far(59, :leap_day, 86, each(Control.missing, :failed(fault_on(122))))
+  expect verdicts([bystander, clocks, near(300, :leap_day)], [case_on(450, :skipped_time)])
+    == [:skipped_time, :leap_day]
+
+  // This one's fault is outside the span.
+  expect verdicts([far(59, :leap_day, 120), clocks]) == [:skipped_time]
+}
+
+test "of several month ends, the one with more cases takes the blame, or else the closer" {
+  failures = [far(31, :month_end, 86), far(59, :leap_day, 86), clocks_with(whole_days())]
+  expect verdicts(failures) == [:leap_day]
+  expect verdicts(failures + [near(200, :month_end), near(450, :skipped_time)])
+    == [:month_end, :month_end, :skipped_time]
+}
+
 test "each failure is in one incident, and an incident whose controls all passed has a cause" (
   drawn: List<(u8, Trap, Reach, u8, Control)>,
 ) {
@@ -88,7 +161,7 @@ test "each failure is in one incident, and an incident whose controls all passed
   })
 
   span_ends: List<Case> = [case_on(0, :year_end), case_on(365, :year_end)]
-  found = incidents(in_order(failures.map(failure => failure.case) + span_ends), failures)
+  found = incidents(utc(), in_order(failures.map(failure => failure.case) + span_ends), failures)
   kept = found.flat_map(incident => incident.failures)
   expect kept.size == failures.size and failures.all(failure => kept.has(failure))
   for incident in found {

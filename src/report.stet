@@ -37,7 +37,7 @@ pub fn build(rules: Rules, cases: [Case], findings: Findings) -> Report {
 
   claim result.ordinary_faults == findings.ordinary_faults
 
-  incidents = blame.incidents(cases, findings.failures)
+  incidents = blame.incidents(rules, cases, findings.failures)
   Report {
     rules,
     tried: cases.size,

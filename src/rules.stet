@@ -73,6 +73,11 @@ pub fn Rules.offset_at(self, at: Moment) -> Duration {
   if count == 0 { @first_offset } else { @changes[count - 1].offset }
 }
 
+// What the local clock shows at an instant, counted from 00:00.
+internal fn Rules.time_of_day(self, at: Moment) -> Duration {
+  1us * (at.micros() + @offset_at(at).micros()).floor_mod(24h.micros())
+}
+
 // Returns the first instant at which the local clock shows `wall` or later. For a skipped time,
 // that's the instant of the jump.
 internal fn Rules.first_reaching(self, wall: Moment) -> Moment {

@@ -7,6 +7,12 @@ test "an offset applies from the very instant of its change" {
   expect berlin_2024().offset_at(at) == 2h
 }
 
+test "the time of day goes by the local clock, even before 1970" {
+  expect berlin_2024().time_of_day(instant("2024-03-30T23:00:00Z")) == 0s
+  expect berlin_2024().time_of_day(instant("2024-03-31T23:00:00Z")) == 1h
+  expect Rules.new(-5h, []).time_of_day(instant("1969-07-21T02:56:00Z")) == 21h + 56m
+}
+
 test "changes are sorted, and one that's given twice counts once" {
   changes = berlin_2024().changes
   expect Rules.new(1h, [changes[1], changes[0], changes[1]]).changes == changes

@@ -20,6 +20,11 @@ pub table Trap   | title: Str {
   year_end       | "year end"
 }
 
+// Every other trap is some kind of month end.
+internal fn Trap.is_clock_change(self) -> Bool {
+  self is :skipped_time | :repeated_time | :same_offset
+}
+
 // One place where a trap lies. `at` is the instant of a clock change, or the local midnight that
 // ends a month. `width` is the amount of time that's skipped, repeated or added as a leap day.
 pub data Boundary { trap: Trap, at: Moment, width: Duration }
