@@ -17,18 +17,25 @@ pub data Findings { failures: List<Failure> = [], ordinary_faults: List<Fault> =
 pub fn Failure.trap(self) -> Trap { @case.boundary.trap }
 
 pub fn run(cases: [Case], find_fault: fn(Trial) -> Fault?) -> Findings {
-  // A control is said to have passed only if the same trial on its ordinary day found nothing.
+  // A listed fault is the one that its case's trial found, and the same goes for its control.
   claim every failure in result.failures {
-    (failure.control is :passed)
-      == (failure.case.control(failure.reach) is some(center)
-        and find_fault(trial(failure.case.boundary, center, failure.reach)) is none)
+    cases.has(failure.case) and is_genuine(failure, find_fault)
   }
 
-  // Every case is run, and one whose trial finds a fault is listed.
+  // Every case is run, and the first fault that it finds is listed.
   claim every case in cases {
-    (find_fault(trial(case.boundary, case.boundary.at, :near)) is none
-        and find_fault(trial(case.boundary, case.boundary.at, :far)) is none)
-      or result.failures.any(failure => failure.case == case)
+    if (own_fault(case, :near, find_fault) else own_fault(case, :far, find_fault)) is some(fault) {
+      result.failures.any(failure => failure.case == case and failure.fault == fault)
+    }
+  }
+
+  // The ordinary faults are exactly those that are on a control day alone.
+  claim every case in cases {
+    if fault_on_control_alone(case, find_fault) is some(fault) { result.ordinary_faults.has(fault) }
+  }
+
+  claim every fault in result.ordinary_faults {
+    any case in cases { fault_on_control_alone(case, find_fault) == fault }
   }
 
   var findings = Findings {}
@@ -46,6 +53,31 @@ pub fn run(cases: [Case], find_fault: fn(Trial) -> Fault?) -> Findings {
   }
 
   findings
+}
+
+spec fn own_fault(case: Case, reach: Reach, find_fault: fn(Trial) -> Fault?) -> Fault? {
+  find_fault(trial(case.boundary, case.boundary.at, reach))
+}
+
+spec fn fault_on_control_alone(case: Case, find_fault: fn(Trial) -> Fault?) -> Fault? {
+  if own_fault(case, :near, find_fault) is none and case.near_control is some(center) {
+    find_fault(trial(case.boundary, center, :near))
+  } else {
+    none
+  }
+}
+
+// Whether a failure records just what its trial and its control's trial found.
+spec fn is_genuine(failure: Failure, find_fault: fn(Trial) -> Fault?) -> Bool {
+  case = failure.case
+  control_day = if failure.reach == :near { case.near_control } else { case.far_control }
+  own_fault(case, failure.reach, find_fault) == failure.fault and match control_day {
+    none => failure.control is :missing
+    some(center) => match find_fault(trial(case.boundary, center, failure.reach)) {
+      none => failure.control is :passed
+      some(fault) => failure.control == :failed(fault)
+    }
+  }
 }
 
 fn try_case(case: Case, reach: Reach, find_fault: fn(Trial) -> Fault?) -> Failure? {
