@@ -19,6 +19,12 @@ pub fn incidents(rules: Rules, cases: [Case], failures: [Failure]) -> List<Incid
     if incident.cause is some(cause) { cause.control is :passed and incident.failures.has(cause) }
   }
 
+  // Nor is one blamed where the ordinary days nearby aren't known to be sound.
+  claim every incident in result {
+    incident.cause is none
+      or every failure in incident.failures { failure.reach == :far or failure.control is :passed }
+  }
+
   // No failure is left out, and none is made up.
   claim every failure in failures { result.any(incident => incident.failures.has(failure)) }
   claim every incident in result {
@@ -80,6 +86,8 @@ fn suspicion(trap: Trap, cases: [Case], failures: [Failure]) -> Suspicion {
 // Picks the failure to blame for an incident, if there's one that can be.
 fn cause(rules: Rules, cluster: [Failure], cases: [Case], suspicions: [Suspicion]) -> Failure? {
   claim if result is some(chosen) { chosen.control is :passed and cluster.has(chosen) }
+  claim result is none
+    or every failure in cluster { failure.reach == :far or failure.control is :passed }
 
   // The ordinary days right here aren't known to be sound, so the traps may all be bystanders.
   if cluster.any(failure => failure.reach == :near and failure.control is not :passed) {

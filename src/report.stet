@@ -24,9 +24,22 @@ pub type Report {
 pub fn build(rules: Rules, cases: [Case], findings: Findings) -> Report {
   claim result.passed() == (findings.failures.is_empty() and findings.ordinary_faults.is_empty())
 
-  // A trap is blamed only when a case of it failed, and the matching ordinary case passed.
+  // A trap is blamed for an incident only when its own case there failed, and the matching ordinary
+  // case passed. So did that of every case there that failed near its boundary.
   claim every group in result.groups {
-    findings.failures.any(failure => failure.trap() == group.trap and failure.control is :passed)
+    not group.incidents.is_empty()
+      and every incident in group.incidents { is_fair_blame(group.trap, incident) }
+  }
+
+  // No failure is made up.
+  claim every incident in result.unexplained {
+    every failure in incident.failures { findings.failures.has(failure) }
+  }
+
+  claim every group in result.groups {
+    every incident in group.incidents {
+      every failure in incident.failures { findings.failures.has(failure) }
+    }
   }
 
   // No failure is left out.
@@ -47,9 +60,21 @@ pub fn build(rules: Rules, cases: [Case], findings: Findings) -> Report {
   }
 }
 
+spec fn is_fair_blame(trap: Trap, incident: Incident) -> Bool {
+  incident.cause is some(cause)
+    and incident.failures.has(cause)
+    and cause.case.boundary.trap == trap
+    and cause.control is :passed
+    and every failure in incident.failures { failure.reach == :far or failure.control is :passed }
+}
+
 fn groups(cases: [Case], incidents: [Incident]) -> List<Group> {
   claim every group in result {
-    incidents.any(incident => incident.cause?.trap() == group.trap)
+    not group.incidents.is_empty() and every incident in group.incidents {
+      incidents.has(incident)
+        and incident.cause is some(cause)
+        and cause.case.boundary.trap == group.trap
+    }
   }
 
   claim every incident in incidents {
@@ -91,6 +116,8 @@ pub CheckFailed is Shown {
 }
 
 pub fn Report.ensure_passed(self) fails CheckFailed {
+  claim succeeds == @passed()
+
   if not @passed() { fail CheckFailed { report: "{self}" } }
 }
 
