@@ -1,6 +1,6 @@
 // Puts a trial's questions to the user's function.
 
-import ./faults { Fault, Trial }
+import ./faults { Fault, Period, Trial }
 import ./rules { tick }
 
 pub data Answer<T> { at: Moment, value: T }
@@ -12,23 +12,119 @@ pub fn gather<T: Owned + Copy + Equal, E: Shown>(
   ask: fn(Moment) -> T fails E,
   edges: fn(T) -> List<Moment>,
 ) -> List<Answer<T>> fails Fault {
-  var answers = ask_all(trial.probes, ask)
-  var values = answers.map(answer => answer.value)
-  values.dedup()
+  // Every probe is asked about, whatever the function does.
+  claim every at in trial.probes { ask_once(at: at) called }
 
-  var follow_ups = List<Moment>()
-  for edge in values.flat_map(edges) { follow_ups.extend([edge - tick, edge]) }
-  answers.append(ask_all(follow_ups.filter(at => trial.window.has(at)), ask))
+  // No answer is dropped.
+  claim if succeeds {
+    every ask_once<T>(at, _) returned value { result.has(Answer { at, value }) }
+  }
+
+  // No answer is made up, and nor is a failure.
+  claim if succeeds {
+    every answer in result { ask(answer.at) returns value and value == answer.value }
+  }
+
+  claim if fails fault { ask(fault.at) fails }
+
+  // There's an answer for each probe, and on both sides of each of its edges.
+  claim if succeeds {
+    every at in trial.probes { is_answered(result, at) }
+  }
+
+  claim if succeeds {
+    every probe in trial.probes {
+      every edge in edges(ask(probe)) {
+        every at in sides(edge, trial.window) { is_answered(result, at) }
+      }
+    }
+  }
+
+  var answers = ask_all(trial.probes, ask)
+  spec first = answers
+  instants = follow_ups(answers, trial.window, edges)
+  prove every i, probe in trial.probes {
+    first[i].value == ask(probe) and every edge in edges(first[i].value) {
+      every at in sides(edge, trial.window) { instants.has(at) }
+    }
+  }
+
+  answers.append(ask_all(instants, ask))
+  prove every at in instants { is_answered(answers, at) }
   answers.sort_by(answer => answer.at)
+  prove every at in instants { is_answered(answers, at) }
   answers
 }
 
+spec fn is_answered<T>(answers: [Answer<T>], at: Moment) -> Bool {
+  any answer in answers { answer.at == at }
+}
+
+fn follow_ups<T: Owned + Copy + Equal>(
+  answers: [Answer<T>],
+  window: Period,
+  edges: fn(T) -> List<Moment>,
+) -> List<Moment> {
+  claim every answer in answers {
+    every edge in edges(answer.value) {
+      every at in sides(edge, window) { result.has(at) }
+    }
+  }
+
+  var values = answers.map(answer => answer.value)
+  values.dedup()
+  prove every answer in answers { values.has(answer.value) }
+
+  all_edges = values.flat_map(edges)
+  prove every value in values {
+    every edge in edges(value) { all_edges.has(edge) }
+  }
+
+  prove every answer in answers {
+    every edge in edges(answer.value) { all_edges.has(edge) }
+  }
+
+  var instants = List<Moment>()
+  for index, edge in all_edges {
+    invariant every done in all_edges[..index] { instants.has(done - 1us) and instants.has(done) }
+
+    instants.extend([edge - tick, edge])
+  }
+
+  prove every edge in all_edges {
+    every at in sides(edge, window) { instants.has(at) and window.has(at) }
+  }
+
+  instants.filter(at => window.has(at))
+}
+
+// The instants just before an edge and at it, as far as they're in the window.
+spec fn sides(edge: Moment, window: Period) -> List<Moment> {
+  claim result.has(edge - 1us) == window.has(edge - 1us), result.has(edge) == window.has(edge)
+
+  [edge - 1us, edge].filter(at => window.start <= at < window.end)
+}
+
 // It goes on after a failure, or one early in the day would keep the boundary from being tried.
-fn ask_all<T: Owned, E: Shown>(instants: [Moment], ask: fn(Moment) -> T fails E) -> List<Answer<T>>
-    fails Fault {
+fn ask_all<T: Owned + Equal, E: Shown>(
+  instants: [Moment],
+  ask: fn(Moment) -> T fails E,
+) -> List<Answer<T>> fails Fault {
+  claim every at in instants { ask_once(at: at) called }
+  claim if fails fault { ask(fault.at) fails }
+  claim if succeeds {
+    every ask_once<T>(at, _) returned value { result.has(Answer { at, value }) }
+  }
+
+  claim if succeeds {
+    result.size == instants.size and every i, answer in result {
+      answer.at == instants[i] and ask(answer.at) returns value and value == answer.value
+    }
+  }
+
   var answers = List<Answer<T>>(), first_fault: Fault? = none
   for at in instants {
-    value = ask(at) catch e {
+    value = ask_once(at, ask) catch e {
       if first_fault is none { first_fault = Fault { at, problem: :failed("{e}") } }
       continue
     }
@@ -38,4 +134,11 @@ fn ask_all<T: Owned, E: Shown>(instants: [Moment], ask: fn(Moment) -> T fails E)
 
   if first_fault is some(fault) { fail fault }
   answers
+}
+
+// A claim can't name the calls of a closure, so they all go through here, and claims name these.
+fn ask_once<T: Owned, E>(at: Moment, ask: fn(Moment) -> T fails E) -> T fails E {
+  claim if succeeds { identical(result, ask(at)) } else { ask(at) fails }
+
+  ask(at)
 }
