@@ -1,6 +1,6 @@
 // Checks that a function's occurrences advance.
 
-import ./faults { Fault, Problem, Trial }
+import ./faults { Fault, Period, Problem, Trial }
 import ./sampling
 
 // What a next-occurrence function is meant to do.
@@ -19,8 +19,80 @@ pub fn find_fault<E: Shown>(
   schedule: Schedule,
   next_after: fn(Moment) -> Moment? fails E,
 ) -> Fault? {
+  // No occurrence that fails to advance gets through, at a probe or at the occurrence after it.
+  claim if result is none {
+    every at in trial.probes { advances_twice(at, trial.window, schedule, next_after) }
+  }
+
+  // There's no false alarm.
+  claim if result is some(fault) { is_real(fault, schedule, next_after) }
+
   answers = sampling.gather(trial, next_after, edges) catch fault { return fault }
+  prove every at in trial.probes {
+    if next_after(at) is some(due) { edges(next_after(at)).has(due) }
+  }
+
+  prove every at in trial.probes {
+    if next_after(at) is some(due) and trial.window.start <= due < trial.window.end {
+      sampling.sides(due, trial.window).has(due) and sampling.is_answered(answers, due)
+    }
+  }
+
+  prove every i in 1..answers.size {
+    if not schedule.is_relative and answers[i - 1].value is some(due) and answers[i].at < due {
+      is_pending(due, answers[i].at, schedule, next_after)
+    }
+  }
+
   advance_fault(answers, schedule)
+}
+
+// The next occurrence is later than the instant, and if it's in the window, the one after that is
+// later still. There may be none only once the schedule has ended.
+pub spec fn advances_twice<E>(
+  at: Moment,
+  window: Period,
+  schedule: Schedule,
+  next_after: fn(Moment) -> Moment? fails E,
+) -> Bool {
+  next_after(at) returns value
+    and advances(Answer { at, value }, schedule)
+    and (if value is some(due) and window.start <= due < window.end {
+      next_after(due) returns following and advances(Answer { at: due, value: following }, schedule)
+    })
+}
+
+// The function really does what a fault says, which one that keeps to its schedule never would.
+pub spec fn is_real<E>(
+  fault: Fault,
+  schedule: Schedule,
+  next_after: fn(Moment) -> Moment? fails E,
+) -> Bool {
+  at = fault.at
+  match fault.problem {
+    :failed(_) => next_after(at) fails
+    :no_occurrence => next_after(at) returns none
+      and (not advances(Answer { at, value: none }, schedule)
+        or any due: Moment { is_pending(due, at, schedule, next_after) })
+    :not_advancing(next) => next_after(at) returns value and value == next and next <= at
+    :changed(due, next) => next_after(at) returns value
+      and value == next
+      and next != due
+      and is_pending(due, at, schedule, next_after)
+    :outside(_) | :gap(_, _) | :overlap(_, _) => false
+  }
+}
+
+// An occurrence has been promised by now, and hasn't come yet.
+spec fn is_pending<E>(
+  due: Moment,
+  now: Moment,
+  schedule: Schedule,
+  next_after: fn(Moment) -> Moment? fails E,
+) -> Bool {
+  not schedule.is_relative
+    and now < due
+    and any at: Moment { at <= now and next_after(at) returns value and value == due }
 }
 
 fn edges(next: Moment?) -> List<Moment> {
@@ -37,6 +109,18 @@ fn advance_fault(answers: [Answer], schedule: Schedule) -> Fault? {
   claim if result is none {
     every answer in answers {
       if answer.value is some(next) { next > answer.at }
+    }
+  }
+
+  // A fault is one answer's own.
+  claim if result is some(fault) {
+    any i, answer in answers {
+      answer.at == fault.at
+        and problem_with(
+          answer,
+          if i > 0 and not schedule.is_relative { answers[i - 1].value } else { none },
+          schedule,
+        ) == fault.problem
     }
   }
 

@@ -6,11 +6,76 @@ import ./sampling
 type Answer = sampling.Answer<Period>
 
 pub fn find_fault<E: Shown>(trial: Trial, period_of: fn(Moment) -> Period fails E) -> Fault? {
-  answers = sampling.gather(trial, period_of, period => [period.start, period.end]) catch fault {
-    return fault
+  // No gap or overlap at either end of a probe's period gets through.
+  claim if result is none {
+    every at in trial.probes { meets_neighbors(at, trial.window, period_of) }
+  }
+
+  // There's no false alarm.
+  claim if result is some(fault) { is_real(fault, period_of) }
+
+  answers = sampling.gather(trial, period_of, edges) catch fault { return fault }
+  prove every at in trial.probes {
+    period = period_of(at)
+    edges(period).has(period.start) and edges(period).has(period.end)
+  }
+
+  prove every at in trial.probes {
+    period = period_of(at)
+    if trial.window.start < period.start <= trial.window.end {
+      sampling.sides(period.start, trial.window).has(period.start - 1us)
+        and sampling.is_answered(answers, period.start - 1us)
+    }
+  }
+
+  prove every at in trial.probes {
+    period = period_of(at)
+    if trial.window.start <= period.end < trial.window.end {
+      sampling.sides(period.end, trial.window).has(period.end)
+        and sampling.is_answered(answers, period.end)
+    }
   }
 
   tiling_fault(answers)
+}
+
+fn edges(period: Period) -> List<Moment> { [period.start, period.end] }
+
+// The instant is in its period, and the periods before and after that meet it exactly, as far as
+// the window shows them.
+pub spec fn meets_neighbors<E>(
+  at: Moment,
+  window: Period,
+  period_of: fn(Moment) -> Period fails E,
+) -> Bool {
+  period_of(at) returns period
+    and period.start <= at < period.end
+    and (if window.start < period.start <= window.end {
+      period_of(period.start - 1us) returns previous and previous.end == period.start
+    })
+    and (if window.start <= period.end < window.end {
+      period_of(period.end) returns next and next.start == period.end
+    })
+}
+
+// The function really does what a fault says, which one that tiles time never would.
+pub spec fn is_real<E>(fault: Fault, period_of: fn(Moment) -> Period fails E) -> Bool {
+  at = fault.at
+  match fault.problem {
+    :failed(_) => period_of(at) fails
+    :outside(_) | :gap(_, _) =>
+      period_of(at) returns period and not (period.start <= at < period.end)
+    :overlap(a, b) => a != b
+      and a.start <= at < a.end
+      and b.start <= at < b.end
+      and is_given(a, period_of)
+      and is_given(b, period_of)
+    :no_occurrence | :not_advancing(_) | :changed(_, _) => false
+  }
+}
+
+spec fn is_given<E>(period: Period, period_of: fn(Moment) -> Period fails E) -> Bool {
+  any at: Moment { period_of(at) returns given and given == period }
 }
 
 fn tiling_fault(answers: [Answer]) -> Fault? {

@@ -40,6 +40,10 @@ pub fn gather<T: Owned + Copy + Equal, E: Shown>(
     }
   }
 
+  claim if succeeds {
+    every i in 1..result.size { result[i - 1].at <= result[i].at }
+  }
+
   var answers = ask_all(trial.probes, ask)
   spec first = answers
   instants = follow_ups(answers, trial.window, edges)
@@ -56,7 +60,7 @@ pub fn gather<T: Owned + Copy + Equal, E: Shown>(
   answers
 }
 
-spec fn is_answered<T>(answers: [Answer<T>], at: Moment) -> Bool {
+pub spec fn is_answered<T>(answers: [Answer<T>], at: Moment) -> Bool {
   any answer in answers { answer.at == at }
 }
 
@@ -99,7 +103,7 @@ fn follow_ups<T: Owned + Copy + Equal>(
 }
 
 // The instants just before an edge and at it, as far as they're in the window.
-spec fn sides(edge: Moment, window: Period) -> List<Moment> {
+pub spec fn sides(edge: Moment, window: Period) -> List<Moment> {
   claim result.has(edge - 1us) == window.has(edge - 1us), result.has(edge) == window.has(edge)
 
   [edge - 1us, edge].filter(at => window.start <= at < window.end)
