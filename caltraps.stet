@@ -11,6 +11,7 @@ import ./src/occurrences
 import ./src/periods
 import ./src/report
 import ./src/rules
+import ./src/sampling
 import ./src/traps { Span, Year }
 import ./src/trials
 
@@ -67,6 +68,23 @@ pub fn Plan.new(rules: Rules, first_year: Int, last_year: Int) -> Plan fails Inv
 // Checks that each instant is in the period that `period_of` gives it, and that adjacent periods
 // meet with no gap or overlap. If `period_of` fails, that's reported as a fault.
 pub fn Plan.check_periods<E: Shown>(self, period_of: fn(Moment) -> Period fails E) -> Report {
+  // Every boundary is tried just before, at and just after its instant.
+  claim every case in @cases { sampling.was_tried(case.boundary.at) }
+
+  // No gap or overlap gets through, at either end of any period around a boundary.
+  claim if result.passed() {
+    every case in @cases {
+      every at: Moment {
+        if traps.is_probed(case.boundary, case.boundary.at, at) {
+          periods.meets_neighbors(at, trials.calendar, period_of)
+        }
+      }
+    }
+  }
+
+  // There's no false alarm.
+  claim result.passed() or any fault: Fault { periods.is_real(fault, period_of) }
+
   @check(trial => periods.find_fault(trial, period_of))
 }
 
@@ -77,6 +95,23 @@ pub fn Plan.check_occurrences<E: Shown>(
   schedule: Schedule = Schedule {},
   next_after: fn(Moment) -> Moment? fails E,
 ) -> Report {
+  // Every boundary is tried just before, at and just after its instant.
+  claim every case in @cases { sampling.was_tried(case.boundary.at) }
+
+  // No occurrence that fails to advance gets through, around a boundary or at the one after.
+  claim if result.passed() {
+    every case in @cases {
+      every at: Moment {
+        if traps.is_probed(case.boundary, case.boundary.at, at) {
+          occurrences.advances_twice(at, trials.calendar, schedule, next_after)
+        }
+      }
+    }
+  }
+
+  // There's no false alarm.
+  claim result.passed() or any fault: Fault { occurrences.is_real(fault, schedule, next_after) }
+
   @check(trial => occurrences.find_fault(trial, schedule, next_after))
 }
 

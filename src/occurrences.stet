@@ -24,6 +24,8 @@ pub fn find_fault<E: Shown>(
     every at in trial.probes { advances_twice(at, trial.window, schedule, next_after) }
   }
 
+  claim every at in trial.probes { sampling.ask_once(at: at) called }
+
   // There's no false alarm.
   claim if result is some(fault) { is_real(fault, schedule, next_after) }
 

@@ -11,6 +11,8 @@ pub fn find_fault<E: Shown>(trial: Trial, period_of: fn(Moment) -> Period fails 
     every at in trial.probes { meets_neighbors(at, trial.window, period_of) }
   }
 
+  claim every at in trial.probes { sampling.ask_once(at: at) called }
+
   // There's no false alarm.
   claim if result is some(fault) { is_real(fault, period_of) }
 

@@ -146,3 +146,8 @@ fn ask_once<T: Owned, E>(at: Moment, ask: fn(Moment) -> T fails E) -> T fails E 
 
   ask(at)
 }
+
+// The user's function has been asked just before an instant, at it and just after it.
+pub spec fn was_tried(at: Moment) -> Bool {
+  ask_once(at: at - 1us) called and ask_once(at: at) called and ask_once(at: at + 1us) called
+}

@@ -96,16 +96,43 @@ table month_trap(month: time.Month, days: time.Day) -> Trap {
 // even if one has 25 hours.
 internal fn Boundary.radius(self) -> Duration { 25h + @width }
 
+// A trial has to ask about these: its center, a microsecond on each side, and each half hour of the
+// days around it.
+pub spec fn is_probed(boundary: Boundary, center: Moment, at: Moment) -> Bool {
+  distance = (at - center).abs()
+  distance <= 1us or (distance <= 25h + boundary.width and distance % 30m == 0s)
+}
+
 const probe_spacing = 30m
 
 // Lists the instants to try, in no particular order. `center` is the boundary's own instant or that
 // of a control, so that both get the same pattern.
 internal fn Boundary.probes(self, center: Moment) -> List<Moment> {
   claim result.has(center - 1us) and result.has(center) and result.has(center + 1us)
+  claim every at: Moment {
+    if is_probed(self, center, at) { result.has(at) }
+  }
 
   steps = @radius() / probe_spacing
   var instants = List<Moment>()
-  for step in -steps..=steps { instants.push(center + probe_spacing * step) }
+  for step in -steps..steps + 1 {
+    invariant every done in -steps..step {
+      instants.get(done + steps) == center + probe_spacing * done
+    }
+
+    invariant instants.size == step + steps or steps < 0
+
+    instants.push(center + probe_spacing * step)
+  }
+
+  prove every at: Moment {
+    step = (at - center) / 30m
+    if is_probed(self, center, at) and (at - center).abs() > 1us {
+      -steps <= step <= steps
+        and at == center + probe_spacing * step
+        and instants.get(step + steps) == at
+    }
+  }
 
   // Repeated local times start a width before the change, and end a width after it.
   instants + around(center - @width) + around(center + @width) + around(center)

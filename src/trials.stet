@@ -38,6 +38,13 @@ pub fn run(cases: [Case], find_fault: fn(Trial) -> Fault?) -> Findings {
     any case in cases { fault_on_control_alone(case, find_fault) == fault }
   }
 
+  // If nothing failed, each case was followed as far as its answers led.
+  claim if result.failures.is_empty() {
+    every case in cases {
+      try_case(case, :far, find_fault) returns _ and try_case(case, :far, find_fault) is none
+    }
+  }
+
   var findings = Findings {}
   for case in cases {
     if try_case(case, :near, find_fault) is some(failure) {
@@ -95,7 +102,7 @@ fn try_control(case: Case, reach: Reach, find_fault: fn(Trial) -> Fault?) -> Con
 }
 
 // A period that runs off either end of the calendar has no neighbor there.
-const calendar = Period {
+pub const calendar = Period {
   start: Moment.from_ms(time.min_millis),
   end: Moment.from_ms(time.max_millis + 1),
 }
@@ -104,6 +111,11 @@ fn trial(boundary: Boundary, center: Moment, reach: Reach) -> Trial {
   claim result.probes.has(center - 1us)
     and result.probes.has(center)
     and result.probes.has(center + 1us)
+  claim every at: Moment {
+    if traps.is_probed(boundary, center, at) { result.probes.has(at) }
+  }
+
+  claim if reach == :far { result.window == calendar }
 
   window = match reach {
     :near => Period { start: center - boundary.radius(), end: center + boundary.radius() + tick }
