@@ -26,8 +26,12 @@ pub RulesError is Shown {
   }
 }
 
-// The changes are in order of time.
 pub type Rules { pub readonly first_offset: Duration, pub readonly changes: List<Change> }
+  claim every j in 0..@changes.size {
+    every i in 0..j { @changes[i].at < @changes[j].at }
+  }
+  claim -26h <= @first_offset <= 26h
+  claim every change in @changes { -26h <= change.offset <= 26h }
 
 // `first_offset` applies before the earliest change. The changes may come in any order.
 pub fn Rules.new(first_offset: Duration, changes: [Change]) -> Rules fails RulesError {
@@ -35,13 +39,33 @@ pub fn Rules.new(first_offset: Duration, changes: [Change]) -> Rules fails Rules
     every change in changes { result.changes.has(change) }
   }
 
+  claim if succeeds {
+    result.first_offset == first_offset and every change in result.changes { changes.has(change) }
+  }
+
+  // Sound rules are never refused.
+  claim if fails {
+    first_offset.abs() > 26h or any a in changes {
+      a.offset.abs() > 26h or any b in changes { a.at == b.at and a.offset != b.offset }
+    }
+  }
+
   if first_offset.abs() > max_offset { fail :offset_too_large(first_offset) }
   if changes.first_where(change => change.offset.abs() > max_offset) is some(change) {
     fail :offset_too_large(change.offset)
   }
 
+  by_time = changes.sorted_by(change => change.at)
   var ordered = List<Change>()
-  for change in changes.sorted_by(change => change.at) {
+  for index, change in by_time {
+    invariant every j in 0..ordered.size {
+      every i in 0..j { ordered[i].at < ordered[j].at }
+    }
+
+    invariant every kept in ordered { index > 0 and kept.at <= by_time[index - 1].at }
+    invariant every kept in ordered { changes.has(kept) }
+    invariant every done in by_time[..index] { ordered.has(done) }
+
     if ordered.last() is some(previous) and previous.at == change.at {
       if previous != change { fail :conflicting_changes(change.at) }
     } else {
@@ -69,6 +93,16 @@ fn zone_offset(source: zone.Zone, at: Moment) -> Duration {
 }
 
 pub fn Rules.offset_at(self, at: Moment) -> Duration {
+  claim -26h <= result <= 26h
+
+  // It's that of the latest change so far, if there has been one.
+  claim if @changes.is_empty() or at < @changes[0].at { result == @first_offset }
+  claim every i, change in @changes {
+    if change.at <= at and (i + 1 == @changes.size or at < @changes[i + 1].at) {
+      result == change.offset
+    }
+  }
+
   count = @count_through(at)
   if count == 0 { @first_offset } else { @changes[count - 1].offset }
 }
@@ -81,9 +115,20 @@ internal fn Rules.time_of_day(self, at: Moment) -> Duration {
 // Returns the first instant at which the local clock shows `wall` or later. For a skipped time,
 // that's the instant of the jump.
 internal fn Rules.first_reaching(self, wall: Moment) -> Moment {
+  claim if is_on_calendar(wall) { @is_first_reaching(wall, result) }
+
   var start = wall - max_offset
   var offset = @offset_at(start)
-  for change in @changes[@count_through(start)..] {
+  skipped = @count_through(start)
+  for index, change in @changes[skipped..] {
+    invariant @count_through(start) == skipped + index and offset == @offset_at(start)
+    invariant start <= wall + 26h
+    invariant if is_on_calendar(wall) {
+      every at: Moment {
+        if at < start { at + @offset_at(at) < wall }
+      }
+    }
+
     if max(start, wall - offset) < change.at { break }
     start = change.at
     offset = change.offset
@@ -92,13 +137,29 @@ internal fn Rules.first_reaching(self, wall: Moment) -> Moment {
   max(start, wall - offset)
 }
 
+pub spec fn Rules.is_first_reaching(self, wall: Moment, first: Moment) -> Bool {
+  first + @offset_at(first) >= wall and every at: Moment {
+    if at < first { at + @offset_at(at) < wall }
+  }
+}
+
+// Arithmetic is exact in the years 0 to 9999, and is clamped only far beyond them.
+pub spec fn is_on_calendar(at: Moment) -> Bool { time.min_millis <= at.ms() <= time.max_millis }
+
 // Whether no change is near enough to a stretch of time to share a day or a local time with it.
 internal fn Rules.is_steady(self, start: Moment, end: Moment) -> Bool {
+  claim if result {
+    every change in @changes { change.at <= start - 52h or change.at > end + 52h }
+  }
+
   max_jump = max_offset * 2
   @count_through(start - max_jump) == @count_through(end + max_jump)
 }
 
 // Counts the changes at or before an instant.
 fn Rules.count_through(self, at: Moment) -> Int {
+  claim 0 <= result <= @changes.size
+  claim every i, change in @changes { (i < result) == (change.at <= at) }
+
   @changes.partition_point(change => change.at <= at)
 }
