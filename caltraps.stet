@@ -58,6 +58,16 @@ pub fn Plan.new(rules: Rules, first_year: Int, last_year: Int) -> Plan fails Inv
     }
   }
 
+  // Every month end has a case, from the year end that opens the span.
+  claim if succeeds {
+    every month: time.YearMonth {
+      if first_year <= month.year <= last_year
+          or (month.year == first_year - 1 and month.month == 12) {
+        result.cases.any(case => case.boundary.is_end_of(month, rules))
+      }
+    }
+  }
+
   if Year.of(first_year) is some(first) and Year.of(last_year) is some(last) and first <= last {
     return Plan { rules, cases: cases.build(rules, Span { first, last }) }
   }

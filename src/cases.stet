@@ -27,6 +27,10 @@ pub fn build(rules: Rules, span: Span) -> List<Case> {
     }
   }
 
+  claim every month: time.YearMonth {
+    if span.has_end_of(month) { result.any(case => case.boundary.is_end_of(month, rules)) }
+  }
+
   traps.boundaries(rules, span)
     .map(boundary => with_controls(rules, boundary))
     .sorted_by(case => case.boundary.at)

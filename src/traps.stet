@@ -73,12 +73,45 @@ fn clock_change(change: Change, before: Duration) -> Boundary {
 // The first is the year end that opens the span. Without it, a fault there would be seen only from
 // the end of January, and blamed on that.
 fn month_ends(rules: Rules, span: Span) -> List<Boundary> {
+  claim every month: time.YearMonth {
+    if span.has_end_of(month) { result.any(boundary => boundary.is_end_of(month, rules)) }
+  }
+
   first = time.YearMonth { year: span.first - 1, month: 12 }
   last = time.YearMonth { year: span.last, month: 12 }
-  first.through(last).map(month => month_end(rules, month.last_day()))
+  months = first.through(last)
+  prove months.size == first.months_until(last) + 1
+  prove every i, month in months { first.months_until(month) == i }
+  prove every month: time.YearMonth {
+    if span.has_end_of(month) { months.get(first.months_until(month)) == month }
+  }
+
+  months.map(month => month_end(rules, month))
 }
 
-fn month_end(rules: Rules, last_day: time.Date) -> Boundary {
+pub spec fn Span.has_end_of(self, month: time.YearMonth) -> Bool {
+  @first <= month.year <= @last or (month.year == @first - 1 and month.month == 12)
+}
+
+// Whether this is where the local clock first leaves a month, and its trap is that month's kind.
+pub spec fn Boundary.is_end_of(self, month: time.YearMonth, rules: Rules) -> Bool {
+  opaque
+  days = time.month_length(month.year, month.month)
+  last_day = time.Date { year: month.year, month: month.month, day: days }
+  rules.is_first_reaching(last_day.start_of_day() + 24h, @at) and match @trap {
+    :leap_day => days == 29 and @width == 24h
+    :short_february => days == 28
+    :short_month => days == 30
+    :month_end => days == 31 and month.month != 12
+    :year_end => month.month == 12
+    :skipped_time | :repeated_time | :same_offset => false
+  }
+}
+
+fn month_end(rules: Rules, month: time.YearMonth) -> Boundary {
+  claim if month.year <= 9998 { result.is_end_of(month, rules) }
+
+  last_day = month.last_day()
   trap = month_trap(last_day.month, last_day.day)
   at = rules.first_reaching(last_day.start_of_day() + 24h)
   Boundary { trap, at, width: if trap == :leap_day { 24h } else { 0s } }
