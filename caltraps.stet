@@ -68,6 +68,11 @@ pub fn Plan.new(rules: Rules, first_year: Int, last_year: Int) -> Plan fails Inv
     }
   }
 
+  // An ordinary day really is ordinary, and matches its trap.
+  claim if succeeds {
+    every case in result.cases { case.has_fair_controls(rules) }
+  }
+
   if Year.of(first_year) is some(first) and Year.of(last_year) is some(last) and first <= last {
     return Plan { rules, cases: cases.build(rules, Span { first, last }) }
   }

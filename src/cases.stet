@@ -1,7 +1,7 @@
 // Matches each boundary with ordinary days, which are its controls.
 
 import time
-import ./rules { Rules, tick }
+import ./rules { Rules, offset_holds, tick }
 import ./traps { Boundary, Span }
 
 // How far a trial follows a function's answers. A near trial stays within a day or so of its
@@ -31,6 +31,8 @@ pub fn build(rules: Rules, span: Span) -> List<Case> {
     if span.has_end_of(month) { result.any(case => case.boundary.is_end_of(month, rules)) }
   }
 
+  claim every case in result { case.has_fair_controls(rules) }
+
   traps.boundaries(rules, span)
     .map(boundary => with_controls(rules, boundary))
     .sorted_by(case => case.boundary.at)
@@ -43,8 +45,29 @@ internal fn Case.control(self, reach: Reach) -> Moment? {
   }
 }
 
+pub spec fn Case.has_fair_controls(self, rules: Rules) -> Bool {
+  (if @near_control is some(center) { is_fair_control(rules, @boundary, center) })
+    and (if @far_control is some(center) { is_fair_control(rules, @boundary, center) })
+}
+
+// A control has its boundary's weekday and local time. The days that are tried around it neither
+// start nor end a month, in a leap year or any other, and no clock changes within two days of them.
+spec fn is_fair_control(rules: Rules, boundary: Boundary, center: Moment) -> Bool {
+  opaque
+  radius = 25h + boundary.width
+  shift = (center + rules.offset_at(center)) - (boundary.at + rules.offset_at(boundary.at - 1us))
+  shift % 168h == 0s
+    and (every change in rules.changes { (change.at - center).abs() > radius + 48h })
+    and every at: Moment {
+      if center - radius <= at <= center + radius {
+        1 < time.date_of(at + rules.offset_at(at)).day < 28
+      }
+    }
+}
+
 fn with_controls(rules: Rules, boundary: Boundary) -> Case {
   claim result.boundary == boundary
+  claim if boundary.width >= 0s { result.has_fair_controls(rules) }
 
   Case {
     boundary,
@@ -66,7 +89,7 @@ fn near_control(rules: Rules, boundary: Boundary) -> Moment? {
   first_control(rules, boundary, 1)
 }
 
-fn first_control(rules: Rules, boundary: Boundary, min_weeks: Int) -> Moment? {
+fn first_control(rules: Rules, boundary: Boundary, min_weeks: Size) -> Moment? {
   for weeks in min_weeks..=max_weeks {
     if control_at(rules, boundary, weeks) is some(control) { return control }
   }
@@ -76,16 +99,49 @@ fn first_control(rules: Rules, boundary: Boundary, min_weeks: Int) -> Moment? {
 
 // Returns the boundary's local time some weeks away, if the days around that are ordinary.
 fn control_at(rules: Rules, boundary: Boundary, weeks: Int) -> Moment? {
-  center = rules.first_reaching(wall_time(rules, boundary) + 24h * 7 * weeks)
-  if is_ordinary(rules, center - boundary.radius(), center + boundary.radius()) {
-    center
-  } else {
-    none
+  proved require -max_weeks <= weeks <= max_weeks
+  claim if result is some(control) and boundary.width >= 0s {
+    is_fair_control(rules, boundary, control)
   }
+
+  wall = wall_time(rules, boundary) + 24h * 7 * weeks
+  center = rules.first_reaching(wall)
+  if not is_ordinary(rules, center - boundary.radius(), center + boundary.radius()) { return none }
+
+  proof if boundary.width >= 0s {
+    prove 1 < time.date_of(center + rules.offset_at(center)).day < 28
+    inner_day_is_on_calendar(center + rules.offset_at(center))
+    offset_holds(rules, center - 1us, center)
+    prove center - 1us + rules.offset_at(center - 1us) < wall
+    prove center + rules.offset_at(center) == wall
+    prove wall - wall_time(rules, boundary) == 168h * weeks
+  }
+
+  center
 }
 
 // Every month has the days from the 2nd to the 27th, and none of them starts or ends one.
 fn is_ordinary(rules: Rules, start: Moment, end: Moment) -> Bool {
+  claim if result {
+    every change in rules.changes { change.at <= start - 52h or change.at > end + 52h }
+  }
+
+  claim if result {
+    every at: Moment {
+      if start <= at <= end { 1 < time.date_of(at + rules.offset_at(at)).day < 28 }
+    }
+  } by {
+    prove every at: Moment {
+      if start <= at <= end { 1 < time.date_of(at + rules.offset_at(at)).day < 28 }
+    } by {
+      offset = rules.offset_at(at)
+      offset_holds(rules, start, at)
+      offset_holds(rules, at, end)
+      dates_are_in_order(start + offset, at + offset)
+      dates_are_in_order(at + offset, end + offset)
+    }
+  }
+
   first = local_date(rules, start)
   last = local_date(rules, end)
   first.year_month() == last.year_month()
@@ -100,3 +156,26 @@ fn wall_time(rules: Rules, boundary: Boundary) -> Moment {
 }
 
 fn local_date(rules: Rules, at: Moment) -> time.Date { time.date(at + rules.offset_at(at)) }
+
+proof fn dates_are_in_order(earlier: Moment, later: Moment) {
+  require earlier <= later
+
+  a = time.date_of(earlier)
+  b = time.date_of(later)
+  claim a.year < b.year
+    or (a.year == b.year and (a.month < b.month or (a.month == b.month and a.day <= b.day)))
+
+  time.date_round_trip_from_day(day_number(earlier))
+  time.date_round_trip_from_day(day_number(later))
+  time.epoch_day_is_monotonic(b, a)
+}
+
+// An instant off the calendar gets its first or last date.
+proof fn inner_day_is_on_calendar(at: Moment) {
+  require 1 < time.date_of(at).day < 28
+  claim time.min_millis <= at.ms() <= time.max_millis
+}
+
+spec fn day_number(at: Moment) -> Int {
+  (time.epoch_ms(at) - time.min_millis) / 86_400_000 - 719_528
+}

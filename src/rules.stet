@@ -115,7 +115,8 @@ internal fn Rules.time_of_day(self, at: Moment) -> Duration {
 // Returns the first instant at which the local clock shows `wall` or later. For a skipped time,
 // that's the instant of the jump.
 internal fn Rules.first_reaching(self, wall: Moment) -> Moment {
-  claim if is_on_calendar(wall) { @is_first_reaching(wall, result) }
+  claim wall - 26h <= result <= wall + 26h
+  claim if is_mid_range(wall) { @is_first_reaching(wall, result) }
 
   var start = wall - max_offset
   var offset = @offset_at(start)
@@ -123,7 +124,7 @@ internal fn Rules.first_reaching(self, wall: Moment) -> Moment {
   for index, change in @changes[skipped..] {
     invariant @count_through(start) == skipped + index and offset == @offset_at(start)
     invariant start <= wall + 26h
-    invariant if is_on_calendar(wall) {
+    invariant if is_mid_range(wall) {
       every at: Moment {
         if at < start { at + @offset_at(at) < wall }
       }
@@ -143,8 +144,8 @@ pub spec fn Rules.is_first_reaching(self, wall: Moment, first: Moment) -> Bool {
   }
 }
 
-// Arithmetic is exact in the years 0 to 9999, and is clamped only far beyond them.
-pub spec fn is_on_calendar(at: Moment) -> Bool { time.min_millis <= at.ms() <= time.max_millis }
+// Arithmetic on a Moment is clamped at the ends of its range. This takes in the years 0 to 9999.
+spec fn is_mid_range(at: Moment) -> Bool { at.micros().abs() <= 1 << 58 }
 
 // Whether no change is near enough to a stretch of time to share a day or a local time with it.
 internal fn Rules.is_steady(self, start: Moment, end: Moment) -> Bool {
@@ -162,4 +163,9 @@ fn Rules.count_through(self, at: Moment) -> Int {
   claim every i, change in @changes { (i < result) == (change.at <= at) }
 
   @changes.partition_point(change => change.at <= at)
+}
+
+pub proof fn offset_holds(rules: Rules, a: Moment, b: Moment) {
+  require every change in rules.changes { (change.at <= a) == (change.at <= b) }
+  claim rules.offset_at(a) == rules.offset_at(b)
 }

@@ -31,6 +31,8 @@ pub data Boundary { trap: Trap, at: Moment, width: Duration }
 
 // Lists the span's clock changes, and then its month ends.
 pub fn boundaries(rules: Rules, span: Span) -> List<Boundary> {
+  claim every boundary in result { boundary.width >= 0s }
+
   clock_changes(rules, span) + month_ends(rules, span)
 }
 
