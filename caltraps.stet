@@ -131,5 +131,28 @@ pub fn Plan.check_occurrences<E: Shown>(
 }
 
 fn Plan.check(self, find_fault: fn(faults.Trial) -> Fault?) -> Report {
+  // A trap is blamed only if its case's trial found the fault, and its control's found none.
+  claim every group in result.groups {
+    every incident in group.incidents {
+      report.is_fair_blame(group.trap, incident)
+        and every failure in incident.failures { trials.is_genuine(failure, find_fault) }
+    }
+  }
+
+  // What each case finds is in the report.
+  claim every case in @cases {
+    if trials.first_fault(case, find_fault) is some(fault) {
+      any failure: Failure {
+        failure.case == case and failure.fault == fault and result.lists(failure)
+      }
+    }
+  }
+
+  claim every case in @cases {
+    if trials.fault_on_control_alone(case, find_fault) is some(fault) {
+      result.ordinary_faults.has(fault)
+    }
+  }
+
   report.build(@rules, @cases, trials.run(@cases, find_fault))
 }

@@ -4,7 +4,9 @@
 // these give it ones about which a proof knows nothing, except that the same instant gets the same
 // answer.
 
-import ./caltraps { Period, Plan, Report, Schedule }
+import time
+import ./caltraps { Change, Period, Plan, Report, Rules, Schedule }
+import ./src/sampling
 
 pub data Refusal { message: Text }
 
@@ -13,10 +15,27 @@ pub port AnyFunction {
   next_after(at: Moment) pure -> Moment? fails Refusal
 }
 
-pub fn check_any_periods(plan: Plan) -> Report {
-  plan.check_periods(at => AnyFunction.period_of(at))
+// All that a user supplies, apart from the function.
+pub data Setup { first_offset: Duration, changes: List<Change>, first_year: Int, last_year: Int }
+
+fn Setup.plan(self) -> Plan {
+  Plan.new(Rules.new(@first_offset, @changes), @first_year, @last_year)
 }
 
-pub fn check_any_occurrences(plan: Plan, schedule: Schedule) -> Report {
-  plan.check_occurrences(schedule, at => AnyFunction.next_after(at))
+spec fn Setup.was_every_change_tried(self) -> Bool {
+  every change in @changes {
+    if @first_year <= time.date(change.at).year <= @last_year { sampling.was_tried(change.at) }
+  }
+}
+
+pub fn check_any_periods(setup: Setup) -> Report {
+  claim if succeeds { setup.was_every_change_tried() }
+
+  setup.plan().check_periods(at => AnyFunction.period_of(at))
+}
+
+pub fn check_any_occurrences(setup: Setup, schedule: Schedule) -> Report {
+  claim if succeeds { setup.was_every_change_tried() }
+
+  setup.plan().check_occurrences(schedule, at => AnyFunction.next_after(at))
 }

@@ -24,6 +24,13 @@ pub fn find_fault<E: Shown>(
     every at in trial.probes { advances_twice(at, trial.window, schedule, next_after) }
   }
 
+  // Every answer is judged.
+  claim if result is none {
+    every sampling.ask_once<Moment?>(at, _) returned value {
+      if value is some(next) { next > at }
+    }
+  }
+
   claim every at in trial.probes { sampling.ask_once(at: at) called }
 
   // There's no false alarm.

@@ -11,6 +11,19 @@ pub fn find_fault<E: Shown>(trial: Trial, period_of: fn(Moment) -> Period fails 
     every at in trial.probes { meets_neighbors(at, trial.window, period_of) }
   }
 
+  // Every answer is judged: it holds its instant, and it overlaps no other.
+  claim if result is none {
+    every sampling.ask_once<Period>(at, _) returned a { a.start <= at < a.end }
+  }
+
+  claim if result is none {
+    every sampling.ask_once<Period>(_, _) returned a {
+      every sampling.ask_once<Period>(_, _) returned b {
+        a == b or a.end <= b.start or b.end <= a.start
+      }
+    }
+  }
+
   claim every at in trial.probes { sampling.ask_once(at: at) called }
 
   // There's no false alarm.

@@ -5,7 +5,7 @@ import ./cases { Case }
 import ./faults { Fault }
 import ./rules { Rules }
 import ./traps { Trap }
-import ./trials { Findings }
+import ./trials { Failure, Findings }
 import ./wording
 
 // The incidents that one trap is blamed for, and how many of its cases were tried.
@@ -43,11 +43,7 @@ pub fn build(rules: Rules, cases: [Case], findings: Findings) -> Report {
   }
 
   // No failure is left out.
-  claim every failure in findings.failures {
-    result.unexplained.any(incident => incident.failures.has(failure))
-      or result.groups.any(group => group.incidents.any(incident => incident.failures.has(failure)))
-  }
-
+  claim every failure in findings.failures { result.lists(failure) }
   claim result.ordinary_faults == findings.ordinary_faults
 
   incidents = blame.incidents(rules, cases, findings.failures)
@@ -60,7 +56,12 @@ pub fn build(rules: Rules, cases: [Case], findings: Findings) -> Report {
   }
 }
 
-spec fn is_fair_blame(trap: Trap, incident: Incident) -> Bool {
+pub spec fn Report.lists(self, failure: Failure) -> Bool {
+  @unexplained.any(incident => incident.failures.has(failure))
+    or @groups.any(group => group.incidents.any(incident => incident.failures.has(failure)))
+}
+
+pub spec fn is_fair_blame(trap: Trap, incident: Incident) -> Bool {
   incident.cause is some(cause)
     and incident.failures.has(cause)
     and cause.case.boundary.trap == trap
@@ -105,7 +106,13 @@ pub fn Report.passed(self) -> Bool {
 
 // Lists the traps that are blamed. A function that fails every day has none, so ask `passed` to
 // learn whether it's sound.
-pub fn Report.blamed(self) -> List<Trap> { @groups.map(group => group.trap) }
+pub fn Report.blamed(self) -> List<Trap> {
+  claim every trap: Trap {
+    result.has(trap) == any group in @groups { group.trap == trap }
+  }
+
+  @groups.map(group => group.trap)
+}
 
 // It holds the report's text, since a test prints a failure's fields, and a report's would begin
 // with all of the zone's changes.

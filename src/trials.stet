@@ -24,7 +24,7 @@ pub fn run(cases: [Case], find_fault: fn(Trial) -> Fault?) -> Findings {
 
   // Every case is run, and the first fault that it finds is listed.
   claim every case in cases {
-    if (own_fault(case, :near, find_fault) else own_fault(case, :far, find_fault)) is some(fault) {
+    if first_fault(case, find_fault) is some(fault) {
       result.failures.any(failure => failure.case == case and failure.fault == fault)
     }
   }
@@ -66,7 +66,11 @@ spec fn own_fault(case: Case, reach: Reach, find_fault: fn(Trial) -> Fault?) -> 
   find_fault(trial(case.boundary, case.boundary.at, reach))
 }
 
-spec fn fault_on_control_alone(case: Case, find_fault: fn(Trial) -> Fault?) -> Fault? {
+pub spec fn first_fault(case: Case, find_fault: fn(Trial) -> Fault?) -> Fault? {
+  own_fault(case, :near, find_fault) else own_fault(case, :far, find_fault)
+}
+
+pub spec fn fault_on_control_alone(case: Case, find_fault: fn(Trial) -> Fault?) -> Fault? {
   if own_fault(case, :near, find_fault) is none and case.near_control is some(center) {
     find_fault(trial(case.boundary, center, :near))
   } else {
@@ -75,7 +79,7 @@ spec fn fault_on_control_alone(case: Case, find_fault: fn(Trial) -> Fault?) -> F
 }
 
 // Whether a failure records just what its trial and its control's trial found.
-spec fn is_genuine(failure: Failure, find_fault: fn(Trial) -> Fault?) -> Bool {
+pub spec fn is_genuine(failure: Failure, find_fault: fn(Trial) -> Fault?) -> Bool {
   case = failure.case
   control_day = if failure.reach == :near { case.near_control } else { case.far_control }
   own_fault(case, failure.reach, find_fault) == failure.fault and match control_day {
