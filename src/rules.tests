@@ -35,6 +35,22 @@ test "a zone gives its changes" {
   expect rules.changes.filter(change => time.date(change.at).year == 2024) == berlin_2024().changes
 }
 
+test "the rules of every real zone give the offsets that the zone does" {
+  for name in tzdata.names() {
+    place = tzdata.load(name) else panic("tzdata has the zones that it lists")
+    rules = Rules.from_zone(place)
+    for year in [1, 1900, 1945, 1970, 2011, 2038, 2400, 9998] {
+      for month in 1..=12 {
+        start = time.Date { year, month, day: 1 }.start_of_day()
+        change = place.next_change(start) else start
+        for at in [start, change - tick, change] {
+          expect rules.offset_at(at).seconds() == place.offset_at(at).seconds
+        }
+      }
+    }
+  }
+}
+
 type Hour = Int where -26 <= it <= 26
 
 test "a wall time is first reached where a scan finds it" (

@@ -1,0 +1,65 @@
+// Has a sound function slip on just one of its calls. Most of the proofs leave out a function like
+// this, whose answer for an instant isn't always the same.
+
+import caltraps { Change, Period, Plan, Report, Rules }
+import sim
+import ./samples { NoSuchDate }
+
+fn plan() -> Plan {
+  Plan.new(Rules.new(0s, [Change { at: Moment.epoch() + 24h * 100, offset: 1h }]), 1970, 1970)
+}
+
+type Slip = failure | stops_short | overshoots
+
+// Returns the report, and the number of calls.
+fn check_days(slip: Slip, bad_call: Int?) -> (Report, Int) {
+  var calls = 0
+  report = plan().check_periods(at => {
+    (start, end) = (at.round_down(24h), at.round_down(24h) + 24h)
+    is_bad = calls == bad_call
+    calls += 1
+    if not is_bad { return Period { start, end } }
+    match slip {
+      :failure => fail NoSuchDate {}
+      :stops_short => Period { start, end: at }
+      :overshoots => Period { start: start - 1us, end: end + 1us }
+    }
+  })
+
+  (report, calls)
+}
+
+fn check_reminders(slip: Slip, bad_call: Int?) -> (Report, Int) {
+  var calls = 0
+  report = plan().check_occurrences(at => {
+    is_bad = calls == bad_call
+    calls += 1
+    if not is_bad { return at.round_down(24h) + 24h }
+    match slip {
+      :failure => fail NoSuchDate {}
+      :stops_short => at
+      :overshoots => none
+    }
+  })
+
+  (report, calls)
+}
+
+fn fault_count(report: Report) -> Int {
+  incidents = report.groups.flat_map(group => group.incidents) + report.unexplained
+  incidents.sum(incident => incident.failures.size) + report.ordinary_faults.size
+}
+
+test "one bad period is reported once, whichever call gives it" (slip: Slip) {
+  (sound, calls) = check_days(slip, none)
+  (report, _) = check_days(slip, Sim.below(calls))
+  expect sound.passed() and not report.passed()
+  expect fault_count(report) == 1
+}
+
+test "one bad occurrence is reported once, whichever call gives it" (slip: Slip) {
+  (sound, calls) = check_reminders(slip, none)
+  (report, _) = check_reminders(slip, Sim.below(calls))
+  expect sound.passed() and not report.passed()
+  expect fault_count(report) == 1
+}
