@@ -53,7 +53,7 @@ In a test, call `report.ensure_passed()`, which fails with the report's text. `s
 | `plan.check_occurrences(at => …)` | Checks that there is a next occurrence, that it's later, and that it stays the same until it has come. |
 | `plan.check_occurrences(schedule, at => …)` | `Schedule { is_relative: true }` is for "a month from now", whose answer moves. With `Schedule { ends }`, the answer may be none from then on. |
 | `report.passed()`, `report.blamed()` | Say whether all was well, and which traps are blamed. A function can fail with none blamed. |
-| `report.groups`, `.unexplained`, `.ordinary_faults` | Hold the failures by trap, those with no culprit, and those on control days alone. |
+| `report.groups`, `.unexplained`, `.ordinary_faults` | Hold the failures by trap, those with no culprit, and those on control days alone or between trials. |
 
 If your function fails, that's reported as a fault. If it may panic, pass `at => tasks.isolated(() => yours(at))`, and in a test call `sim.allow_panics` first.
 
@@ -63,6 +63,8 @@ If your function fails, that's reported as a fault. If it may panic, pass `at =>
 **A case** asks about a boundary, a microsecond on each side of it, and every half hour of the days around it. It then asks about the period ends or occurrences that it was given: first those nearby, and if all is well, those far off, such as the end of the week.
 
 **Its control** is the same trial at the same local time and weekday, some weeks away, clear of any clock change or month end.
+
+**Between trials.** If all the cases and controls pass, their periods are compared with one another's, which finds, say, daily periods in the middle of a monthly one.
 
 **Blame.** Failures that touch the same days are one incident, with at most one culprit. Of the traps whose controls passed, that's the one that fails most regularly across the span. This is evidence and not certainty, and a span of several years with a leap year gives the best.
 

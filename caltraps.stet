@@ -100,7 +100,14 @@ pub fn Plan.check_periods<E: Shown>(self, period_of: fn(Moment) -> Period fails 
   // There's no false alarm.
   claim result.passed() or any fault: Fault { periods.is_real(fault, period_of) }
 
-  @check(trial => periods.find_fault(trial, period_of))
+  by_trial = @check(trial => periods.find_fault(trial, period_of))
+
+  // Comparing trials that failed would report their faults a second time.
+  if by_trial.passed() and periods.find_fault_between(@cases, period_of) is some(fault) {
+    return report.build(@rules, @cases, trials.Findings { ordinary_faults: [fault] })
+  }
+
+  by_trial
 }
 
 // Checks that `next_after` always gives an occurrence that's strictly later, and keeps to it until

@@ -1,7 +1,9 @@
 // Checks that a function's periods tile time.
 
+import ./cases { Case }
 import ./faults { Fault, Period, Trial }
 import ./sampling
+import ./trials
 
 type Answer = sampling.Answer<Period>
 
@@ -52,6 +54,54 @@ pub fn find_fault<E: Shown>(trial: Trial, period_of: fn(Moment) -> Period fails 
   }
 
   tiling_fault(answers)
+}
+
+// No trial of a case probes further back from its boundary than this.
+const max_look_back = 24h * 31
+
+// Trials that each passed may still have been given periods that overlap one another's. Those are
+// asked for again, and now one probe stands for all the others in its period. The cases have to be
+// in order of time.
+pub fn find_fault_between<E: Shown>(
+  cases: [Case],
+  period_of: fn(Moment) -> Period fails E,
+) -> Fault? {
+  claim if result is some(fault) { is_real(fault, period_of) }
+
+  var answers = List<Answer>()
+  for case in cases {
+    invariant every answer in answers {
+      period_of(answer.at) returns value and value == answer.value
+    }
+
+    for trial in trials.widest(case) {
+      invariant every answer in answers {
+        period_of(answer.at) returns value and value == answer.value
+      }
+
+      given = sampling.gather_sparsely(trial, period_of, edges, Period.has) catch fault {
+        return fault
+      }
+
+      answers.append(given)
+    }
+
+    answers.sort_by(answer => answer.at)
+    if tiling_fault(answers) is some(fault) { return fault }
+    forget_before(edit answers, case.boundary.at - max_look_back)
+  }
+
+  none
+}
+
+// Keeps the memory that a long span takes small. Three periods before the horizon are enough: for a
+// later probe's period and its neighbor to reach past all three, they would have to overlap one.
+fn forget_before(edit answers: List<Answer>, horizon: Moment) {
+  claim every answer in answers { (old answers).has(answer) }
+
+  answers.dedup_by(answer => answer.value)
+  past = answers.partition_point(answer => answer.at < horizon)
+  answers.remove_range(0, max(past - 3, 0))
 }
 
 fn edges(period: Period) -> List<Moment> { [period.start, period.end] }

@@ -64,3 +64,9 @@ test "in a small world, a fault is found exactly when the periods don't tile" {
 
   expect sound == 4
 }
+
+test "three different periods are kept from before the horizon, and all from after it" {
+  var answers = List.filled_by(16, n => Answer { at: us(n * 5), value: tens(us(n * 5)) })
+  forget_before(edit answers, us(60))
+  expect answers.map(answer => answer.value.start) == [us(30), us(40), us(50), us(60), us(70)]
+}

@@ -17,7 +17,7 @@ pub type Report {
   pub readonly groups: List<Group>,
   // Incidents for which no trap can be blamed.
   pub readonly unexplained: List<Incident>,
-  // Faults on control days, where the days around the trap itself were sound.
+  // Faults on control days or between trials, where the days around the traps were sound.
   pub readonly ordinary_faults: List<Fault>,
 }
 

@@ -60,6 +60,30 @@ pub fn gather<T: Owned + Copy + Equal, E: Shown>(
   answers
 }
 
+// Like `gather`, but skips each probe that the last answer `covers`.
+pub fn gather_sparsely<T: Owned + Copy + Equal, E: Shown>(
+  trial: Trial,
+  ask: fn(Moment) -> T fails E,
+  edges: fn(T) -> List<Moment>,
+  covers: fn(T, Moment) -> Bool,
+) -> List<Answer<T>> fails Fault {
+  claim if succeeds {
+    every answer in result { ask(answer.at) returns value and value == answer.value }
+  }
+
+  claim if fails fault { fault.problem is :failed(_) and ask(fault.at) fails }
+
+  var answers = List<Answer<T>>()
+  for at in trial.probes {
+    if answers.last() is some(last) and covers(last.value, at) { continue }
+    answers.append(ask_all([at], ask))
+  }
+
+  answers.append(ask_all(follow_ups(answers, trial.window, edges), ask))
+  answers.sort_by(answer => answer.at)
+  answers
+}
+
 pub spec fn is_answered<T>(answers: [Answer<T>], at: Moment) -> Bool {
   any answer in answers { answer.at == at }
 }

@@ -105,6 +105,13 @@ fn try_control(case: Case, reach: Reach, find_fault: fn(Trial) -> Fault?) -> Con
   }
 }
 
+// These ask all that was asked for a case that passed, since a far trial takes in the near one.
+pub fn widest(case: Case) -> List<Trial> {
+  var found: List<Trial> = [trial(case.boundary, case.boundary.at, :far)]
+  if case.near_control is some(center) { found.push(trial(case.boundary, center, :near)) }
+  found
+}
+
 // A period that runs off either end of the calendar has no neighbor there.
 pub const calendar = Period {
   start: Moment.from_ms(time.min_millis),

@@ -64,7 +64,8 @@ test "a control is an ordinary day that matches its trap" (
       center = control else continue
       expect clocks.is_ordinary(case.boundary, center, 24h)
       expect clocks.time_of_week(center - 1us) == clocks.time_of_week(case.boundary.at - 1us)
-      expect year <= clocks.date(center + 24h * 31).year and clocks.date(center).year <= year + 1
+      expect center - 25h - case.boundary.width >= case.boundary.at - 24h * 31
+      expect clocks.date(center).year <= year + 1
     }
 
     // Their months share neither end.

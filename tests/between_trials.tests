@@ -1,0 +1,59 @@
+// Gives periods that tile around each trap and each control, but overlap from one to another.
+
+import caltraps { Fault, Period, Plan, Rules }
+import ./samples { day, month, place, plan, today }
+
+test "days inside a monthly period are an overlap, though no one trial sees both" {
+  here = place("America/New_York")
+  report = plan(here, 2025, 2025).check_periods(at => {
+    now = today(here, at)
+    if now.month == 3 and 5 <= now.day <= 26 { day(here, at) } else { month(here, at) }
+  })
+
+  expect "{report}" == """
+    Faults were found among 15 cases.
+
+    On ordinary days
+      [2025-03-01T00:00-05:00, 2025-04-01T00:00-04:00) overlaps [2025-03-13T00:00-04:00, 2025-03-14T00:00-04:00)
+    """
+}
+
+test "a period that reaches far back overlaps those that earlier trials were given" {
+  (start, switch, end) = (nth_day(10), nth_day(each(100, 220, 340)), nth_day(500))
+
+  // Its first instant is given it too, or its own trial would find the overlap there.
+  report = utc_1970().check_periods(at => {
+    if at == start or switch <= at < end { Period { start, end } } else { block(at, 1) }
+  })
+
+  expect report.ordinary_faults is [Fault { problem: :overlap(_, _), .. }]
+}
+
+fn utc_1970() -> Plan { Plan.new(Rules.new(0s, []), 1970, 1970) }
+fn nth_day(number: Int) -> Moment { Moment.epoch() + 24h * number }
+
+type Days = Int where 1 <= it <= 200
+type DayOfYear = Int where 0 <= it <= 365
+
+fn block(at: Moment, days: Days) -> Period {
+  start = at.round_down(24h * days)
+  Period { start, end: start + 24h * days }
+}
+
+test "a check passes exactly when no two of the periods that it was given overlap" (
+  usual: Days,
+  start: DayOfYear,
+  length: Days,
+) {
+  odd_days = Period { start: nth_day(start), end: nth_day(start + length) }
+  odd = each(1, 2, 7)
+  var given = Set<Period>()
+  report = utc_1970().check_periods(at => {
+    period = block(at, if odd_days.has(at) { odd } else { usual })
+    given.add(period)
+    period
+  })
+
+  expect report.passed()
+    == given.all(a => given.all(b => a == b or a.end <= b.start or b.end <= a.start))
+}
