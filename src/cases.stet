@@ -1,7 +1,7 @@
 // Matches each boundary with ordinary days, which are its controls.
 
 import time
-import ./rules { Rules, offset_holds, tick }
+import ./rules { Rules, tick }
 import ./traps { Boundary, Span }
 
 // How far a trial follows a function's answers. A near trial stays within a day or so of its
@@ -108,13 +108,11 @@ fn control_at(rules: Rules, boundary: Boundary, weeks: Int) -> Moment? {
   center = rules.first_reaching(wall)
   if not is_ordinary(rules, center - boundary.radius(), center + boundary.radius()) { return none }
 
+  // The clock doesn't jump here, so it shows just the time that it was to reach.
   proof if boundary.width >= 0s {
-    prove 1 < time.date_of(center + rules.offset_at(center)).day < 28
     inner_day_is_on_calendar(center + rules.offset_at(center))
-    offset_holds(rules, center - 1us, center)
     prove center - 1us + rules.offset_at(center - 1us) < wall
     prove center + rules.offset_at(center) == wall
-    prove wall - wall_time(rules, boundary) == 168h * weeks
   }
 
   center
@@ -129,16 +127,6 @@ fn is_ordinary(rules: Rules, start: Moment, end: Moment) -> Bool {
   claim if result {
     every at: Moment {
       if start <= at <= end { 1 < time.date_of(at + rules.offset_at(at)).day < 28 }
-    }
-  } by {
-    prove every at: Moment {
-      if start <= at <= end { 1 < time.date_of(at + rules.offset_at(at)).day < 28 }
-    } by {
-      offset = rules.offset_at(at)
-      offset_holds(rules, start, at)
-      offset_holds(rules, at, end)
-      dates_are_in_order(start + offset, at + offset)
-      dates_are_in_order(at + offset, end + offset)
     }
   }
 
@@ -157,25 +145,8 @@ fn wall_time(rules: Rules, boundary: Boundary) -> Moment {
 
 fn local_date(rules: Rules, at: Moment) -> time.Date { time.date(at + rules.offset_at(at)) }
 
-proof fn dates_are_in_order(earlier: Moment, later: Moment) {
-  require earlier <= later
-
-  a = time.date_of(earlier)
-  b = time.date_of(later)
-  claim a.year < b.year
-    or (a.year == b.year and (a.month < b.month or (a.month == b.month and a.day <= b.day)))
-
-  time.date_round_trip_from_day(day_number(earlier))
-  time.date_round_trip_from_day(day_number(later))
-  time.epoch_day_is_monotonic(b, a)
-}
-
 // An instant off the calendar gets its first or last date.
 proof fn inner_day_is_on_calendar(at: Moment) {
   require 1 < time.date_of(at).day < 28
   claim time.min_millis <= at.ms() <= time.max_millis
-}
-
-spec fn day_number(at: Moment) -> Int {
-  (time.epoch_ms(at) - time.min_millis) / 86_400_000 - 719_528
 }

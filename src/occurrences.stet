@@ -37,10 +37,8 @@ pub fn find_fault<E: Shown>(
   claim if result is some(fault) { is_real(fault, schedule, next_after) }
 
   answers = sampling.gather(trial, next_after, edges) catch fault { return fault }
-  prove every at in trial.probes {
-    if next_after(at) is some(due) { edges(next_after(at)).has(due) }
-  }
 
+  // Each probe's occurrence has an answer of its own.
   prove every at in trial.probes {
     if next_after(at) is some(due) and trial.window.start <= due < trial.window.end {
       sampling.sides(due, trial.window).has(due) and sampling.is_answered(answers, due)

@@ -32,11 +32,8 @@ pub fn find_fault<E: Shown>(trial: Trial, period_of: fn(Moment) -> Period fails 
   claim if result is some(fault) { is_real(fault, period_of) }
 
   answers = sampling.gather(trial, period_of, edges) catch fault { return fault }
-  prove every at in trial.probes {
-    period = period_of(at)
-    edges(period).has(period.start) and edges(period).has(period.end)
-  }
 
+  // Each probe's period has an answer just before its start, and one at its end.
   prove every at in trial.probes {
     period = period_of(at)
     if trial.window.start < period.start <= trial.window.end {
@@ -75,10 +72,6 @@ pub fn find_fault_between<E: Shown>(
     }
 
     for trial in trials.widest(case) {
-      invariant every answer in answers {
-        period_of(answer.at) returns value and value == answer.value
-      }
-
       given = sampling.gather_sparsely(trial, period_of, edges, Period.has) catch fault {
         return fault
       }

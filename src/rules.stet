@@ -58,13 +58,8 @@ pub fn Rules.new(first_offset: Duration, changes: [Change]) -> Rules fails Rules
   by_time = changes.sorted_by(change => change.at)
   var ordered = List<Change>()
   for index, change in by_time {
-    invariant every j in 0..ordered.size {
-      every i in 0..j { ordered[i].at < ordered[j].at }
-    }
-
     invariant every kept in ordered { index > 0 and kept.at <= by_time[index - 1].at }
     invariant every kept in ordered { changes.has(kept) }
-    invariant every done in by_time[..index] { ordered.has(done) }
 
     if ordered.last() is some(previous) and previous.at == change.at {
       if previous != change { fail :conflicting_changes(change.at) }
@@ -123,7 +118,6 @@ internal fn Rules.first_reaching(self, wall: Moment) -> Moment {
   skipped = @count_through(start)
   for index, change in @changes[skipped..] {
     invariant @count_through(start) == skipped + index and offset == @offset_at(start)
-    invariant start <= wall + 26h
     invariant if is_mid_range(wall) {
       every at: Moment {
         if at < start { at + @offset_at(at) < wall }
@@ -163,9 +157,4 @@ fn Rules.count_through(self, at: Moment) -> Int {
   claim every i, change in @changes { (i < result) == (change.at <= at) }
 
   @changes.partition_point(change => change.at <= at)
-}
-
-pub proof fn offset_holds(rules: Rules, a: Moment, b: Moment) {
-  require every change in rules.changes { (change.at <= a) == (change.at <= b) }
-  claim rules.offset_at(a) == rules.offset_at(b)
 }

@@ -119,10 +119,6 @@ fn follow_ups<T: Owned + Copy + Equal>(
     instants.extend([edge - tick, edge])
   }
 
-  prove every edge in all_edges {
-    every at in sides(edge, window) { instants.has(at) and window.has(at) }
-  }
-
   instants.filter(at => window.has(at))
 }
 

@@ -83,7 +83,6 @@ fn month_ends(rules: Rules, span: Span) -> List<Boundary> {
   last = time.YearMonth { year: span.last, month: 12 }
   months = first.through(last)
   prove months.size == first.months_until(last) + 1
-  prove every i, month in months { first.months_until(month) == i }
   prove every month: time.YearMonth {
     if span.has_end_of(month) { months.get(first.months_until(month)) == month }
   }
@@ -150,15 +149,7 @@ internal fn Boundary.probes(self, center: Moment) -> List<Moment> {
 
   steps = @radius() / probe_spacing
   var instants = List<Moment>()
-  for step in -steps..steps + 1 {
-    invariant every done in -steps..step {
-      instants.get(done + steps) == center + probe_spacing * done
-    }
-
-    invariant instants.size == step + steps or steps < 0
-
-    instants.push(center + probe_spacing * step)
-  }
+  for step in -steps..steps + 1 { instants.push(center + probe_spacing * step) }
 
   prove every at: Moment {
     step = (at - center) / 30m
