@@ -147,6 +147,11 @@ internal fn Boundary.probes(self, center: Moment) -> List<Moment> {
     if is_probed(self, center, at) { result.has(at) }
   }
 
+  // They keep to the days that a control is known to have ordinary.
+  claim if @width >= 0s {
+    every at in result { (at - center).abs() <= 25h + @width }
+  }
+
   steps = @radius() / probe_spacing
   var instants = List<Moment>()
   for step in -steps..steps + 1 { instants.push(center + probe_spacing * step) }

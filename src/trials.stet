@@ -127,6 +127,10 @@ fn trial(boundary: Boundary, center: Moment, reach: Reach) -> Trial {
   }
 
   claim if reach == :far { result.window == calendar }
+  claim if reach == :near {
+    result.window.start >= center - (25h + boundary.width)
+      and result.window.end <= center + (25h + boundary.width) + 1us
+  }
 
   window = match reach {
     :near => Period { start: center - boundary.radius(), end: center + boundary.radius() + tick }
