@@ -34,6 +34,11 @@ test "failures on different days are judged separately" {
   expect found == [:skipped_time, :month_end, none]
 }
 
+test "failures are one incident only if the days around them overlap" {
+  expect verdicts([near(28, :skipped_time), near(30, :month_end)]).size == 1
+  expect verdicts([near(27, :skipped_time), near(30, :month_end)]) == [:skipped_time, :month_end]
+}
+
 test "of two traps on one day, the one that passes elsewhere is cleared" {
   failures = [near(30, :skipped_time), near(31, :month_end)]
   expect verdicts(failures, [case_on(90, :month_end)]) == [:skipped_time]

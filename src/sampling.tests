@@ -14,3 +14,15 @@ test "every probe is asked about, even after the function has failed" {
   ) fails Fault { .. }
   expect asked == trial.probes
 }
+
+test "of several failures, the first is reported" {
+  trial = Trial { probes: [us(1), us(2), us(3)], window: period(0, 9) }
+  expect gather(trial, at => if at > us(1) { fail NoSuchDate {} } else { at }, _ => []) fails fault
+    and fault.at == us(2)
+}
+
+test "a sparse gathering skips the probes that an answer covers" {
+  trial = Trial { probes: List.filled_by(7, us), window: period(0, 9) }
+  answers = gather_sparsely(trial, at => at + 3us, _ => [], (end, at) => at < end)
+  expect answers.map(answer => answer.at) == [us(0), us(3), us(6)]
+}

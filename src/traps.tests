@@ -65,3 +65,8 @@ test "a leap day is tried from the day before it to the day after it" {
     )
   )
 }
+
+test "a repeated hour is tried on both sides of where it starts, starts again and ends" {
+  autumn = clock_changes(berlin_2024(), only(2024))[1]
+  expect autumn.probes(autumn.at).has(autumn.at + each(-1h, 0s, 1h) + each(-1us, 0s, 1us))
+}

@@ -16,7 +16,7 @@ test "a report that passed says so" {
 
 test "a report keeps what's blamed apart from what isn't" {
   report = lost_on(date => date.month == 2 or (date.month, date.day) == (7, 15))
-  expect report.ensure_passed() fails CheckFailed { .. }
+  expect report.ensure_passed() fails failure and failure == CheckFailed { report: "{report}" }
   expect "{report}" == """
     Faults were found among 13 cases.
 
@@ -37,6 +37,10 @@ test "a report keeps what's blamed apart from what isn't" {
 
 test "a long list is cut short, and the rest are counted" {
   expect "{lost_on(_ => true)}".ends_with("failed too\n  and 10 more")
+  expect "{lost_on(date => date.day == 15 and 3 <= date.month <= 5)}".ends_with(
+    "2024-05-15T00:00+00:00"
+  )
+  expect "{lost_on(date => date.day == 15 and 3 <= date.month <= 6)}".ends_with("\n  and 1 more")
 }
 
 test "a report says when a fault is outside the span" {
