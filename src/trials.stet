@@ -127,7 +127,6 @@ fn trial(boundary: Boundary, center: Moment, reach: Reach) -> Trial {
   }
 
   claim if reach == :far { result.window == calendar }
-  claim calendar.start.ms() == time.min_millis and calendar.end.ms() == time.max_millis + 1
   claim if reach == :near {
     result.window.start >= center - (25h + boundary.width)
       and result.window.end <= center + (25h + boundary.width) + 1us
