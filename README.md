@@ -75,17 +75,33 @@ A function's answers can't always settle the cause, so a clock change can still 
 It samples time, and doesn't know what your function is for. Periods that tile at the wrong hour pass, and so does a reminder that consistently fires twice in a repeated hour or leaves out a day.
 
 ## What's proved
-- A plan has a case for every supplied change whose UTC year is in the span, and a trial's instants include those just before, at and just after its center. That your function is then called with them is only tested.
-- The periods that a trial collected pass exactly when each holds its instant and no two different ones overlap. Those on the two sides of an end then meet exactly. Collecting them is only tested.
-- The occurrences that a trial collected pass only if each is later than the instant asked about.
-- A trap is blamed only if one of its cases failed while that case's control passed.
-- Every failure that was found is in the report's fields, and the report passes exactly when nothing was found.
+**The plan**
+- Rules are refused only for an offset over 26 hours or for two offsets at one instant. Otherwise they hold just the changes that you supplied.
+- There's a case for every supplied change whose UTC year is in the span.
+- There's a case of the right kind for every month end in the span, and for the year end that opens it. It's at the instant when the local clock first leaves that month.
+- A control has its trap's weekday and local time. The days that it probes lie from the 2nd to the 27th, and no clock changes within two days of them. A far trial then follows your answers off those days.
 
-The last two start from the recorded results. That every case is run, and that a control is recorded as passed only if its trial found nothing, is proved for the demo's functions and only tested for others.
+**The checks**
+- Your function is asked just before, at and just after each case's instant, even if it fails.
+- If `check_periods` passes, then those instants, and each half hour of the days around them, are in their periods. Each of those periods is met exactly by the one before and the one after, within the years 0 to 9999.
+- If `check_occurrences` passes, then each of those instants has a later occurrence, and so has that occurrence if it's in the years 0 to 9999. There may be none only once the schedule has ended.
+- A trial drops no answer. It passes only if every period that it was given holds its instant and overlaps no other, or if every occurrence is later than the instant asked about.
+- There are no false alarms. A check fails only if your function really does fail, leave an instant out of its period, give overlapping periods, or give an occurrence that's missing, isn't later or moves before it has come.
+
+**The report**
+- Each incident that a trap is blamed for has a cause: a case of that trap whose trial found the listed fault, and whose own control's trial found none.
+- The first fault of each case is in the report's fields, and so is that of a nearby control whose trap's days were sound.
+- The report passes exactly when nothing was found, and `ensure_passed` fails exactly when it doesn't pass.
+
+**Where the proofs stop.** They're about checks that return, so they say nothing if your function panics. They hold for any function that always gives the same answer, or the same failure, for an instant: proved.stet has them proved for an unknown function of that kind. The proofs of what's asked watch one helper, `ask_once`, through which the package makes all its calls.
 
 ## What's only tested
-- Month ends and leap days, against the Gregorian rule for all the years 1 to 9998.
-- That controls are ordinary days which match their traps, for three years of every zone in tzdata.
-- Which trap gets the blame, on familiar bugs in real zones, and that sound functions pass.
+- That a control is found wherever the coming months have a calm day, on generated rules and for three years of every zone in tzdata. The proof would allow a plan with no controls.
+- Each clock change's kind and width, and the cases for changes within three days outside the span, on generated rules.
+- That `Rules.from_zone` gives a zone's offsets, for every zone in tzdata.
+- That an overlap between the periods of different trials is found, on generated periods.
+- That a check fails if an occurrence moves before it has come. This is looked for within each trial, and not between trials.
+- Functions that keep state or use ports: one bad answer is reported whichever call gives it, and so is a panic in isolation.
+- Which of an incident's traps gets the blame, on familiar bugs in real zones.
 - The rule for whole days, and that one February billing bug gets the same blame as in UTC, in generated zones.
 - The report's text.

@@ -101,7 +101,6 @@ fn follow_ups<T: Owned + Copy + Equal>(
 
   var values = answers.map(answer => answer.value)
   values.dedup()
-  prove every answer in answers { values.has(answer.value) }
 
   all_edges = values.flat_map(edges)
   prove every value in values {
