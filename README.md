@@ -86,7 +86,7 @@ It samples time, and doesn't know what your function is for. Periods that tile a
 - If `check_periods` passes, then those instants, and each half hour of the days around them, are in their periods. Each of those periods is met exactly by the one before and the one after, within the years 0 to 9999.
 - If `check_occurrences` passes, then each of those instants has a later occurrence, and so has that occurrence if it's in the years 0 to 9999. There may be none only once the schedule has ended.
 - A trial drops no answer. It passes only if every period that it was given holds its instant and overlaps no other, or if every occurrence is later than the instant asked about.
-- There are no false alarms. A check fails only if your function really does fail, leave an instant out of its period, give overlapping periods, or give an occurrence that's missing, isn't later or moves before it has come.
+- There are no false alarms. For each failed case and each ordinary fault in a report, your function really does fail at that instant, leave it out of its period, give two periods that overlap there, or give an occurrence that's missing, isn't later or moved before it had come.
 
 **The report**
 - Each incident that a trap is blamed for has a cause: a case of that trap whose trial found the listed fault, and whose own control's trial found none.

@@ -97,10 +97,16 @@ pub fn Plan.check_periods<E: Shown>(self, period_of: fn(Moment) -> Period fails 
     }
   }
 
-  // There's no false alarm.
-  claim result.passed() or any fault: Fault { periods.is_real(fault, period_of) }
+  // There's no false alarm: the function really has each fault that's reported.
+  claim every fault in result.ordinary_faults { periods.is_real(fault, period_of) }
+  claim every failure: Failure {
+    if result.lists(failure) { periods.is_real(failure.fault, period_of) }
+  }
 
   by_trial = @check(trial => periods.find_fault(trial, period_of))
+  prove every failure: Failure {
+    if by_trial.lists(failure) { periods.is_real(failure.fault, period_of) }
+  }
 
   // Comparing trials that failed would report their faults a second time.
   if by_trial.passed() and periods.find_fault_between(@cases, period_of) is some(fault) {
@@ -131,8 +137,11 @@ pub fn Plan.check_occurrences<E: Shown>(
     }
   }
 
-  // There's no false alarm.
-  claim result.passed() or any fault: Fault { occurrences.is_real(fault, schedule, next_after) }
+  // There's no false alarm: the function really has each fault that's reported.
+  claim every fault in result.ordinary_faults { occurrences.is_real(fault, schedule, next_after) }
+  claim every failure: Failure {
+    if result.lists(failure) { occurrences.is_real(failure.fault, schedule, next_after) }
+  }
 
   @check(trial => occurrences.find_fault(trial, schedule, next_after))
 }
@@ -144,6 +153,10 @@ fn Plan.check(self, find_fault: fn(faults.Trial) -> Fault?) -> Report {
       report.is_fair_blame(group.trap, incident)
         and every failure in incident.failures { trials.is_genuine(failure, find_fault) }
     }
+  }
+
+  claim every failure: Failure {
+    if result.lists(failure) { trials.is_genuine(failure, find_fault) }
   }
 
   // What each case finds is in the report.
