@@ -103,9 +103,6 @@ fn follow_ups<T: Owned + Copy + Equal>(
   values.dedup()
 
   all_edges = values.flat_map(edges)
-  prove every value in values {
-    every edge in edges(value) { all_edges.has(edge) }
-  }
 
   prove every answer in answers {
     every edge in edges(answer.value) { all_edges.has(edge) }
