@@ -1,0 +1,28 @@
+// Checks that the time which a report calls a gap really has no period.
+
+import caltraps { Fault, Period, Plan, Report, Rules }
+
+fn utc_1970() -> Plan { Plan.new(Rules.new(0s, []), 1970, 1970) }
+
+// Periods that start every `length`, and end `shortfall` too soon.
+fn block(at: Moment, length: Duration, shortfall: Duration = 0s) -> Period {
+  start = at.round_down(length)
+  Period { start, end: start + length - shortfall }
+}
+
+test "the minutes between two probes aren't called a gap" {
+  report = utc_1970().check_periods(at => block(at, 1m, 1s))
+  expect "{report}".lines()[4].replace("1969-12-30T", "").replace("+00:00", "").trim()
+    == "23:00:59 was given [23:00, 23:00:59), which leaves out its end"
+}
+
+test "a day isn't called a gap because its first instant was given the next one" {
+  march = Moment.epoch() + 24h * 59
+  report = utc_1970().check_periods(at => block(if at == march { at + 24h } else { at }, 24h))
+  expect faults(report) == [Fault { at: march, problem: :outside(block(march + 24h, 24h)) }]
+}
+
+fn faults(report: Report) -> List<Fault> {
+  incidents = report.groups.flat_map(group => group.incidents) + report.unexplained
+  incidents.flat_map(incident => incident.failures.map(failure => failure.fault))
+}
