@@ -31,6 +31,13 @@ pub fn find_fault<E: Shown>(trial: Trial, period_of: fn(Moment) -> Period fails 
   // There's no false alarm.
   claim if result is some(fault) { is_real(fault, period_of) }
 
+  // No time is called a gap if the trial was given a period that covers it.
+  claim if result is some(fault) and fault.problem is :gap(a, b) {
+    every sampling.ask_once<Period>(_, _) returned given {
+      given.end <= a.end or b.start <= given.start
+    }
+  }
+
   answers = sampling.gather(trial, period_of, edges) catch fault { return fault }
 
   // Each probe's period has an answer just before its start, and one at its end.
@@ -121,8 +128,13 @@ pub spec fn is_real<E>(fault: Fault, period_of: fn(Moment) -> Period fails E) ->
   at = fault.at
   match fault.problem {
     :failed(_) => period_of(at) fails
-    :outside(_) | :gap(_, _) =>
-      period_of(at) returns period and not (period.start <= at < period.end)
+    :outside(given) =>
+      period_of(at) returns period and period == given and not (given.start <= at < given.end)
+    :gap(a, b) => period_of(at) returns period
+      and not (period.start <= at < period.end)
+      and a.end == at
+      and at < b.start
+      and are_consecutive(a, b, period_of)
     :overlap(a, b) => a != b
       and a.start <= at < a.end
       and b.start <= at < b.end
@@ -134,6 +146,16 @@ pub spec fn is_real<E>(fault: Fault, period_of: fn(Moment) -> Period fails E) ->
 
 spec fn is_given<E>(period: Period, period_of: fn(Moment) -> Period fails E) -> Bool {
   any at: Moment { period_of(at) returns given and given == period }
+}
+
+// The function goes straight from one period to the other, with none between them.
+spec fn are_consecutive<E>(a: Period, b: Period, period_of: fn(Moment) -> Period fails E) -> Bool {
+  any at: Moment {
+    period_of(at - 1us) returns previous
+      and previous == a
+      and period_of(at) returns next
+      and next == b
+  }
 }
 
 fn tiling_fault(answers: [Answer]) -> Fault? {

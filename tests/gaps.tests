@@ -26,3 +26,21 @@ fn faults(report: Report) -> List<Fault> {
   incidents = report.groups.flat_map(group => group.incidents) + report.unexplained
   incidents.flat_map(incident => incident.failures.map(failure => failure.fault))
 }
+
+type Minutes = Int where 1 <= it <= 24 * 60
+type Seconds = Int where 1 <= it < 60
+
+test "a gap is just the time between one period and the next" (
+  length: Minutes,
+  shortfall: Seconds,
+) {
+  found = faults(utc_1970().check_periods(at => block(at, 1m * length, 1s * shortfall)))
+  expect found.size == 13
+  for fault in found {
+    given = block(fault.at, 1m * length, 1s * shortfall)
+    next = block(fault.at + 1s * shortfall, 1m * length, 1s * shortfall)
+
+    // A period that's shorter than the probes' spacing may go unseen.
+    expect fault.problem == :gap(given, next) or (length <= 30 and fault.problem == :outside(given))
+  }
+}
