@@ -2,6 +2,7 @@
 
 import ./cases { Case }
 import ./faults { Fault, Period, Trial }
+import ./rules { tick }
 import ./sampling
 import ./trials
 
@@ -162,6 +163,8 @@ fn tiling_fault(answers: [Answer]) -> Fault? {
   proved require every i in 1..answers.size { answers[i - 1].at <= answers[i].at }
   claim (result is none) == is_tiling(answers)
 
+  claim if result is some(fault) and fault.problem is :gap(a, b) { shows_step(answers, a, b) }
+
   // No gap gets through: the periods on the two sides of an end meet there exactly.
   claim if result is none {
     every a in answers {
@@ -198,17 +201,37 @@ fn overlap(earlier: Period, later: Period) -> Fault? {
   Fault { at: start, problem: :overlap(earlier, later) }
 }
 
-// Describes an instant that isn't in its period. It's a gap if one period ends right there, and the
-// next one that the function gives starts later.
+// Describes an instant that isn't in its period. It's a gap if one period ends right there, the
+// function goes straight on to one that starts later, and no answer covers any time between them.
 fn stray_fault(answers: [Answer], index: Int) -> Fault {
   (at, period) = (answers[index].at, answers[index].value)
-  if index > 0 and answers[index - 1].value.end == at {
-    earlier = answers[index - 1].value
-    next = answers[index..].first_where(answer => answer.value != earlier)
-    if next is some(later) and later.value.start > at {
-      return Fault { at, problem: :gap(earlier, later.value) }
-    }
+  if index > 0
+      and answers[index - 1].value.end == at
+      and successor(answers, index - 1) is some(later)
+      and later.start > at
+      and answers.all(answer => answer.value.end <= at or later.start <= answer.value.start) {
+    return Fault { at, problem: :gap(answers[index - 1].value, later) }
   }
 
   Fault { at, problem: :outside(period) }
+}
+
+// The period that the function gives next after an answer's. It's none if any instant between them
+// wasn't asked about, since other periods may lie there.
+fn successor(answers: [Answer], index: Int) -> Period? {
+  proved require 0 <= index < answers.size
+  claim if result is some(later) { shows_step(answers, answers[index].value, later) }
+
+  for next in index + 1..answers.size {
+    if answers[next].value == answers[index].value { continue }
+    return if answers[next].at - tick == answers[next - 1].at { answers[next].value } else { none }
+  }
+
+  none
+}
+
+spec fn shows_step(answers: [Answer], a: Period, b: Period) -> Bool {
+  any i in 1..answers.size {
+    answers[i - 1].value == a and answers[i].value == b and answers[i].at - 1us == answers[i - 1].at
+  }
 }

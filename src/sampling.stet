@@ -25,7 +25,7 @@ pub fn gather<T: Owned + Copy + Equal, E: Shown>(
     every answer in result { ask(answer.at) returns value and value == answer.value }
   }
 
-  claim if fails fault { ask(fault.at) fails }
+  claim if fails fault { fault.problem is :failed(_) and ask(fault.at) fails }
 
   // There's an answer for each probe, and on both sides of each of its edges.
   claim if succeeds {
@@ -131,7 +131,7 @@ fn ask_all<T: Owned + Equal, E: Shown>(
   ask: fn(Moment) -> T fails E,
 ) -> List<Answer<T>> fails Fault {
   claim every at in instants { ask_once(at: at) called }
-  claim if fails fault { ask(fault.at) fails }
+  claim if fails fault { fault.problem is :failed(_) and ask(fault.at) fails }
   claim if succeeds {
     every ask_once<T>(at, _) returned value { result.has(Answer { at, value }) }
   }
