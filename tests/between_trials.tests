@@ -1,6 +1,6 @@
 // Gives periods that tile around each trap and each control, but overlap from one to another.
 
-import caltraps { Fault, Period, Plan, Rules }
+import caltraps { Change, Fault, Period, Plan, Rules }
 import ./samples { day, month, place, plan, today }
 
 test "days inside a monthly period are an overlap, though no one trial sees both" {
@@ -56,4 +56,11 @@ test "a check passes exactly when no two of the periods that it was given overla
 
   expect report.passed()
     == given.all(a => given.all(b => a == b or a.end <= b.start or b.end <= a.start))
+}
+
+// This runs out of time if each case is compared with all the others in its month, one by one.
+test "a month with 5,000 changes is checked in good time" {
+  changes = List.filled_by(5_000, n => Change { at: nth_day(100) + 61s * n, offset: 1h * (n % 2) })
+  crowded = Plan.new(Rules.new(0s, changes), 1970, 1970)
+  expect crowded.check_periods(at => Period { start: at, end: at + 1us }).passed()
 }
