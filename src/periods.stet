@@ -74,12 +74,12 @@ pub fn find_fault_between<E: Shown>(
   claim if result is some(fault) { is_real(fault, period_of) }
 
   var answers = List<Answer>()
-  for case in cases {
+  for batch in trials.batches(cases) {
     invariant every answer in answers {
       period_of(answer.at) returns value and value == answer.value
     }
 
-    for trial in trials.widest(case) {
+    for trial in batch.flat_map(trials.widest) {
       given = sampling.gather_sparsely(trial, period_of, edges, Period.has) catch fault {
         return fault
       }
@@ -89,7 +89,7 @@ pub fn find_fault_between<E: Shown>(
 
     answers.sort_by(answer => answer.at)
     if tiling_fault(answers) is some(fault) { return fault }
-    forget_before(edit answers, case.boundary.at - max_look_back)
+    forget_before(edit answers, batch[0].boundary.at - max_look_back)
   }
 
   none

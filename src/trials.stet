@@ -112,6 +112,12 @@ pub fn widest(case: Case) -> List<Trial> {
   found
 }
 
+// Trials are compared with one another a month's cases at a time. Doing it after each case would
+// take quadratic time in a month that has many.
+pub fn batches(cases: [Case]) -> List<[Case]> {
+  cases.chunks_by(case => time.date(case.boundary.at).year_month())
+}
+
 // A period that runs off either end of the calendar has no neighbor there.
 pub const calendar = Period {
   start: Moment.from_ms(time.min_millis),

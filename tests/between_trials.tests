@@ -14,7 +14,7 @@ test "days inside a monthly period are an overlap, though no one trial sees both
     Faults were found among 15 cases.
 
     On ordinary days
-      [2025-03-01T00:00-05:00, 2025-04-01T00:00-04:00) overlaps [2025-03-13T00:00-04:00, 2025-03-14T00:00-04:00)
+      [2025-03-01T00:00-05:00, 2025-04-01T00:00-04:00) overlaps [2025-03-07T00:00-05:00, 2025-03-08T00:00-05:00)
     """
 }
 
