@@ -1,4 +1,4 @@
-// Gives periods that tile around each trap and each control, but overlap from one to another.
+// Gives answers that are sound around each trap and each control, but clash from one to another.
 
 import caltraps { Change, Fault, Period, Plan, Rules }
 import ./samples { day, month, place, plan, today }
@@ -27,6 +27,21 @@ test "a period that reaches far back overlaps those that earlier trials were giv
   })
 
   expect report.ordinary_faults is [Fault { problem: :overlap(_, _), .. }]
+}
+
+test "daily reminders inside a monthly one are a move, though no one trial sees both" {
+  here = place("America/New_York")
+  report = plan(here, 2025, 2025).check_occurrences(at => {
+    now = today(here, at)
+    if now.month == 7 and 5 <= now.day <= 26 { day(here, at).end } else { month(here, at).end }
+  })
+
+  expect "{report}" == """
+    Faults were found among 15 cases.
+
+    On ordinary days
+      the next occurrence was 2025-08-01T00:00-04:00, but at 2025-07-13T23:00-04:00 it's 2025-07-14T00:00-04:00
+    """
 }
 
 fn utc_1970() -> Plan { Plan.new(Rules.new(0s, []), 1970, 1970) }
