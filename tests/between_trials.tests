@@ -1,6 +1,6 @@
 // Gives answers that are sound around each trap and each control, but clash from one to another.
 
-import caltraps { Change, Fault, Period, Plan, Rules }
+import caltraps { Change, Fault, Period, Plan, Rules, Schedule }
 import ./samples { day, month, place, plan, today }
 
 test "days inside a monthly period are an overlap, though no one trial sees both" {
@@ -71,6 +71,32 @@ test "a check passes exactly when no two of the periods that it was given overla
 
   expect report.passed()
     == given.all(a => given.all(b => a == b or a.end <= b.start or b.end <= a.start))
+}
+
+test "a check passes exactly when no occurrence that it was given moved or was dropped" (
+  usual: Days,
+  start: DayOfYear,
+  length: Days,
+  odd: Days?,
+) {
+  odd_days = Period { start: nth_day(start), end: nth_day(start + length) }
+  schedule = Schedule { is_relative: each(false, true), ends: nth_day(0) }
+  var given = Map<Moment, Moment?>(), first_promised = Map<Moment, Moment>()
+  report = utc_1970().check_occurrences(schedule, at => {
+    days: Days? = if odd_days.has(at) { odd } else { usual }
+    next = days.map(count => block(at, count).end)
+    given[at] = next
+    if next is some(due) {
+      first_promised[due] = min(at, first_promised.get(due) else at)
+    }
+
+    next
+  })
+
+  is_kept = first_promised.all(
+    (due, since) => given.all((at, next) => not (since <= at < due) or next == due)
+  )
+  expect report.passed() == (schedule.is_relative or is_kept)
 }
 
 // This runs out of time if each case is compared with all the others in its month, one by one.
