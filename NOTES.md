@@ -17,7 +17,7 @@
 - The year end that opens the span is tried, as well as the one that closes it.
 - A function is also asked about instants outside the span. A control may fall up to a month before it or a year after it, and a period's ends are followed anywhere in the years 0 to 9999.
 - An offset more than 26 hours from UTC is refused, and so are two different offsets for one instant. The same change given twice counts once.
-- If every trial of a period function passes, the periods from different trials are compared too. The first overlap among them is listed under ordinary days, and no trap is blamed for it.
+- If every trial passes, the answers from different trials are compared too. The first overlap or moved occurrence among them is listed under ordinary days, and no trap is blamed for it.
 - A case reports only the first fault that it finds.
 - No trap is blamed for an incident in which a case failed near its boundary, and its control failed too or couldn't be found. Nor is one blamed for a far-off fault outside the span.
 - A report's text shows three examples under each heading, and counts the rest.

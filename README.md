@@ -64,7 +64,7 @@ If your function fails, that's reported as a fault. If it may panic, pass `at =>
 
 **Its control** is the same trial at the same local time and weekday, some weeks away, clear of any clock change or month end.
 
-**Between trials.** If all the cases and controls pass, their periods are compared with one another's, which finds, say, daily periods in the middle of a monthly one.
+**Between trials.** If all the cases and controls pass, their answers are compared with one another's, which finds, say, daily periods in the middle of a monthly one, or a monthly reminder that moves in the middle of the month.
 
 **Blame.** Failures that touch the same days are one incident, with at most one culprit. Of the traps whose controls passed, that's the one that fails most regularly across the span. This is evidence and not certainty, and a span of several years with a leap year gives the best.
 
@@ -100,7 +100,7 @@ It samples time, and doesn't know what your function is for. Periods that tile a
 - Each clock change's kind and width, and the cases for changes within three days outside the span, on generated rules.
 - That `Rules.from_zone` gives a zone's offsets, for every zone in tzdata.
 - That an overlap between the periods of different trials is found, on generated periods.
-- That a check fails if an occurrence moves before it has come. This is looked for within each trial, and not between trials.
+- That a check fails if an occurrence moves before it has come, within a trial or between trials, on generated schedules.
 - Functions that keep state or use ports: one bad answer is reported whichever call gives it, and so is a panic in isolation.
 - Which of an incident's traps gets the blame, on familiar bugs in real zones.
 - The rule for whole days, and that one February billing bug gets the same blame as in UTC, in generated zones.

@@ -143,7 +143,13 @@ pub fn Plan.check_occurrences<E: Shown>(
     if result.lists(failure) { occurrences.is_real(failure.fault, schedule, next_after) }
   }
 
-  @check(trial => occurrences.find_fault(trial, schedule, next_after))
+  by_trial = @check(trial => occurrences.find_fault(trial, schedule, next_after))
+  if by_trial.passed()
+      and occurrences.find_fault_between(@cases, schedule, next_after) is some(fault) {
+    return report.build(@rules, @cases, trials.Findings { ordinary_faults: [fault] })
+  }
+
+  by_trial
 }
 
 fn Plan.check(self, find_fault: fn(faults.Trial) -> Fault?) -> Report {

@@ -1,7 +1,9 @@
 // Checks that a function's occurrences advance.
 
+import ./cases { Case }
 import ./faults { Fault, Period, Problem, Trial }
 import ./sampling
+import ./trials
 
 // What a next-occurrence function is meant to do.
 pub data Schedule {
@@ -54,6 +56,50 @@ pub fn find_fault<E: Shown>(
   advance_fault(answers, schedule)
 }
 
+// Trials that each passed may still have been told of different occurrences for the same time.
+// Those are asked for again, and now one probe stands for the others until its occurrence comes.
+// The cases have to be in order of time.
+pub fn find_fault_between<E: Shown>(
+  cases: [Case],
+  schedule: Schedule,
+  next_after: fn(Moment) -> Moment? fails E,
+) -> Fault? {
+  claim if result is some(fault) { is_real(fault, schedule, next_after) }
+
+  if schedule.is_relative { return none }
+
+  var answers = List<Answer>()
+  for batch in trials.batches(cases) {
+    invariant every answer in answers {
+      next_after(answer.at) returns value and value == answer.value
+    }
+
+    for trial in batch.flat_map(trials.widest) {
+      given = sampling.gather_sparsely(trial, next_after, edges, covers) catch fault {
+        return fault
+      }
+
+      answers.append(given)
+    }
+
+    answers.sort_by(answer => answer.at)
+    if advance_fault(answers, schedule) is some(fault) { return fault }
+    forget_before(edit answers, batch[0].boundary.at - trials.max_look_back)
+  }
+
+  none
+}
+
+// Keeps the memory that a long span takes small. The answers agree, so the last one before the
+// horizon holds the only promise that can still be pending there.
+fn forget_before(edit answers: List<Answer>, horizon: Moment) {
+  claim every answer in answers { (old answers).has(answer) }
+
+  answers.dedup()
+  past = answers.partition_point(answer => answer.at < horizon)
+  answers.remove_range(0, max(past - 1, 0))
+}
+
 // The next occurrence is later than the instant, and if it's in the window, the one after that is
 // later still. There may be none only once the schedule has ended.
 pub spec fn advances_twice<E>(
@@ -104,6 +150,10 @@ spec fn is_pending<E>(
 
 fn edges(next: Moment?) -> List<Moment> {
   if next is some(at) { [at] } else { [] }
+}
+
+fn covers(answer: Answer, at: Moment) -> Bool {
+  answer.value is some(due) and answer.at <= at < due
 }
 
 fn advance_fault(answers: [Answer], schedule: Schedule) -> Fault? {

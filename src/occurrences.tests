@@ -55,3 +55,10 @@ test "a function's own failure is a fault" {
 
   expect found == Fault { at: us(10), problem: :failed("no such date") }
 }
+
+test "the last answer from before the horizon is kept, and each later one once" {
+  var answers =
+    List.filled_by(12, n => Answer { at: us(n / 2 * 5), value: next_ten(us(n / 2 * 5)) })
+  forget_before(edit answers, us(15))
+  expect answers.map(answer => answer.at) == [us(10), us(15), us(20), us(25)]
+}

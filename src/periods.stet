@@ -61,9 +61,6 @@ pub fn find_fault<E: Shown>(trial: Trial, period_of: fn(Moment) -> Period fails 
   tiling_fault(answers)
 }
 
-// No trial of a case probes further back from its boundary than this.
-const max_look_back = 24h * 31
-
 // Trials that each passed may still have been given periods that overlap one another's. Those are
 // asked for again, and now one probe stands for all the others in its period. The cases have to be
 // in order of time.
@@ -80,16 +77,14 @@ pub fn find_fault_between<E: Shown>(
     }
 
     for trial in batch.flat_map(trials.widest) {
-      given = sampling.gather_sparsely(trial, period_of, edges, Period.has) catch fault {
-        return fault
-      }
+      given = sampling.gather_sparsely(trial, period_of, edges, covers) catch fault { return fault }
 
       answers.append(given)
     }
 
     answers.sort_by(answer => answer.at)
     if tiling_fault(answers) is some(fault) { return fault }
-    forget_before(edit answers, batch[0].boundary.at - max_look_back)
+    forget_before(edit answers, batch[0].boundary.at - trials.max_look_back)
   }
 
   none
@@ -106,6 +101,7 @@ fn forget_before(edit answers: List<Answer>, horizon: Moment) {
 }
 
 fn edges(period: Period) -> List<Moment> { [period.start, period.end] }
+fn covers(answer: Answer, at: Moment) -> Bool { answer.value.has(at) }
 
 // The instant is in its period, and the periods before and after that meet it exactly, as far as
 // the window shows them.

@@ -82,6 +82,6 @@ test "the horizon takes in a control that's three weeks before its trap" {
   case = cases.build(clocks, Span { first: 2024, last: 2024 })[4]
   expect case.near_control == instant("2024-03-07T22:00:00Z")
   for trial in trials.widest(case) {
-    expect trial.probes.all(at => at >= case.boundary.at - max_look_back)
+    expect trial.probes.all(at => at >= case.boundary.at - trials.max_look_back)
   }
 }

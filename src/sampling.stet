@@ -65,7 +65,7 @@ pub fn gather_sparsely<T: Owned + Copy + Equal, E: Shown>(
   trial: Trial,
   ask: fn(Moment) -> T fails E,
   edges: fn(T) -> List<Moment>,
-  covers: fn(T, Moment) -> Bool,
+  covers: fn(Answer<T>, Moment) -> Bool,
 ) -> List<Answer<T>> fails Fault {
   claim if succeeds {
     every answer in result { ask(answer.at) returns value and value == answer.value }
@@ -75,7 +75,7 @@ pub fn gather_sparsely<T: Owned + Copy + Equal, E: Shown>(
 
   var answers = List<Answer<T>>()
   for at in trial.probes {
-    if answers.last() is some(last) and covers(last.value, at) { continue }
+    if answers.last() is some(last) and covers(last, at) { continue }
     answers.append(ask_all([at], ask))
   }
 

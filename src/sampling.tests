@@ -23,6 +23,6 @@ test "of several failures, the first is reported" {
 
 test "a sparse gathering skips the probes that an answer covers" {
   trial = Trial { probes: List.filled_by(7, us), window: period(0, 9) }
-  answers = gather_sparsely(trial, at => at + 3us, _ => [], (end, at) => at < end)
+  answers = gather_sparsely(trial, at => at + 3us, _ => [], (last, at) => at < last.value)
   expect answers.map(answer => answer.at) == [us(0), us(3), us(6)]
 }

@@ -112,6 +112,9 @@ pub fn widest(case: Case) -> List<Trial> {
   found
 }
 
+// No trial of a case probes further back from its boundary than this.
+pub const max_look_back = 24h * 31
+
 // Trials are compared with one another a month's cases at a time. Doing it after each case would
 // take quadratic time in a month that has many.
 pub fn batches(cases: [Case]) -> List<[Case]> {

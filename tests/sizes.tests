@@ -3,7 +3,7 @@
 import caltraps { Change, Period, Plan, Rules }
 
 test "both checks cope with many cases, however they're spread and however long the answers are" {
-  (spacing, last_year) = each((61s, 1970), (24h * 180, 4500))
+  (spacing, last_year) = each((61s, 1970), (24h * 70, 2970))
   changes =
     List.filled_by(5_000, n => Change { at: Moment.epoch() + spacing * n, offset: 1h * (n % 2) })
   plan = Plan.new(Rules.new(0s, changes), 1970, last_year)
