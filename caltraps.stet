@@ -103,6 +103,15 @@ pub fn Plan.check_periods<E: Shown>(self, period_of: fn(Moment) -> Period fails 
     if result.lists(failure) { periods.is_real(failure.fault, period_of) }
   }
 
+  // A trap is blamed only if the function really works on each of its case's ordinary days.
+  claim every failure: Failure {
+    every at: Moment {
+      if result.blames(failure) and failure.has_control_probe(at) {
+        period_of(at) returns period and period.start <= at < period.end
+      }
+    }
+  }
+
   by_trial = @check(trial => periods.find_fault(trial, period_of))
   prove every failure: Failure {
     if by_trial.lists(failure) { periods.is_real(failure.fault, period_of) }
@@ -141,6 +150,15 @@ pub fn Plan.check_occurrences<E: Shown>(
   claim every fault in result.ordinary_faults { occurrences.is_real(fault, schedule, next_after) }
   claim every failure: Failure {
     if result.lists(failure) { occurrences.is_real(failure.fault, schedule, next_after) }
+  }
+
+  // A trap is blamed only if the function really works on each of its case's ordinary days.
+  claim every failure: Failure {
+    every at: Moment {
+      if result.blames(failure) and failure.has_control_probe(at) {
+        next_after(at) returns value and if value is some(next) { next > at }
+      }
+    }
   }
 
   by_trial = @check(trial => occurrences.find_fault(trial, schedule, next_after))

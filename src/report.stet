@@ -61,6 +61,10 @@ pub spec fn Report.lists(self, failure: Failure) -> Bool {
     or @groups.any(group => group.incidents.any(incident => incident.failures.has(failure)))
 }
 
+pub spec fn Report.blames(self, failure: Failure) -> Bool {
+  @groups.any(group => group.incidents.any(incident => incident.cause == failure))
+}
+
 pub spec fn is_fair_blame(trap: Trap, incident: Incident) -> Bool {
   incident.cause is some(cause)
     and incident.failures.has(cause)

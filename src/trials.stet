@@ -16,6 +16,14 @@ pub data Findings { failures: List<Failure> = [], ordinary_faults: List<Fault> =
 
 pub fn Failure.trap(self) -> Trap { @case.boundary.trap }
 
+// Whether an instant is probed on one of the ordinary days that a failure is compared with.
+pub spec fn Failure.has_control_probe(self, at: Moment) -> Bool {
+  (@case.near_control is some(near) and traps.is_probed(@case.boundary, near, at))
+    or (@reach == :far
+      and @case.far_control is some(far)
+      and traps.is_probed(@case.boundary, far, at))
+}
+
 pub fn run(cases: [Case], find_fault: fn(Trial) -> Fault?) -> Findings {
   // A listed fault is the one that its case's trial found, and the same goes for its control.
   claim every failure in result.failures {
