@@ -12,11 +12,23 @@ fn case_on(number: Int, trap: Trap) -> Case {
 }
 
 fn near(number: Int, trap: Trap, control: Control = :passed) -> Failure {
-  Failure { case: case_on(number, trap), reach: :near, fault: fault_on(number), control }
+  Failure {
+    case: case_on(number, trap),
+    reach: :near,
+    fault: fault_on(number),
+    control,
+    control_reach: :near,
+  }
 }
 
 fn far(number: Int, trap: Trap, fault_day: Int, control: Control = :passed) -> Failure {
-  Failure { case: case_on(number, trap), reach: :far, fault: fault_on(fault_day), control }
+  Failure {
+    case: case_on(number, trap),
+    reach: :far,
+    fault: fault_on(fault_day),
+    control,
+    control_reach: :far,
+  }
 }
 
 fn utc() -> Rules { Rules.new(0s, []) }
@@ -90,7 +102,13 @@ fn days(start: Int, end: Int) -> Period { Period { start: day(start), end: day(e
 // A clock change that would be blamed before a month end on day 59, as it's closer to their fault.
 fn clocks_with(problem: Problem, trap: Trap = :skipped_time, width: Duration = 1h) -> Failure {
   case = Case { ..case_on(86, trap), boundary: Boundary { trap, at: day(86), width } }
-  Failure { case, reach: :near, fault: Fault { at: day(86), problem }, control: :passed }
+  Failure {
+    case,
+    reach: :near,
+    fault: Fault { at: day(86), problem },
+    control: :passed,
+    control_reach: :near,
+  }
 }
 
 fn whole_days() -> Problem { :outside(days(58, 86)) }

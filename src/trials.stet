@@ -8,8 +8,9 @@ import ./traps { Boundary, Trap }
 
 pub type Control = passed | failed(Fault) | missing
 
-// A case that failed, and what came of the same trial on its ordinary day.
-pub data Failure { case: Case, reach: Reach, fault: Fault, control: Control }
+// A case that failed, and what came of the same trial on its ordinary day. `control_reach`
+// says which of the case's controls that was: the far one is tried only if the near one passed.
+pub data Failure { case: Case, reach: Reach, fault: Fault, control: Control, control_reach: Reach }
 
 // `ordinary_faults` were found on control days, though the days around their traps were sound.
 pub data Findings { failures: List<Failure> = [], ordinary_faults: List<Fault> = [] }
@@ -55,16 +56,31 @@ pub fn run(cases: [Case], find_fault: fn(Trial) -> Fault?) -> Findings {
 
   var findings = Findings {}
   for case in cases {
-    if try_case(case, :near, find_fault) is some(failure) {
-      findings.failures.push(failure)
+    near_fault = try_case(case, :near, find_fault)
+    near_control = try_control(case, :near, find_fault)
+    if near_fault is some(fault) {
+      findings.failures.push(Failure {
+        case,
+        reach: :near,
+        fault,
+        control: near_control,
+        control_reach: :near,
+      })
+
       continue
     }
 
-    if try_control(case, :near, find_fault) is :failed(fault) {
-      findings.ordinary_faults.push(fault)
-    }
+    if near_control is :failed(fault) { findings.ordinary_faults.push(fault) }
 
-    if try_case(case, :far, find_fault) is some(failure) { findings.failures.push(failure) }
+    if try_case(case, :far, find_fault) is some(fault) {
+      (control, control_reach) = if near_control is :passed {
+        (try_control(case, :far, find_fault), Reach.far)
+      } else {
+        (near_control, Reach.near)
+      }
+
+      findings.failures.push(Failure { case, reach: :far, fault, control, control_reach })
+    }
   }
 
   findings
@@ -89,19 +105,22 @@ pub spec fn fault_on_control_alone(case: Case, find_fault: fn(Trial) -> Fault?) 
 // Whether a failure records just what its trial and its control's trial found.
 pub spec fn is_genuine(failure: Failure, find_fault: fn(Trial) -> Fault?) -> Bool {
   case = failure.case
-  control_day = if failure.reach == :near { case.near_control } else { case.far_control }
-  own_fault(case, failure.reach, find_fault) == failure.fault and match control_day {
-    none => failure.control is :missing
-    some(center) => match find_fault(trial(case.boundary, center, failure.reach)) {
-      none => failure.control is :passed
-      some(fault) => failure.control == :failed(fault)
-    }
+  is_far_control = failure.reach == :far and control_of(case, :near, find_fault) is :passed
+  own_fault(case, failure.reach, find_fault) == failure.fault
+    and (failure.control_reach == :far) == is_far_control
+    and failure.control == control_of(case, failure.control_reach, find_fault)
+}
+
+spec fn control_of(case: Case, reach: Reach, find_fault: fn(Trial) -> Fault?) -> Control {
+  center = (if reach == :near { case.near_control } else { case.far_control }) else return :missing
+  match find_fault(trial(case.boundary, center, reach)) {
+    none => :passed
+    some(fault) => :failed(fault)
   }
 }
 
-fn try_case(case: Case, reach: Reach, find_fault: fn(Trial) -> Fault?) -> Failure? {
-  fault = try find_fault(trial(case.boundary, case.boundary.at, reach))
-  Failure { case, reach, fault, control: try_control(case, reach, find_fault) }
+fn try_case(case: Case, reach: Reach, find_fault: fn(Trial) -> Fault?) -> Fault? {
+  find_fault(trial(case.boundary, case.boundary.at, reach))
 }
 
 fn try_control(case: Case, reach: Reach, find_fault: fn(Trial) -> Fault?) -> Control {

@@ -19,8 +19,12 @@ test "a sound function has no findings" { expect run([spring()], _ => none) == F
 
 test "a failure says how its control did" {
   (fault, ordinary) = (fault_at("2024-03-31T12:00:00Z"), fault_at("2024-03-17T12:00:00Z"))
-  expect run([spring()], trial => planted(trial, [fault]))
-    == Findings { failures: [Failure { case: spring(), reach: :near, fault, control: :passed }] }
+  expect run([spring()], trial => planted(trial, [fault])) == Findings {
+    failures: [
+      Failure { case: spring(), reach: :near, fault, control: :passed, control_reach: :near },
+    ],
+  }
+
   expect run([spring()], trial => planted(trial, [fault, ordinary])).failures[0].control
     == :failed(ordinary)
 
@@ -36,7 +40,8 @@ test "a far failure is compared with the far control" {
     none
   })
 
-  expect in_spring.failures == [Failure { case: spring(), reach: :far, fault, control: :passed }]
+  expect in_spring.failures
+    == [Failure { case: spring(), reach: :far, fault, control: :passed, control_reach: :far }]
   expect run([spring()], trial => planted(trial, [fault])).failures[0].control == :failed(fault)
 }
 

@@ -37,8 +37,8 @@ fn lead_failure(incident: Incident) -> Failure {
 }
 
 fn control_line(rules: Rules, failure: Failure) -> Text {
-  center =
-    failure.case.control(failure.reach) else return "there's no ordinary day to compare it with"
+  center = failure.case.control(failure.control_reach)
+    else return "there's no ordinary day to compare it with"
   verdict = if failure.control is :passed { "passed" } else { "failed too" }
   "the ordinary case at {instant(rules, center)} {verdict}"
 }
