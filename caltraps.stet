@@ -156,7 +156,7 @@ pub fn Plan.check_occurrences<E: Shown>(
   claim every failure: Failure {
     every at: Moment {
       if result.blames(failure) and failure.has_control_probe(at) {
-        next_after(at) returns value and if value is some(next) { next > at }
+        next_after(at) returns value and value is some(next) and next > at
       }
     }
   }

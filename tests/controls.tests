@@ -24,3 +24,29 @@ test "a weekly reminder that never advances isn't blamed on the last traps befor
   expect not report.passed()
   expect report.blamed() == []
 }
+
+type DayOfYear = Int where 0 <= it <= 365
+
+test "a reminder that's stuck at every occurrence has no trap blamed, whenever it ends" (
+  last_day: DayOfYear,
+) {
+  ends = date(2025, 1, 1).start_of_day() + 24h * last_day
+  spacing = each(1h, 24h, 168h)
+  report = plan(place("UTC"), 2024, 2025).check_occurrences(Schedule { ends }, at => {
+    if at >= ends { none } else { at.round_up(spacing) }
+  })
+
+  expect not report.passed()
+  expect report.blamed() == []
+}
+
+test "a schedule that may end still has its trap blamed, if it goes on through the control" {
+  last = date(2024, 4, 1).start_of_day()
+  schedule = Schedule { ends: each(Moment.epoch(), last) }
+  report = plan(place("UTC"), 2024, 2024).check_occurrences(schedule, at => {
+    if at >= last { return none }
+    if at == date(2024, 2, 29).start_of_day() { at } else { at.round_down(24h) + 24h }
+  })
+
+  expect report.blamed() == [:leap_day]
+}
