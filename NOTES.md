@@ -20,6 +20,7 @@
 - If every trial passes, the answers from different trials are compared too. The first overlap or moved occurrence among them is listed under ordinary days, and no trap is blamed for it.
 - A case reports only the first fault that it finds.
 - A case that fails far off is blamed only if both its near control and its far one passed.
+- A control in which the schedule runs out of occurrences hasn't passed. It counts as one that couldn't be found.
 - No trap is blamed for an incident in which a case failed near its boundary, and its control failed too or couldn't be found. Nor is one blamed for a far-off fault outside the span.
 - A report's text shows three examples under each heading, and counts the rest.
 - A change that keeps the offset counts as a clock change of under 24 hours, in the rule for whole days.

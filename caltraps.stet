@@ -112,7 +112,7 @@ pub fn Plan.check_periods<E: Shown>(self, period_of: fn(Moment) -> Period fails 
     }
   }
 
-  by_trial = @check(trial => periods.find_fault(trial, period_of))
+  by_trial = @check(trial => periods.judge(trial, period_of))
   prove every failure: Failure {
     if by_trial.lists(failure) { periods.is_real(failure.fault, period_of) }
   }
@@ -161,7 +161,7 @@ pub fn Plan.check_occurrences<E: Shown>(
     }
   }
 
-  by_trial = @check(trial => occurrences.find_fault(trial, schedule, next_after))
+  by_trial = @check(trial => occurrences.judge(trial, schedule, next_after))
   if by_trial.passed()
       and occurrences.find_fault_between(@cases, schedule, next_after) is some(fault) {
     return report.build(@rules, @cases, trials.Findings { ordinary_faults: [fault] })
@@ -170,22 +170,28 @@ pub fn Plan.check_occurrences<E: Shown>(
   by_trial
 }
 
-fn Plan.check(self, find_fault: fn(faults.Trial) -> Fault?) -> Report {
+fn Plan.check(self, judge: fn(faults.Trial) -> faults.Outcome) -> Report {
   // A trap is blamed only if its case's trial found the fault, and its control's found none.
   claim every group in result.groups {
     every incident in group.incidents {
       report.is_fair_blame(group.trap, incident)
-        and every failure in incident.failures { trials.is_genuine(failure, find_fault) }
+        and every failure in incident.failures { trials.is_genuine(failure, judge) }
     }
   }
 
   claim every failure: Failure {
-    if result.lists(failure) { trials.is_genuine(failure, find_fault) }
+    if result.lists(failure) { trials.is_genuine(failure, judge) }
+  }
+
+  claim every failure: Failure {
+    every at: Moment {
+      if result.blames(failure) and failure.has_control_probe(at) { trials.is_cleared(at, judge) }
+    }
   }
 
   // What each case finds is in the report.
   claim every case in @cases {
-    if trials.first_fault(case, find_fault) is some(fault) {
+    if trials.first_fault(case, judge) is some(fault) {
       any failure: Failure {
         failure.case == case and failure.fault == fault and result.lists(failure)
       }
@@ -193,10 +199,10 @@ fn Plan.check(self, find_fault: fn(faults.Trial) -> Fault?) -> Report {
   }
 
   claim every case in @cases {
-    if trials.fault_on_control_alone(case, find_fault) is some(fault) {
+    if trials.fault_on_control_alone(case, judge) is some(fault) {
       result.ordinary_faults.has(fault)
     }
   }
 
-  report.build(@rules, @cases, trials.run(@cases, find_fault))
+  report.build(@rules, @cases, trials.run(@cases, judge))
 }

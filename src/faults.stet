@@ -9,6 +9,15 @@ pub fn Period.has(self, at: Moment) -> Bool { @start <= at < @end }
 // those are in the window.
 pub data Trial { probes: List<Moment>, window: Period }
 
+pub type Outcome =
+  | passed
+  | failed(Fault)
+  | ran_out  // Nothing was wrong, but the schedule had no more occurrences to get wrong.
+
+pub fn Outcome.fault(self) -> Fault? {
+  if self is :failed(fault) { fault } else { none }
+}
+
 // `at` is the instant that was asked about, or where a gap or an overlap starts.
 pub data Fault { at: Moment, problem: Problem }
 

@@ -1,7 +1,7 @@
 // Checks that a function's occurrences advance.
 
 import ./cases { Case }
-import ./faults { Fault, Period, Problem, Trial }
+import ./faults { Fault, Outcome, Period, Problem, Trial }
 import ./sampling
 import ./trials
 
@@ -16,18 +16,22 @@ pub data Schedule {
 
 type Answer = sampling.Answer<Moment?>
 
-pub fn find_fault<E: Shown>(
+pub fn judge<E: Shown>(
   trial: Trial,
   schedule: Schedule,
   next_after: fn(Moment) -> Moment? fails E,
-) -> Fault? {
+) -> Outcome {
   // No occurrence that fails to advance gets through, at a probe or at the occurrence after it.
-  claim if result is none {
+  claim if result is not :failed(_) {
     every at in trial.probes { advances_twice(at, trial.window, schedule, next_after) }
   }
 
+  claim if result is :passed {
+    every at in trial.probes { next_after(at) returns value and value is not none }
+  }
+
   // Every answer is judged.
-  claim if result is none {
+  claim if result is not :failed(_) {
     every sampling.ask_once<Moment?>(at, _) returned value {
       if value is some(next) { next > at }
     }
@@ -36,9 +40,9 @@ pub fn find_fault<E: Shown>(
   claim every at in trial.probes { sampling.ask_once(at: at) called }
 
   // There's no false alarm.
-  claim if result is some(fault) { is_real(fault, schedule, next_after) }
+  claim if result is :failed(fault) { is_real(fault, schedule, next_after) }
 
-  answers = sampling.gather(trial, next_after, edges) catch fault { return fault }
+  answers = sampling.gather(trial, next_after, edges) catch fault { return :failed(fault) }
 
   // Each probe's occurrence has an answer of its own.
   prove every at in trial.probes {
@@ -53,7 +57,8 @@ pub fn find_fault<E: Shown>(
     }
   }
 
-  advance_fault(answers, schedule)
+  if advance_fault(answers, schedule) is some(fault) { return :failed(fault) }
+  if answers.any(answer => answer.value is none) { :ran_out } else { :passed }
 }
 
 // Trials that each passed may still have been told of different occurrences for the same time.

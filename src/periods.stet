@@ -1,14 +1,24 @@
 // Checks that a function's periods tile time.
 
 import ./cases { Case }
-import ./faults { Fault, Period, Trial }
+import ./faults { Fault, Outcome, Period, Trial }
 import ./rules { tick }
 import ./sampling
 import ./trials
 
 type Answer = sampling.Answer<Period>
 
-pub fn find_fault<E: Shown>(trial: Trial, period_of: fn(Moment) -> Period fails E) -> Fault? {
+pub fn judge<E: Shown>(trial: Trial, period_of: fn(Moment) -> Period fails E) -> Outcome {
+  claim if result is :passed {
+    every at in trial.probes {
+      period_of(at) returns period and period.start <= at < period.end
+    }
+  }
+
+  if find_fault(trial, period_of) is some(fault) { :failed(fault) } else { :passed }
+}
+
+fn find_fault<E: Shown>(trial: Trial, period_of: fn(Moment) -> Period fails E) -> Fault? {
   // No gap or overlap at either end of a probe's period gets through.
   claim if result is none {
     every at in trial.probes { meets_neighbors(at, trial.window, period_of) }

@@ -2,10 +2,11 @@
 
 import time
 import ./cases { Case, Reach }
-import ./faults { Fault, Period, Trial }
+import ./faults { Fault, Outcome, Period, Trial }
 import ./rules { tick }
 import ./traps { Boundary, Trap }
 
+// It's missing if there's no ordinary day, or if the schedule runs out there.
 pub type Control = passed | failed(Fault) | missing
 
 // A case that failed, and what came of the same trial on its ordinary day. `control_reach`
@@ -25,39 +26,44 @@ pub spec fn Failure.has_control_probe(self, at: Moment) -> Bool {
       and traps.is_probed(@case.boundary, far, at))
 }
 
-pub fn run(cases: [Case], find_fault: fn(Trial) -> Fault?) -> Findings {
+pub fn run(cases: [Case], judge: fn(Trial) -> Outcome) -> Findings {
   // A listed fault is the one that its case's trial found, and the same goes for its control.
+  claim every failure in result.failures { cases.has(failure.case) and is_genuine(failure, judge) }
+
+  // A control is said to have passed only if all of its failure's ordinary days did.
   claim every failure in result.failures {
-    cases.has(failure.case) and is_genuine(failure, find_fault)
+    every at: Moment {
+      if failure.control is :passed and failure.has_control_probe(at) { is_cleared(at, judge) }
+    }
   }
 
   // Every case is run, and the first fault that it finds is listed.
   claim every case in cases {
-    if first_fault(case, find_fault) is some(fault) {
+    if first_fault(case, judge) is some(fault) {
       result.failures.any(failure => failure.case == case and failure.fault == fault)
     }
   }
 
   // The ordinary faults are exactly those that are on a control day alone.
   claim every case in cases {
-    if fault_on_control_alone(case, find_fault) is some(fault) { result.ordinary_faults.has(fault) }
+    if fault_on_control_alone(case, judge) is some(fault) { result.ordinary_faults.has(fault) }
   }
 
   claim every fault in result.ordinary_faults {
-    any case in cases { fault_on_control_alone(case, find_fault) == fault }
+    any case in cases { fault_on_control_alone(case, judge) == fault }
   }
 
   // If nothing failed, each case was followed as far as its answers led.
   claim if result.failures.is_empty() {
     every case in cases {
-      try_case(case, :far, find_fault) returns _ and try_case(case, :far, find_fault) is none
+      try_case(case, :far, judge) returns _ and try_case(case, :far, judge) is none
     }
   }
 
   var findings = Findings {}
   for case in cases {
-    near_fault = try_case(case, :near, find_fault)
-    near_control = try_control(case, :near, find_fault)
+    near_fault = try_case(case, :near, judge)
+    near_control = try_control(case, :near, judge)
     if near_fault is some(fault) {
       findings.failures.push(Failure {
         case,
@@ -72,9 +78,9 @@ pub fn run(cases: [Case], find_fault: fn(Trial) -> Fault?) -> Findings {
 
     if near_control is :failed(fault) { findings.ordinary_faults.push(fault) }
 
-    if try_case(case, :far, find_fault) is some(fault) {
+    if try_case(case, :far, judge) is some(fault) {
       (control, control_reach) = if near_control is :passed {
-        (try_control(case, :far, find_fault), Reach.far)
+        (try_control(case, :far, judge), Reach.far)
       } else {
         (near_control, Reach.near)
       }
@@ -86,49 +92,61 @@ pub fn run(cases: [Case], find_fault: fn(Trial) -> Fault?) -> Findings {
   findings
 }
 
-spec fn own_fault(case: Case, reach: Reach, find_fault: fn(Trial) -> Fault?) -> Fault? {
-  find_fault(trial(case.boundary, case.boundary.at, reach))
+spec fn own_fault(case: Case, reach: Reach, judge: fn(Trial) -> Outcome) -> Fault? {
+  judge(trial(case.boundary, case.boundary.at, reach)).fault()
 }
 
-pub spec fn first_fault(case: Case, find_fault: fn(Trial) -> Fault?) -> Fault? {
-  own_fault(case, :near, find_fault) else own_fault(case, :far, find_fault)
+pub spec fn first_fault(case: Case, judge: fn(Trial) -> Outcome) -> Fault? {
+  own_fault(case, :near, judge) else own_fault(case, :far, judge)
 }
 
-pub spec fn fault_on_control_alone(case: Case, find_fault: fn(Trial) -> Fault?) -> Fault? {
-  if own_fault(case, :near, find_fault) is none and case.near_control is some(center) {
-    find_fault(trial(case.boundary, center, :near))
+pub spec fn fault_on_control_alone(case: Case, judge: fn(Trial) -> Outcome) -> Fault? {
+  if own_fault(case, :near, judge) is none and case.near_control is some(center) {
+    judge(trial(case.boundary, center, :near)).fault()
   } else {
     none
   }
 }
 
-// Whether a failure records just what its trial and its control's trial found.
-pub spec fn is_genuine(failure: Failure, find_fault: fn(Trial) -> Fault?) -> Bool {
-  case = failure.case
-  is_far_control = failure.reach == :far and control_of(case, :near, find_fault) is :passed
-  own_fault(case, failure.reach, find_fault) == failure.fault
-    and (failure.control_reach == :far) == is_far_control
-    and failure.control == control_of(case, failure.control_reach, find_fault)
-}
-
-spec fn control_of(case: Case, reach: Reach, find_fault: fn(Trial) -> Fault?) -> Control {
-  center = (if reach == :near { case.near_control } else { case.far_control }) else return :missing
-  match find_fault(trial(case.boundary, center, reach)) {
-    none => :passed
-    some(fault) => :failed(fault)
+pub spec fn is_cleared(at: Moment, judge: fn(Trial) -> Outcome) -> Bool {
+  any case: Case {
+    any reach: Reach {
+      case.control(reach) is some(center)
+        and traps.is_probed(case.boundary, center, at)
+        and try_control(case, reach, judge) returns _
+        and try_control(case, reach, judge) is :passed
+    }
   }
 }
 
-fn try_case(case: Case, reach: Reach, find_fault: fn(Trial) -> Fault?) -> Fault? {
-  find_fault(trial(case.boundary, case.boundary.at, reach))
+// Whether a failure records just what its trial and its control's trial found.
+pub spec fn is_genuine(failure: Failure, judge: fn(Trial) -> Outcome) -> Bool {
+  case = failure.case
+  is_far_control = failure.reach == :far and control_of(case, :near, judge) is :passed
+  own_fault(case, failure.reach, judge) == failure.fault
+    and (failure.control_reach == :far) == is_far_control
+    and failure.control == control_of(case, failure.control_reach, judge)
 }
 
-fn try_control(case: Case, reach: Reach, find_fault: fn(Trial) -> Fault?) -> Control {
+spec fn control_of(case: Case, reach: Reach, judge: fn(Trial) -> Outcome) -> Control {
+  center = (if reach == :near { case.near_control } else { case.far_control }) else return :missing
+  match judge(trial(case.boundary, center, reach)) {
+    :passed => :passed
+    :failed(fault) => :failed(fault)
+    :ran_out => :missing
+  }
+}
+
+fn try_case(case: Case, reach: Reach, judge: fn(Trial) -> Outcome) -> Fault? {
+  judge(trial(case.boundary, case.boundary.at, reach)).fault()
+}
+
+fn try_control(case: Case, reach: Reach, judge: fn(Trial) -> Outcome) -> Control {
   center = case.control(reach) else return :missing
-  if find_fault(trial(case.boundary, center, reach)) is some(fault) {
-    :failed(fault)
-  } else {
-    :passed
+  match judge(trial(case.boundary, center, reach)) {
+    :passed => :passed
+    :failed(fault) => :failed(fault)
+    :ran_out => :missing
   }
 }
 

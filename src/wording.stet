@@ -39,7 +39,12 @@ fn lead_failure(incident: Incident) -> Failure {
 fn control_line(rules: Rules, failure: Failure) -> Text {
   center = failure.case.control(failure.control_reach)
     else return "there's no ordinary day to compare it with"
-  verdict = if failure.control is :passed { "passed" } else { "failed too" }
+  verdict = match failure.control {
+    :passed => "passed"
+    :failed(_) => "failed too"
+    :missing => "runs past the schedule's end"
+  }
+
   "the ordinary case at {instant(rules, center)} {verdict}"
 }
 

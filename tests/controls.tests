@@ -25,6 +25,15 @@ test "a weekly reminder that never advances isn't blamed on the last traps befor
   expect report.blamed() == []
 }
 
+test "a report says when the schedule has ended by the ordinary day" {
+  ends = date(2025, 1, 5).start_of_day()
+  report = plan(place("UTC"), 2025, 2025).check_occurrences(Schedule { ends }, at => {
+    if at >= ends { none } else { at }
+  })
+
+  expect "{report}".ends_with("case at 2025-01-15T00:00+00:00 runs past the schedule's end")
+}
+
 type DayOfYear = Int where 0 <= it <= 365
 
 test "a reminder that's stuck at every occurrence has no trap blamed, whenever it ends" (
