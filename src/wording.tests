@@ -39,3 +39,7 @@ test "each problem has its words" {
     "the next occurrence was 02:00, but at 01:00 it's 03:00",
   ]
 }
+
+test "an offset's fraction of a second is shown" {
+  expect instant(Rules.new(3600ms, []), us(0)) == "1970-01-01T00:00:03.600+00:00:03.600000"
+}
