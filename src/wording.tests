@@ -43,3 +43,20 @@ test "each problem has its words" {
 test "an offset's fraction of a second is shown" {
   expect instant(Rules.new(3600ms, []), us(0)) == "1970-01-01T00:00:03.600+00:00:03.600000"
 }
+
+type OffsetMicros = Int where -26 * 3_600_000_000 <= it <= 26 * 3_600_000_000
+type MicrosInDay = Int where 0 <= it < 24 * 3_600_000_000
+
+// Reads "01:02", "01:02:03" or "01:02:03.5".
+fn read_clock(text: Str) -> Duration {
+  parts = text.split(':').list()
+  time.parse_duration("{parts[0]}h{parts[1]}m{parts.get(2) else "0"}s")
+    else panic("{text} isn't a time")
+}
+
+test "an instant's text reads back as that very instant" (offset: OffsetMicros, wall: MicrosInDay) {
+  shown = instant(Rules.new(1us * offset, []), us(wall - offset))
+  (clock, ahead) = shown.trim_prefix("1970-01-01T").cut(if offset < 0 { '-' } else { '+' })
+  expect read_clock(clock) == 1us * wall
+  expect ahead is some(text) and read_clock(text) == 1us * offset.abs()
+}
