@@ -86,5 +86,7 @@ fn offset_text(offset: Duration) -> Text {
   seconds = size.seconds() % 60
   text =
     "{if offset < 0s { "-" } else { "+" }}{(size / 1h).zero_pad(2)}:{(size / 1m % 60).zero_pad(2)}"
+  micros = (size % 1s).micros()
+  if micros != 0 { return "{text}:{seconds.zero_pad(2)}.{micros.zero_pad(6)}" }
   if seconds == 0 { text } else { "{text}:{seconds.zero_pad(2)}" }
 }
