@@ -112,6 +112,19 @@ pub fn Plan.check_periods<E: Shown>(self, period_of: fn(Moment) -> Period fails 
     }
   }
 
+  claim every group in result.groups {
+    every incident in group.incidents { report.is_fair_blame(group.trap, incident) }
+  }
+
+  // One failure never hides another case's.
+  claim every case in @cases {
+    result.lists_case(case) or every at: Moment {
+      if traps.is_probed(case.boundary, case.boundary.at, at) {
+        periods.meets_neighbors(at, trials.calendar, period_of)
+      }
+    }
+  }
+
   by_trial = @check(trial => periods.judge(trial, period_of))
   prove every failure: Failure {
     if by_trial.lists(failure) { periods.is_real(failure.fault, period_of) }
@@ -161,6 +174,19 @@ pub fn Plan.check_occurrences<E: Shown>(
     }
   }
 
+  claim every group in result.groups {
+    every incident in group.incidents { report.is_fair_blame(group.trap, incident) }
+  }
+
+  // One failure never hides another case's.
+  claim every case in @cases {
+    result.lists_case(case) or every at: Moment {
+      if traps.is_probed(case.boundary, case.boundary.at, at) {
+        occurrences.advances_twice(at, trials.calendar, schedule, next_after)
+      }
+    }
+  }
+
   by_trial = @check(trial => occurrences.judge(trial, schedule, next_after))
   if by_trial.passed()
       and occurrences.find_fault_between(@cases, schedule, next_after) is some(fault) {
@@ -190,6 +216,7 @@ fn Plan.check(self, judge: fn(faults.Trial) -> faults.Outcome) -> Report {
   }
 
   // What each case finds is in the report.
+  claim every case in @cases { result.lists_case(case) or trials.passes_far(case, judge) }
   claim every case in @cases {
     if trials.first_fault(case, judge) is some(fault) {
       any failure: Failure {

@@ -27,7 +27,9 @@ pub fn judge<E: Shown>(
   }
 
   claim if result is :passed {
-    every at in trial.probes { next_after(at) returns value and value is not none }
+    every at in trial.probes {
+      next_after(at) returns value and value is some(next) and next > at
+    }
   }
 
   // Every answer is judged.

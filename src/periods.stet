@@ -9,11 +9,11 @@ import ./trials
 type Answer = sampling.Answer<Period>
 
 pub fn judge<E: Shown>(trial: Trial, period_of: fn(Moment) -> Period fails E) -> Outcome {
-  claim if result is :passed {
-    every at in trial.probes {
-      period_of(at) returns period and period.start <= at < period.end
-    }
+  claim if result is not :failed(_) {
+    every at in trial.probes { meets_neighbors(at, trial.window, period_of) }
   }
+
+  claim every at in trial.probes { sampling.ask_once(at: at) called }
 
   if find_fault(trial, period_of) is some(fault) { :failed(fault) } else { :passed }
 }

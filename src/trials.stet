@@ -20,6 +20,7 @@ pub fn Failure.trap(self) -> Trap { @case.boundary.trap }
 
 // Whether an instant is probed on one of the ordinary days that a failure is compared with.
 pub spec fn Failure.has_control_probe(self, at: Moment) -> Bool {
+  opaque
   (@case.near_control is some(near) and traps.is_probed(@case.boundary, near, at))
     or (@reach == :far
       and @case.far_control is some(far)
@@ -53,11 +54,9 @@ pub fn run(cases: [Case], judge: fn(Trial) -> Outcome) -> Findings {
     any case in cases { fault_on_control_alone(case, judge) == fault }
   }
 
-  // If nothing failed, each case was followed as far as its answers led.
-  claim if result.failures.is_empty() {
-    every case in cases {
-      try_case(case, :far, judge) returns _ and try_case(case, :far, judge) is none
-    }
+  // Each case that isn't listed was followed as far as its answers led.
+  claim every case in cases {
+    result.failures.any(failure => failure.case == case) or passes_far(case, judge)
   }
 
   var findings = Findings {}
@@ -96,6 +95,10 @@ spec fn own_fault(case: Case, reach: Reach, judge: fn(Trial) -> Outcome) -> Faul
   judge(trial(case.boundary, case.boundary.at, reach)).fault()
 }
 
+pub spec fn passes_far(case: Case, judge: fn(Trial) -> Outcome) -> Bool {
+  try_case(case, :far, judge) returns _ and try_case(case, :far, judge) is none
+}
+
 pub spec fn first_fault(case: Case, judge: fn(Trial) -> Outcome) -> Fault? {
   own_fault(case, :near, judge) else own_fault(case, :far, judge)
 }
@@ -108,6 +111,7 @@ pub spec fn fault_on_control_alone(case: Case, judge: fn(Trial) -> Outcome) -> F
   }
 }
 
+// Whether an instant was probed by a control that passed.
 pub spec fn is_cleared(at: Moment, judge: fn(Trial) -> Outcome) -> Bool {
   any case: Case {
     any reach: Reach {
