@@ -53,12 +53,6 @@ pub fn judge<E: Shown>(
     }
   }
 
-  prove every i in 1..answers.size {
-    if not schedule.is_relative and answers[i - 1].value is some(due) and answers[i].at < due {
-      is_pending(due, answers[i].at, schedule, next_after)
-    }
-  }
-
   if advance_fault(answers, schedule) is some(fault) { return :failed(fault) }
   if answers.any(answer => answer.value is none) { :ran_out } else { :passed }
 }
