@@ -62,11 +62,11 @@ If your function fails, that's reported as a fault. If it may panic, pass `at =>
 
 **A case** asks about a boundary, a microsecond on each side of it, and every half hour of the days around it. It then asks about the period ends or occurrences that it was given: first those nearby, and if all is well, those far off, such as the end of the week.
 
-**Its control** is the same trial at the same local time and weekday, some weeks away, clear of any clock change or month end.
+**Its control** is the same trial at the same local time and weekday, some weeks away, clear of any clock change or month end. A case has a near control, and a far one that's tried if it fails far off. It's then blamed only if both passed. A failure's `control_reach` says which one it shows.
 
 **Between trials.** If all the cases and controls pass, their answers are compared with one another's, which finds, say, daily periods in the middle of a monthly one, or a monthly reminder that moves in the middle of the month.
 
-**Blame.** Failures that touch the same days are one incident, with at most one culprit. Of the traps whose controls passed, that's the one that fails most regularly across the span. This is evidence and not certainty, and a span of several years with a leap year gives the best.
+**Blame.** Failures that touch the same days are one incident, with at most one culprit. Of the traps whose controls passed, that's the one that fails most regularly across the span. This is evidence and not certainty, and a span of several years with a leap year gives the best. A trap that's blamed for only some of its cases may be a bystander, so look at where the fault itself lies.
 
 **Whole days.** A fault is off by whole days if it shows one or two periods, and all their starts and ends have the same local time of day. Suppose that a clock change of under 24 hours would be blamed for such a fault, and a month end of any kind could be blamed for the same incident. If the two traps failed the same share of their cases, with passing controls, the month end is blamed, and the clock change is listed as also failing. This applies only to periods.
 
@@ -87,10 +87,12 @@ It samples time, and doesn't know what your function is for. Periods that tile a
 - If `check_occurrences` passes, then each of those instants has a later occurrence, and so has that occurrence if it's in the years 0 to 9999. There may be none only once the schedule has ended.
 - A trial drops no answer. It passes only if every period that it was given holds its instant and overlaps no other, or if every occurrence is later than the instant asked about.
 - There are no false alarms. For each failed case and each ordinary fault in a report, your function really does fail at that instant, leave it out of its period, give two periods that overlap there, or give an occurrence that's missing, isn't later or moved before it had come.
+- A reported gap lies between two periods that your function gives for consecutive instants.
 
 **The report**
-- Each incident that a trap is blamed for has a cause: a case of that trap whose trial found the listed fault, and whose own control's trial found none.
-- The first fault of each case is in the report's fields, and so is that of a nearby control whose trap's days were sound.
+- Each incident that a trap is blamed for has a cause: a case of that trap whose trial found the listed fault, and whose own control's trial found none. At each half hour of that case's near control, and of its far one if it failed far off, your function really gives a period that holds the instant, or a later occurrence.
+- A case is listed whenever the instants around it break the rules for passing, above, however many other cases fail.
+- The trials' report holds the first fault of each case, and that of a nearby control whose trap's days were sound.
 - The report passes exactly when nothing was found, and `ensure_passed` fails exactly when it doesn't pass.
 
 **Where the proofs stop.** They're about checks that return, so they say nothing if your function panics. They hold for any function that always gives the same answer, or the same failure, for an instant: proved.stet has them proved for an unknown function of that kind. The proofs of what's asked watch one helper, `ask_once`, through which the package makes all its calls.
@@ -104,4 +106,6 @@ It samples time, and doesn't know what your function is for. Periods that tile a
 - Functions that keep state or use ports: one bad answer is reported whichever call gives it, and so is a panic in isolation.
 - Which of an incident's traps gets the blame, on familiar bugs in real zones.
 - The rule for whole days, and that one February billing bug gets the same blame as in UTC, in generated zones.
+- That a check returns the trials' report unchanged if it has any fault.
+- That checks of thousands of cases finish in good time.
 - The report's text.
