@@ -1,24 +1,24 @@
 # Notes
 
 ## Open questions
-- **Should the month end at which a fault lies be blamed before its neighbors?** Monthly periods that give October 30 days are blamed on the end of a 30-day month (UTC, 2025). The ends of September and November both run into the fault, and 2 of 4 is more regular than October's 1 of 6. Preferring the month end at the fault would mend that, but would be wrong when one month's bug shows at another's end. The ranking is left as you settled it.
-- **Should a control have to hold a period's end, or an occurrence, as its case did?** Ten-day periods that all end a second early are blamed on six kinds of trap (New York, 2016 to 2028), since a control that falls inside a period passes. Following such a control's answers further would clear those traps, but would also clear month ends for a monthly period that's wrong at every one.
-- **Should ordinary days be searched as far as traps are?** A week that ends an hour early in the middle of July passes, even if a control was given that week, since its end isn't among the days that are tried. Following those ends, or walking the whole span, would find more and take more calls.
-- **Should trials be compared even when one has failed?** A clash between two trials shows only once the other faults are mended. Comparing them always would show it sooner, but would often list one bug twice.
+None.
 
 ## Rules that must always hold
 1. Every offset change that I supply in the span is tried just before, at and just after its instant.
 2. Every month end in the span is tried, with its leap days, short months and year ends.
-3. If the periods that my function gave have a gap or an overlap, I'm told. If they tile, I get no false alarm.
+3. If the periods that my function gave have a gap or an overlap, I'm told. If they tile, and keep any cadence that I gave, I get no false alarm.
 4. If my next occurrence isn't later than the instant that was asked about, I'm told.
 5. A trap is blamed only when its matching ordinary case passed.
 6. An ordinary day really is ordinary: it has no clock change, month end or leap day.
 7. No failure is left out of the report, even when no trap can be blamed for it.
+8. With a cadence, if an instant is missed or not due in the days around any trap, the check fails.
+9. A function that keeps its cadence gets no false alarm, whatever the zone's rules.
+10. Without a cadence, nothing is reported as missed or not due.
 
 ## Other rules
 - A period is a start and an exclusive end, and not a label, since labels such as "2024-W01" can't show a gap.
 - Month ends go by the local clock's years. A clock change is tried if it's within three days of the span in UTC, so that none is left out by either local or UTC years.
-- It's no fault for a reminder to fire twice in a repeated hour, or not at all in a skipped one. Both advance, and both are right for an hourly job.
+- Without a cadence, it's no fault for a reminder to fire twice in a repeated hour, or not at all in a skipped one. Both advance, and both are right for an hourly job.
 - A span lies within the years 1 to 9998, since cases and controls look past its ends.
 - The year end that opens the span is tried, as well as the one that closes it.
 - A function is also asked about instants outside the span. A control may fall up to a month before it or a year after it, and a period's ends are followed anywhere in the years 0 to 9999.
@@ -30,3 +30,7 @@
 - No trap is blamed for an incident in which a case failed near its boundary, and its control failed too or couldn't be found. Nor is one blamed for a far-off fault outside the span.
 - A report's text shows three examples under each heading, and counts the rest.
 - A change that keeps the offset counts as a clock change of under 24 hours, in the rule for whole days.
+- An answer that passes over several due instants has missed the one that it should have given, which is the nearest to the instant asked about.
+- If an end and a start are both missed or not due at one instant, the answer for the earlier instant is reported.
+- A time that the clock jumps past, but shows after it goes back, isn't a skipped time.
+- A cadence's dates go on past the year 9999 and before the year 0. So a last period that's cut short within 9999 has an end that's not due.
