@@ -4,6 +4,7 @@
 pub module
 
 import time
+import ./src/cadences
 import ./src/cases
 import ./src/blame
 import ./src/faults
@@ -23,6 +24,13 @@ pub type Trap = traps.Trap
 pub type Boundary = traps.Boundary
 pub type Case = cases.Case
 pub type Reach = cases.Reach
+
+pub type Cadence = cadences.Cadence
+pub type CadenceError = cadences.CadenceError
+pub type Weekday = cadences.Weekday
+pub type MissingDay = cadences.MissingDay
+pub type SkippedTime = cadences.SkippedTime
+pub type RepeatedTime = cadences.RepeatedTime
 
 pub type Period = faults.Period
 pub type Schedule = occurrences.Schedule
