@@ -10,7 +10,7 @@ import zone
 pub const tick = 1us
 
 // RFC 8536 keeps a zone's offsets within this. A larger one is most likely in the wrong unit.
-const max_offset = 26h
+pub const max_offset = 26h
 
 // From the instant `at` on, local clocks are `offset` ahead of UTC.
 pub data Change { at: Moment, offset: Duration }
@@ -136,6 +136,15 @@ pub spec fn Rules.is_first_reaching(self, wall: Moment, first: Moment) -> Bool {
   first + @offset_at(first) >= wall and every at: Moment {
     if at < first { at + @offset_at(at) < wall }
   }
+}
+
+// Lists the instants at which the local clock shows `wall`, in no order and perhaps with repeats.
+internal fn Rules.showings(self, wall: Moment) -> List<Moment> {
+  start = wall - max_offset
+  nearby = @changes[@count_through(start)..@count_through(wall + max_offset)]
+  var readings = nearby.map(change => wall - change.offset)
+  readings.push(wall - @offset_at(start))
+  readings.filter(at => at + @offset_at(at) == wall)
 }
 
 // Arithmetic on a Moment is clamped at the ends of its range. This takes in the years 0 to 9999.

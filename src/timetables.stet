@@ -1,0 +1,85 @@
+// Works out the instants at which a cadence is due in a zone.
+//
+// Where clocks jump far, a later date can be due before an earlier one. So every date that could be
+// due in a stretch of time is looked at, and the results are sorted.
+
+import ./cadences { Cadence }
+import ./faults { Period }
+import ./rules { Rules, max_offset, tick }
+
+// A search for a due instant stops here, some 1,000 years past the calendar's end. The edge stands
+// in for one if the clocks skip the time on every date until then, and such times are omitted.
+const horizon = Period {
+  start: Moment.epoch() - 24h * 3_300_000,
+  end: Moment.epoch() + 24h * 3_300_000,
+}
+
+// A search looks through this much time at once.
+const search_step = 24h * 32
+
+pub type Timetable { pub readonly rules: Rules, pub readonly cadence: Cadence }
+
+pub fn Timetable.new(rules: Rules, cadence: Cadence) -> Timetable { Timetable { rules, cadence } }
+
+// Runs from the last due instant at or before `at` to the first one after it.
+pub fn Timetable.period_at(self, at: Moment) -> Period {
+  Period { start: last_through(@rules, @cadence, at), end: first_after(@rules, @cadence, at) }
+}
+
+fn first_after(rules: Rules, cadence: Cadence, at: Moment) -> Moment {
+  var start = at + tick
+  while start < horizon.end {
+    end = min(start + search_step, horizon.end)
+    if due_in(rules, cadence, Period { start, end }).first() is some(due) { return due }
+    start = end
+  }
+
+  horizon.end
+}
+
+fn last_through(rules: Rules, cadence: Cadence, at: Moment) -> Moment {
+  var end = at + tick
+  while end > horizon.start {
+    start = max(end - search_step, horizon.start)
+    if due_in(rules, cadence, Period { start, end }).last() is some(due) { return due }
+    end = start
+  }
+
+  horizon.start
+}
+
+// Lists a stretch's due instants in order of time, each once.
+fn due_in(rules: Rules, cadence: Cadence, stretch: Period) -> List<Moment> {
+  var found = List<Moment>()
+  for day in day_number(stretch.start - max_offset)..day_number(stretch.end + max_offset) + 1 {
+    if cadence.falls_on(day) {
+      found.append(due_for(rules, cadence, Moment.epoch() + 24h * day + cadence.time_of_day))
+    }
+  }
+
+  found.retain(due => stretch.has(due))
+  found.sort()
+  found.dedup()
+  found
+}
+
+fn day_number(wall: Moment) -> Int { wall.micros().floor_div(24h.micros()) }
+
+// Lists the instants that are due for the cadence's time on one date.
+fn due_for(rules: Rules, cadence: Cadence, wall: Moment) -> List<Moment> {
+  shown = rules.showings(wall).sorted()
+  if shown.is_empty() {
+    jump = rules.first_reaching(wall)
+    return match cadence.skipped {
+      :shift => [wall - rules.offset_at(jump - tick)]
+      :jump => [jump]
+      :omit => []
+    }
+  }
+
+  match cadence.repeated {
+    :first => [shown[0]]
+    :last => [shown[shown.size - 1]]
+    :each => shown
+  }
+}
