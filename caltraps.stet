@@ -8,11 +8,13 @@ import ./src/cadences
 import ./src/cases
 import ./src/blame
 import ./src/faults
-import ./src/occurrences
+import ./src/occurrences { Timing }
 import ./src/periods
 import ./src/report
 import ./src/rules
 import ./src/sampling
+import ./src/schedules
+import ./src/timetables { Timetable }
 import ./src/traps { Span, Year }
 import ./src/trials
 
@@ -26,6 +28,7 @@ pub type Case = cases.Case
 pub type Reach = cases.Reach
 
 pub type Cadence = cadences.Cadence
+pub type EndingCadence = cadences.EndingCadence
 pub type CadenceError = cadences.CadenceError
 pub type Weekday = cadences.Weekday
 pub type MissingDay = cadences.MissingDay
@@ -33,7 +36,7 @@ pub type SkippedTime = cadences.SkippedTime
 pub type RepeatedTime = cadences.RepeatedTime
 
 pub type Period = faults.Period
-pub type Schedule = occurrences.Schedule
+pub type Schedule = schedules.Schedule
 
 pub type Report = report.Report
 pub type CheckFailed = report.CheckFailed
@@ -148,9 +151,12 @@ pub fn Plan.check_periods<E: Shown>(self, period_of: fn(Moment) -> Period fails 
 
 // Checks that `next_after` always gives an occurrence that's strictly later, and keeps to it until
 // it has come. If `next_after` fails, that's reported as a fault.
+//
+// `schedule` is a Schedule, a Cadence or `cadence.until(ends)`. With a cadence, each occurrence has
+// to be the first due instant after the instant that was asked about.
 pub fn Plan.check_occurrences<E: Shown>(
   self,
-  schedule: Schedule = Schedule {},
+  schedule: any Timing = Schedule {},
   next_after: fn(Moment) -> Moment? fails E,
 ) -> Report {
   // Every boundary is tried just before, at and just after its instant.
@@ -161,16 +167,21 @@ pub fn Plan.check_occurrences<E: Shown>(
     every case in @cases {
       every at: Moment {
         if traps.is_probed(case.boundary, case.boundary.at, at) {
-          occurrences.advances_twice(at, trials.calendar, schedule, next_after)
+          occurrences.advances_twice(at, trials.calendar, schedule.as_schedule(), next_after)
         }
       }
     }
   }
 
   // There's no false alarm: the function really has each fault that's reported.
-  claim every fault in result.ordinary_faults { occurrences.is_real(fault, schedule, next_after) }
+  claim every fault in result.ordinary_faults {
+    occurrences.is_real(fault, schedule.as_schedule(), next_after)
+  }
+
   claim every failure: Failure {
-    if result.lists(failure) { occurrences.is_real(failure.fault, schedule, next_after) }
+    if result.lists(failure) {
+      occurrences.is_real(failure.fault, schedule.as_schedule(), next_after)
+    }
   }
 
   // A trap is blamed only if the function really works on each of its case's ordinary days.
@@ -190,19 +201,24 @@ pub fn Plan.check_occurrences<E: Shown>(
   claim every case in @cases {
     result.lists_case(case) or every at: Moment {
       if traps.is_probed(case.boundary, case.boundary.at, at) {
-        occurrences.advances_twice(at, trials.calendar, schedule, next_after)
+        occurrences.advances_twice(at, trials.calendar, schedule.as_schedule(), next_after)
       }
     }
   }
 
-  by_trial = @check(trial => occurrences.judge(trial, schedule, next_after))
+  timetable = @timetable(schedule.as_cadence())
+  by_trial =
+    @check(trial => occurrences.judge(trial, schedule.as_schedule(), timetable, next_after))
   if by_trial.passed()
-      and occurrences.find_fault_between(@cases, schedule, next_after) is some(fault) {
+      and occurrences.find_fault_between(@cases, schedule.as_schedule(), next_after)
+        is some(fault) {
     return report.build(@rules, @cases, trials.Findings { ordinary_faults: [fault] })
   }
 
   by_trial
 }
+
+fn Plan.timetable(self, cadence: Cadence?) -> Timetable? { Timetable.new(@rules, try cadence) }
 
 fn Plan.check(self, judge: fn(faults.Trial) -> faults.Outcome) -> Report {
   // A trap is blamed only if its case's trial found the fault, and its control's found none.

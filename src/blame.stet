@@ -133,7 +133,8 @@ fn is_off_by_whole_days(rules: Rules, fault: Fault) -> Bool {
       later.start,
       later.end,
     ]
-    :failed(_) | :no_occurrence | :not_advancing(_) | :changed(_, _) => return false
+    :failed(_) | :no_occurrence | :not_advancing(_) | :changed(_, _) | :missed(_) | :not_due(_) =>
+      return false
   }
 
   edges.all(edge => rules.time_of_day(edge) == rules.time_of_day(edges[0]))

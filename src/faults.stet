@@ -18,7 +18,8 @@ pub fn Outcome.fault(self) -> Fault? {
   if self is :failed(fault) { fault } else { none }
 }
 
-// `at` is the instant that was asked about, or where a gap or an overlap starts.
+// `at` is the instant that was asked about, where a gap or an overlap starts, or the instant that
+// was missed or isn't due.
 pub data Fault { at: Moment, problem: Problem }
 
 pub type Problem =
@@ -27,5 +28,7 @@ pub type Problem =
   | gap(Period, Period)
   | overlap(Period, Period)
   | no_occurrence
-  | not_advancing(Moment)    // This occurrence isn't later than the instant that was asked about.
+  | not_advancing(Moment)  // This occurrence isn't later than the instant that was asked about.
   | changed(Moment, Moment)  // The first was promised and hasn't come yet, but now it's the second.
+  | missed(Moment)  // The instant is due, but the function passed over it and gave this one.
+  | not_due(Moment)  // The function gave the instant, though this one is due, which is further off.

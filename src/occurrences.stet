@@ -1,17 +1,34 @@
-// Checks that a function's occurrences advance.
+// Checks that a function's occurrences advance, and come when they're due.
 
+import ./cadences { Cadence, EndingCadence }
 import ./cases { Case }
 import ./faults { Fault, Outcome, Period, Problem, Trial }
+import ./punctuality
 import ./sampling
+import ./schedules { Schedule }
+import ./timetables { Timetable }
 import ./trials
 
-// What a next-occurrence function is meant to do.
-pub data Schedule {
-  // A relative schedule, such as "a month from now", counts from the instant that it's given. Any
-  // other, such as "daily at 9", has to give the same answer until that occurrence has come.
-  is_relative: Bool = false,
-  // From this instant on, the function may say that there are no more occurrences.
-  ends: Moment? = none,
+// A Schedule, a Cadence or `cadence.until(ends)`. A check takes just one of them, so that a cadence
+// can't be given with a relative schedule.
+pub trait Timing {
+  as_schedule(self) -> Schedule
+  as_cadence(self) -> Cadence?
+}
+
+pub Schedule is Timing {
+  fn as_schedule(self) -> Schedule { self }
+  fn as_cadence(self) -> Cadence? { none }
+}
+
+pub Cadence is Timing {
+  fn as_schedule(self) -> Schedule { Schedule {} }
+  fn as_cadence(self) -> Cadence? { self }
+}
+
+pub EndingCadence is Timing {
+  fn as_schedule(self) -> Schedule { Schedule { ends: @ends } }
+  fn as_cadence(self) -> Cadence? { @cadence }
 }
 
 type Answer = sampling.Answer<Moment?>
@@ -19,6 +36,7 @@ type Answer = sampling.Answer<Moment?>
 pub fn judge<E: Shown>(
   trial: Trial,
   schedule: Schedule,
+  timetable: Timetable? = none,
   next_after: fn(Moment) -> Moment? fails E,
 ) -> Outcome {
   // No occurrence that fails to advance gets through, at a probe or at the occurrence after it.
@@ -54,7 +72,19 @@ pub fn judge<E: Shown>(
   }
 
   if advance_fault(answers, schedule) is some(fault) { return :failed(fault) }
+  if timetable is some(due) and cadence_fault(answers, trial, due) is some(fault) {
+    return :failed(fault)
+  }
+
   if answers.any(answer => answer.value is none) { :ran_out } else { :passed }
+}
+
+fn cadence_fault(answers: [Answer], trial: Trial, timetable: Timetable) -> Fault? {
+  found = answers.filter_map(answer => {
+    punctuality.fault_ahead(try answer.value, timetable.period_at(answer.at).end)
+  })
+
+  punctuality.earliest(timetable.rules, trial, found)
 }
 
 // Trials that each passed may still have been told of different occurrences for the same time.
@@ -133,7 +163,7 @@ pub spec fn is_real<E>(
       and value == next
       and next != due
       and is_pending(due, at, schedule, next_after)
-    :outside(_) | :gap(_, _) | :overlap(_, _) => false
+    :outside(_) | :gap(_, _) | :overlap(_, _) | :missed(_) | :not_due(_) => false
   }
 }
 

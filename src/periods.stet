@@ -147,7 +147,7 @@ pub spec fn is_real<E>(fault: Fault, period_of: fn(Moment) -> Period fails E) ->
       and b.start <= at < b.end
       and is_given(a, period_of)
       and is_given(b, period_of)
-    :no_occurrence | :not_advancing(_) | :changed(_, _) => false
+    :no_occurrence | :not_advancing(_) | :changed(_, _) | :missed(_) | :not_due(_) => false
   }
 }
 

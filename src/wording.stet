@@ -62,6 +62,8 @@ pub fn fault_line(rules: Rules, fault: Fault) -> Text {
     :not_advancing(next) => "the occurrence after {at} is {instant(rules, next)}, which isn't later"
     :changed(due, next) =>
       "the next occurrence was {instant(rules, due)}, but at {at} it's {instant(rules, next)}"
+    :missed(given) => "the function missed {at}, and gave {instant(rules, given)}"
+    :not_due(due) => "the function gave {at}, which isn't due, but {instant(rules, due)} is"
   }
 }
 

@@ -25,6 +25,8 @@ test "each problem has its words" {
     :no_occurrence,
     :not_advancing(one),
     :changed(two, three),
+    :missed(two),
+    :not_due(two),
   ]
 
   lines = problems.map(problem => fault_line(Rules.new(0s, []), Fault { at: one, problem }))
@@ -37,6 +39,8 @@ test "each problem has its words" {
     "there's no occurrence after 01:00",
     "the occurrence after 01:00 is 01:00, which isn't later",
     "the next occurrence was 02:00, but at 01:00 it's 03:00",
+    "the function missed 01:00, and gave 02:00",
+    "the function gave 01:00, which isn't due, but 02:00 is",
   ]
 }
 

@@ -1,6 +1,6 @@
 // Sound date code, for the tests to check and to put bugs in.
 
-import caltraps { Period, Plan, Rules }
+import caltraps { Period, Plan, Report, Rules, Trap }
 import time { Date }
 import tzdata
 import zone { Zone }
@@ -30,4 +30,9 @@ pub fn week(here: Zone, at: Moment) -> Period { days_from(here, today(here, at).
 pub fn month(here: Zone, at: Moment) -> Period {
   first = today(here, at).with_day(1)
   days_from(here, first, time.days_in_month(first.year, first.month))
+}
+
+// Lists each trap that's blamed, with its incidents and its cases.
+pub fn tally(report: Report) -> List<(Trap, Int, Int)> {
+  report.groups.map(group => (group.trap, group.incidents.size, group.tried))
 }

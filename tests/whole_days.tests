@@ -3,7 +3,7 @@
 import caltraps { Period, Report, Trap }
 import time { Date }
 import zone { Offset, Zone }
-import ./samples { NoSuchDate, date, month, place, plan, plus_days, today, week }
+import ./samples { NoSuchDate, date, month, place, plan, plus_days, tally, today, week }
 
 fn plus_months(start: Date, count: Int) -> Date { start.plus_months(count) else fail NoSuchDate {} }
 
@@ -19,11 +19,6 @@ fn billing(billing_day: Int, here: Zone, at: Moment) -> Period {
 fn check_billing(billing_day: Int, zone_name: Str, first: Int, last: Int) -> Report {
   here = place(zone_name)
   plan(here, first, last).check_periods(at => billing(billing_day, here, at))
-}
-
-// Lists each trap that's blamed, with its incidents and its cases.
-fn tally(report: Report) -> List<(Trap, Int, Int)> {
-  report.groups.map(group => (group.trap, group.incidents.size, group.tried))
 }
 
 test "a billing gap is blamed on February, and the clock change beside it also fails" {
