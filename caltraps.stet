@@ -93,7 +93,14 @@ pub fn Plan.new(rules: Rules, first_year: Int, last_year: Int) -> Plan fails Inv
 
 // Checks that each instant is in the period that `period_of` gives it, and that adjacent periods
 // meet with no gap or overlap. If `period_of` fails, that's reported as a fault.
-pub fn Plan.check_periods<E: Shown>(self, period_of: fn(Moment) -> Period fails E) -> Report {
+//
+// With a cadence, each period has to run from the last due instant at or before the instant that
+// was asked about to the first one after it.
+pub fn Plan.check_periods<E: Shown>(
+  self,
+  cadence: Cadence? = none,
+  period_of: fn(Moment) -> Period fails E,
+) -> Report {
   // Every boundary is tried just before, at and just after its instant.
   claim every case in @cases { sampling.was_tried(case.boundary.at) }
 
@@ -136,7 +143,8 @@ pub fn Plan.check_periods<E: Shown>(self, period_of: fn(Moment) -> Period fails 
     }
   }
 
-  by_trial = @check(trial => periods.judge(trial, period_of))
+  timetable = @timetable(cadence)
+  by_trial = @check(trial => periods.judge(trial, timetable, period_of))
   prove every failure: Failure {
     if by_trial.lists(failure) { periods.is_real(failure.fault, period_of) }
   }

@@ -1,24 +1,34 @@
-// Checks that a function's periods tile time.
+// Checks that a function's periods tile time, and start and end when they're due.
 
 import ./cases { Case }
 import ./faults { Fault, Outcome, Period, Trial }
+import ./punctuality
 import ./rules { tick }
 import ./sampling
+import ./timetables { Timetable }
 import ./trials
 
 type Answer = sampling.Answer<Period>
 
-pub fn judge<E: Shown>(trial: Trial, period_of: fn(Moment) -> Period fails E) -> Outcome {
+pub fn judge<E: Shown>(
+  trial: Trial,
+  timetable: Timetable?,
+  period_of: fn(Moment) -> Period fails E,
+) -> Outcome {
   claim if result is not :failed(_) {
     every at in trial.probes { meets_neighbors(at, trial.window, period_of) }
   }
 
   claim every at in trial.probes { sampling.ask_once(at: at) called }
 
-  if find_fault(trial, period_of) is some(fault) { :failed(fault) } else { :passed }
+  if find_fault(trial, timetable, period_of) is some(fault) { :failed(fault) } else { :passed }
 }
 
-fn find_fault<E: Shown>(trial: Trial, period_of: fn(Moment) -> Period fails E) -> Fault? {
+fn find_fault<E: Shown>(
+  trial: Trial,
+  timetable: Timetable? = none,
+  period_of: fn(Moment) -> Period fails E,
+) -> Fault? {
   // No gap or overlap at either end of a probe's period gets through.
   claim if result is none {
     every at in trial.probes { meets_neighbors(at, trial.window, period_of) }
@@ -68,7 +78,19 @@ fn find_fault<E: Shown>(trial: Trial, period_of: fn(Moment) -> Period fails E) -
     }
   }
 
-  tiling_fault(answers)
+  if tiling_fault(answers) is some(fault) { return fault }
+  cadence_fault(answers, trial, try timetable)
+}
+
+fn cadence_fault(answers: [Answer], trial: Trial, timetable: Timetable) -> Fault? {
+  var found = List<Fault>()
+  for answer in answers {
+    (given, due) = (answer.value, timetable.period_at(answer.at))
+    if punctuality.fault_behind(given.start, due.start) is some(fault) { found.push(fault) }
+    if punctuality.fault_ahead(given.end, due.end) is some(fault) { found.push(fault) }
+  }
+
+  punctuality.earliest(timetable.rules, trial, found)
 }
 
 // Trials that each passed may still have been given periods that overlap one another's. Those are

@@ -11,6 +11,13 @@ pub fn fault_ahead(given: Moment, due: Moment) -> Fault? {
   none
 }
 
+// Judges a period's start, which lies at or before the instant that was asked about.
+pub fn fault_behind(given: Moment, due: Moment) -> Fault? {
+  if given < due { return Fault { at: due, problem: :missed(given) } }
+  if given > due { return Fault { at: given, problem: :not_due(due) } }
+  none
+}
+
 // Picks the one of these faults that a trial reports, if it counts any.
 pub fn earliest(rules: Rules, trial: Trial, found: [Fault]) -> Fault? {
   found.filter(fault => is_counted(rules, trial, fault.at)).min_by(fault => fault.at)
