@@ -123,7 +123,8 @@ fn yields_to_month_end(rules: Rules, failure: Failure) -> Bool {
     and is_off_by_whole_days(rules, failure.fault)
 }
 
-// Whether a fault shows periods, and they all start and end at the same local time of day.
+// Whether a fault shows periods that all start and end at the same local time of day, or a given
+// and a due instant that share one.
 fn is_off_by_whole_days(rules: Rules, fault: Fault) -> Bool {
   edges: List<Moment> = match fault.problem {
     :outside(given) => [given.start, given.end]
@@ -133,8 +134,8 @@ fn is_off_by_whole_days(rules: Rules, fault: Fault) -> Bool {
       later.start,
       later.end,
     ]
-    :failed(_) | :no_occurrence | :not_advancing(_) | :changed(_, _) | :missed(_) | :not_due(_) =>
-      return false
+    :missed(other) | :not_due(other) => [fault.at, other]
+    :failed(_) | :no_occurrence | :not_advancing(_) | :changed(_, _) => return false
   }
 
   edges.all(edge => rules.time_of_day(edge) == rules.time_of_day(edges[0]))

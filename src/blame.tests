@@ -136,6 +136,18 @@ test "a clock change keeps the blame if any start or end is at another time of d
   expect verdicts([far(59, :leap_day, 86), clocks_with(problem)]) == [:skipped_time]
 }
 
+test "an instant that's missed or not due is off by whole days if its local time is right" {
+  for (other, culprit) in [
+    (day(88), Trap.leap_day),
+    (day(84), Trap.leap_day),
+    (day(88) + 1us, Trap.skipped_time),
+  ] {
+    for problem in [Problem.missed(other), :not_due(other)] {
+      expect verdicts([far(59, :leap_day, 86), clocks_with(problem)]) == [culprit]
+    }
+  }
+}
+
 test "a clock change keeps the blame for a fault that shows no period" {
   problem = each(
     Problem.failed("no such date"),

@@ -1,9 +1,9 @@
 // Checks periods against the cadences that they're meant to keep.
 
-import caltraps { Cadence, Fault, Period, Plan, Report, Rules }
+import caltraps { Cadence, Fault, Period, Plan, Report, Rules, Trap }
 import time { Date }
 import zone { Zone }
-import ./samples { date, day, place, plan, plus_days, today, week }
+import ./samples { date, day, place, plan, plus_days, tally, today, week }
 
 // Runs from local midnight on one of the chosen dates to the next.
 fn between(here: Zone, at: Moment, is_start: fn(Date) -> Bool) -> Period {
@@ -11,6 +11,14 @@ fn between(here: Zone, at: Moment, is_start: fn(Date) -> Bool) -> Period {
   while not is_start(first) { first = plus_days(first, -1) }
   while not is_start(next) { next = plus_days(next, 1) }
   Period { start: here.start_of_day(first), end: here.start_of_day(next) }
+}
+
+test "periods from the 30th that pass over February are blamed on it" {
+  here = place("America/New_York")
+  report = plan(here, 2016, 2028)
+    .check_periods(Cadence.monthly(30, 0s), at => between(here, at, start => start.day == 30))
+  expect tally(report) == [(Trap.leap_day, 4, 4), (Trap.short_february, 9, 9)]
+  expect "{report}".contains("also failing here: skipped local time")
 }
 
 test "days that are cut at 01:00 all summer fail, with no trap blamed" {

@@ -161,3 +161,16 @@ test "an occurrence that doesn't advance is reported before an earlier one that 
   // The next case has two that aren't due, and reports the earlier.
   expect report.unexplained[1].failures[0].fault.at == date(2025, 1, 31).start_of_day() + 9h
 }
+
+test "a reminder that stays on February's last day through March isn't blamed on the clocks" {
+  here = place("America/New_York")
+  report = plan(here, 2016, 2028).check_occurrences(Cadence.monthly(30, 9h), at => {
+    next_firing(here, at, day => {
+      chosen = if day.month is 2 | 3 { time.days_in_month(day.year, 2) } else { 30 }
+      if day.day == chosen { whenever_shown(here, local(day, 9, 0)) } else { [] }
+    })
+  })
+
+  expect tally(report) == [(Trap.leap_day, 4, 4), (Trap.short_february, 9, 9)]
+  expect "{report}".contains("also failing here: skipped local time")
+}
