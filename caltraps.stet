@@ -226,7 +226,9 @@ pub fn Plan.check_occurrences<E: Shown>(
   by_trial
 }
 
-fn Plan.timetable(self, cadence: Cadence?) -> Timetable? { Timetable.new(@rules, try cadence) }
+fn Plan.timetable(self, cadence: Cadence?) -> Timetable? {
+  Timetable.new(@rules, try cadence, trials.extent(@cases))
+}
 
 fn Plan.check(self, judge: fn(faults.Trial) -> faults.Outcome) -> Report {
   // A trap is blamed only if its case's trial found the fault, and its control's found none.

@@ -17,13 +17,43 @@ const horizon = Period {
 // A search looks through this much time at once.
 const search_step = 24h * 32
 
-pub type Timetable { pub readonly rules: Rules, pub readonly cadence: Cadence }
+pub type Timetable {
+  pub readonly rules: Rules,
+  pub readonly cadence: Cadence,
+  // The due instants in this stretch are worked out once, along with the nearest on each side.
+  // Searching for each answer would take quadratic time where the clocks change often.
+  stretch: Period,
+  before: Moment,
+  inside: List<Moment>,
+  after: Moment,
+}
 
-pub fn Timetable.new(rules: Rules, cadence: Cadence) -> Timetable { Timetable { rules, cadence } }
+// It can be asked about any instant, but is quickest for those in the stretch.
+pub fn Timetable.new(rules: Rules, cadence: Cadence, stretch: Period) -> Timetable {
+  Timetable {
+    rules,
+    cadence,
+    stretch,
+    before: last_through(rules, cadence, stretch.start - tick),
+    inside: due_in(rules, cadence, stretch),
+    after: first_after(rules, cadence, stretch.end - tick),
+  }
+}
 
 // Runs from the last due instant at or before `at` to the first one after it.
 pub fn Timetable.period_at(self, at: Moment) -> Period {
-  Period { start: last_through(@rules, @cadence, at), end: first_after(@rules, @cadence, at) }
+  if not @stretch.has(at) {
+    return Period {
+      start: last_through(@rules, @cadence, at),
+      end: first_after(@rules, @cadence, at),
+    }
+  }
+
+  next = @inside.partition_point(due => due <= at)
+  Period {
+    start: if next == 0 { @before } else { @inside[next - 1] },
+    end: if next == @inside.size { @after } else { @inside[next] },
+  }
 }
 
 fn first_after(rules: Rules, cadence: Cadence, at: Moment) -> Moment {

@@ -20,7 +20,9 @@ test "a repeated time is due at its first showing, its last or each" {
 }
 
 test "due instants may be eight years apart" {
-  leap_days = Timetable.new(Rules.new(0s, []), Cadence.monthly(29, 9h, [2], :omit))
+  start = instant(each("2099-12-31T00:00:00Z", "2025-01-01T00:00:00Z"))
+  stretch = Period { start, end: start + 48h }
+  leap_days = Timetable.new(Rules.new(0s, []), Cadence.monthly(29, 9h, [2], :omit), stretch)
   expect leap_days.period_at(instant("2100-01-01T00:00:00Z"))
     == Period { start: instant("2096-02-29T09:00:00Z"), end: instant("2104-02-29T09:00:00Z") }
 }
@@ -69,6 +71,7 @@ test "the due instants are those that watching the clock gives, however it jumps
   offsets: Map<Hour, Offset>,
   weekday: Weekday?,
   hour_of_day: HourOfDay,
+  known: (Hour, Hour),
 ) {
   (skipped, repeated) = (each(SkippedTime.all), each(RepeatedTime.all))
   cadence = match weekday {
@@ -82,7 +85,7 @@ test "the due instants are those that watching the clock gives, however it jumps
   week = Period { start: hour(-84), end: hour(84) }
   expect due_in(clocks, cadence, week) == due.filter(at => week.has(at))
 
-  timetable = Timetable.new(clocks, cadence)
+  timetable = Timetable.new(clocks, cadence, Period { start: hour(known.0), end: hour(known.1) })
   for index in 1..due.size {
     expected = Period { start: due[index - 1], end: due[index] }
     expect timetable.period_at(expected.start) == expected

@@ -164,6 +164,17 @@ pub fn widest(case: Case) -> List<Trial> {
 // No trial of a case probes further back from its boundary than this.
 pub const max_look_back = 24h * 31
 
+// Nor does one probe further ahead than this.
+const max_look_ahead = 24h * 365
+
+// Takes in all that the cases and their controls probe. They have to be in order of time.
+pub fn extent(cases: [Case]) -> Period {
+  Period {
+    start: cases[0].boundary.at - max_look_back,
+    end: cases[cases.size - 1].boundary.at + max_look_ahead,
+  }
+}
+
 // Trials are compared with one another a month's cases at a time. Doing it after each case would
 // take quadratic time in a month that has many.
 pub fn batches(cases: [Case]) -> List<[Case]> {

@@ -1,6 +1,6 @@
 // Gives both checks so many cases that work which grew with their square would run out of time.
 
-import caltraps { Change, Period, Plan, Rules }
+import caltraps { Cadence, Change, Period, Plan, Rules }
 
 test "both checks cope with many cases, however they're spread and however long the answers are" {
   (spacing, last_year) = each((61s, 1970), (24h * 70, 2970))
@@ -13,6 +13,19 @@ test "both checks cope with many cases, however they're spread and however long 
     .check_periods(at => {
       start = at.round_down(length)
       Period { start, end: start + length }
+    })
+    .passed()
+}
+
+test "both checks cope with a cadence among many changes" {
+  (spacing, last_year) = each((61s, 1970), (24h * 70, 2970))
+  changes = List.filled_by(5_000, n => Change { at: Moment.epoch() + spacing * n, offset: 0s })
+  (plan, cadence) = (Plan.new(Rules.new(0s, changes), 1970, last_year), Cadence.daily(0s))
+  expect plan.check_occurrences(cadence, at => at.round_down(24h) + 24h).passed()
+  expect plan
+    .check_periods(cadence, at => Period {
+      start: at.round_down(24h),
+      end: at.round_down(24h) + 24h,
     })
     .passed()
 }
