@@ -10,6 +10,7 @@ import ./src/blame
 import ./src/faults
 import ./src/occurrences { Timing }
 import ./src/periods
+import ./src/punctuality { with_due_probes }
 import ./src/report
 import ./src/rules
 import ./src/sampling
@@ -144,7 +145,7 @@ pub fn Plan.check_periods<E: Shown>(
   }
 
   timetable = @timetable(cadence)
-  by_trial = @check(trial => periods.judge(trial, timetable, period_of))
+  by_trial = @check(trial => periods.judge(with_due_probes(trial, timetable), timetable, period_of))
   prove every failure: Failure {
     if by_trial.lists(failure) { periods.is_real(failure.fault, period_of) }
   }
@@ -215,8 +216,14 @@ pub fn Plan.check_occurrences<E: Shown>(
   }
 
   timetable = @timetable(schedule.as_cadence())
-  by_trial =
-    @check(trial => occurrences.judge(trial, schedule.as_schedule(), timetable, next_after))
+  by_trial = @check(
+    trial => occurrences.judge(
+      with_due_probes(trial, timetable),
+      schedule.as_schedule(),
+      timetable,
+      next_after,
+    )
+  )
   if by_trial.passed()
       and occurrences.find_fault_between(@cases, schedule.as_schedule(), next_after)
         is some(fault) {

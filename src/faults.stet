@@ -6,8 +6,9 @@ pub data Period { start: Moment, end: Moment }
 pub fn Period.has(self, at: Moment) -> Bool { @start <= at < @end }
 
 // A function is asked about every probe, and then about the instants that its answers point to, if
-// those are in the window.
-pub data Trial { probes: List<Moment>, window: Period }
+// those are in the window. The probes are spread over `days`, which a far trial's window goes
+// beyond.
+pub data Trial { probes: List<Moment>, days: Period, window: Period }
 
 pub type Outcome =
   | passed

@@ -14,7 +14,10 @@ pub fn berlin_2024() -> Rules {
 
 pub fn us(count: Int) -> Moment { Moment.epoch() + tick * count }
 pub fn period(start: Int, end: Int) -> Period { Period { start: us(start), end: us(end) } }
-pub fn trial_at(probe: Int) -> Trial { Trial { probes: [us(probe)], window: period(-100, 100) } }
+
+pub fn trial_at(probe: Int) -> Trial {
+  Trial { probes: [us(probe)], days: period(-100, 100), window: period(-100, 100) }
+}
 
 pub data NoSuchDate {}
 

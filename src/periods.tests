@@ -39,7 +39,7 @@ test "an empty or backward period holds nothing" {
 }
 
 test "an end that's outside the window isn't followed" {
-  trial = Trial { probes: [us(15)], window: period(12, 18) }
+  trial = Trial { probes: [us(15)], days: period(12, 18), window: period(12, 18) }
   expect find_fault(trial, at => tens_but(at, period(10, 21))) is none
 }
 
@@ -51,7 +51,7 @@ test "a function's own failure is a fault" {
 // Every way to give periods to the instants 0, 1 and 2, with sound periods on both sides.
 test "in a small world, a fault is found exactly when the periods don't tile" {
   choices = List.filled_by(36, n => period(n / 6 - 1, n % 6 - 1))
-  trial = Trial { probes: [us(0), us(1), us(2)], window: period(-5, 8) }
+  trial = Trial { probes: [us(0), us(1), us(2)], days: period(-5, 8), window: period(-5, 8) }
   var sound = 0
   for n in 0..36 * 36 * 36 {
     given = [period(-5, 0), choices[n % 36], choices[n / 36 % 36], choices[n / 1296], period(3, 8)]

@@ -1,8 +1,18 @@
 // Compares the instants that a function gave with those that were due.
 
 import ./faults { Fault, Trial }
-import ./rules { Rules }
+import ./rules { Rules, tick }
+import ./timetables { Timetable }
 import ./trials { calendar }
+
+// Adds what a trial has to ask for its answers to account for all of its days. Half hours aren't
+// enough, since several instants can be due in one. And only an earlier instant can show that
+// there's an occurrence at the very start of those days, which is left to a far trial.
+pub fn with_due_probes(take trial: Trial, timetable: Timetable?) -> Trial {
+  due = timetable else return trial
+  added = due.during(trial.days) + [trial.days.start - tick]
+  Trial { ..trial, probes: trial.probes + added.filter(at => trial.window.has(at)) }
+}
 
 // Judges an occurrence or a period's end, which lies after the instant that was asked about.
 pub fn fault_ahead(given: Moment, due: Moment) -> Fault? {

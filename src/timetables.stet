@@ -56,6 +56,17 @@ pub fn Timetable.period_at(self, at: Moment) -> Period {
   }
 }
 
+// Lists the instants that are due in some days, in order of time.
+pub fn Timetable.during(self, days: Period) -> List<Moment> {
+  var found = List<Moment>(), due = @period_at(days.start - tick).end
+  while due < min(days.end, horizon.end) {
+    found.push(due)
+    due = @period_at(due).end
+  }
+
+  found
+}
+
 fn first_after(rules: Rules, cadence: Cadence, at: Moment) -> Moment {
   var start = at + tick
   while start < horizon.end {

@@ -201,10 +201,11 @@ fn trial(boundary: Boundary, center: Moment, reach: Reach) -> Trial {
       and result.window.end <= center + (25h + boundary.width) + 1us
   }
 
+  days = Period { start: center - boundary.radius(), end: center + boundary.radius() + tick }
   window = match reach {
-    :near => Period { start: center - boundary.radius(), end: center + boundary.radius() + tick }
+    :near => days
     :far => calendar
   }
 
-  Trial { probes: boundary.probes(center), window }
+  Trial { probes: boundary.probes(center), days, window }
 }
