@@ -51,6 +51,8 @@ pub fn Cadence.daily(
   skipped: SkippedTime = :shift,
   repeated: RepeatedTime = :first,
 ) -> Cadence fails CadenceError {
+  claim succeeds == (0s <= time_of_day < 24h)
+
   on_dates(:daily, time_of_day, skipped, repeated)
 }
 
@@ -60,6 +62,8 @@ pub fn Cadence.weekly(
   skipped: SkippedTime = :shift,
   repeated: RepeatedTime = :first,
 ) -> Cadence fails CadenceError {
+  claim succeeds == (0s <= time_of_day < 24h)
+
   on_dates(:weekly(weekday), time_of_day, skipped, repeated)
 }
 
@@ -72,6 +76,12 @@ pub fn Cadence.monthly(
   skipped: SkippedTime = :shift,
   repeated: RepeatedTime = :first,
 ) -> Cadence fails CadenceError {
+  claim succeeds
+    == (0s <= time_of_day < 24h
+      and 1 <= day <= 31
+      and (every month in months { 1 <= month <= 12 })
+      and any month in months { missing != :omit or day <= time.month_length(2024, month) })
+
   if not (1 <= day <= 31) { fail :day_out_of_range(day) }
   if months.first_where(month => not (1 <= month <= 12)) is some(month) {
     fail :month_out_of_range(month)

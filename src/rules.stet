@@ -140,6 +140,10 @@ pub spec fn Rules.is_first_reaching(self, wall: Moment, first: Moment) -> Bool {
 
 // Lists the instants at which the local clock shows `wall`, in no order and perhaps with repeats.
 internal fn Rules.showings(self, wall: Moment) -> List<Moment> {
+  claim if is_mid_range(wall) {
+    every at: Moment { result.has(at) == @shows(at, wall) }
+  }
+
   start = wall - max_offset
   nearby = @changes[@count_through(start)..@count_through(wall + max_offset)]
   var readings = nearby.map(change => wall - change.offset)
@@ -147,8 +151,10 @@ internal fn Rules.showings(self, wall: Moment) -> List<Moment> {
   readings.filter(at => at + @offset_at(at) == wall)
 }
 
+pub spec fn Rules.shows(self, at: Moment, wall: Moment) -> Bool { at + @offset_at(at) == wall }
+
 // Arithmetic on a Moment is clamped at the ends of its range. This takes in the years 0 to 9999.
-spec fn is_mid_range(at: Moment) -> Bool { at.micros().abs() <= 1 << 58 }
+pub spec fn is_mid_range(at: Moment) -> Bool { at.micros().abs() <= 1 << 58 }
 
 // Whether no change is near enough to a stretch of time to share a day or a local time with it.
 internal fn Rules.is_steady(self, start: Moment, end: Moment) -> Bool {

@@ -4,12 +4,13 @@
 // due in a stretch of time is looked at, and the results are sorted.
 
 import ./cadences { Cadence }
+import ./due { is_due, is_due_for, is_latest, is_next, wall_on }
 import ./faults { Period }
-import ./rules { Rules, max_offset, tick }
+import ./rules { Rules, is_mid_range, max_offset, tick }
 
 // A search for a due instant stops here, some 1,000 years past the calendar's end. The edge stands
 // in for one if the clocks skip the time on every date until then, and such times are omitted.
-const horizon = Period {
+pub const horizon = Period {
   start: Moment.epoch() - 24h * 3_300_000,
   end: Moment.epoch() + 24h * 3_300_000,
 }
@@ -27,6 +28,9 @@ pub type Timetable {
   inside: List<Moment>,
   after: Moment,
 }
+  claim is_latest(@rules, @cadence, @stretch.start - 1us, @before)
+  claim is_all_due(@rules, @cadence, @stretch, @inside)
+  claim is_next(@rules, @cadence, @stretch.end - 1us, @after)
 
 // It can be asked about any instant, but is quickest for those in the stretch.
 pub fn Timetable.new(rules: Rules, cadence: Cadence, stretch: Period) -> Timetable {
@@ -42,6 +46,9 @@ pub fn Timetable.new(rules: Rules, cadence: Cadence, stretch: Period) -> Timetab
 
 // Runs from the last due instant at or before `at` to the first one after it.
 pub fn Timetable.period_at(self, at: Moment) -> Period {
+  claim is_latest(@rules, @cadence, at, result.start)
+  claim is_next(@rules, @cadence, at, result.end)
+
   if not @stretch.has(at) {
     return Period {
       start: last_through(@rules, @cadence, at),
@@ -58,8 +65,16 @@ pub fn Timetable.period_at(self, at: Moment) -> Period {
 
 // Lists the instants that are due in some days, in order of time.
 pub fn Timetable.during(self, days: Period) -> List<Moment> {
+  claim every at: Moment {
+    if days.has(at) and is_due(@rules, @cadence, at) { result.has(at) }
+  }
+
   var found = List<Moment>(), due = @period_at(days.start - tick).end
   while due < min(days.end, horizon.end) {
+    invariant every at: Moment {
+      if days.start <= at < due and is_due(@rules, @cadence, at) { found.has(at) }
+    }
+
     found.push(due)
     due = @period_at(due).end
   }
@@ -68,9 +83,16 @@ pub fn Timetable.during(self, days: Period) -> List<Moment> {
 }
 
 fn first_after(rules: Rules, cadence: Cadence, at: Moment) -> Moment {
+  claim is_next(rules, cadence, at, result)
+
   var start = at + tick
   while start < horizon.end {
-    end = min(start + search_step, horizon.end)
+    invariant at < start or start > horizon.end
+    invariant every other: Moment {
+      if at < other < start { not is_due(rules, cadence, other) }
+    }
+
+    end = start + search_step
     if due_in(rules, cadence, Period { start, end }).first() is some(due) { return due }
     start = end
   }
@@ -79,9 +101,16 @@ fn first_after(rules: Rules, cadence: Cadence, at: Moment) -> Moment {
 }
 
 fn last_through(rules: Rules, cadence: Cadence, at: Moment) -> Moment {
+  claim is_latest(rules, cadence, at, result)
+
   var end = at + tick
   while end > horizon.start {
-    start = max(end - search_step, horizon.start)
+    invariant end <= at + tick
+    invariant every other: Moment {
+      if end <= other <= at { not is_due(rules, cadence, other) }
+    }
+
+    start = end - search_step
     if due_in(rules, cadence, Period { start, end }).last() is some(due) { return due }
     end = start
   }
@@ -91,23 +120,55 @@ fn last_through(rules: Rules, cadence: Cadence, at: Moment) -> Moment {
 
 // Lists a stretch's due instants in order of time, each once.
 fn due_in(rules: Rules, cadence: Cadence, stretch: Period) -> List<Moment> {
+  claim is_all_due(rules, cadence, stretch, result)
+
+  (start, end) = (max(stretch.start, horizon.start), min(stretch.end, horizon.end))
+  (first, last) = (day_number(start - max_offset), day_number(end + max_offset))
   var found = List<Moment>()
-  for day in day_number(stretch.start - max_offset)..day_number(stretch.end + max_offset) + 1 {
+  for day in first..last + 1 {
+    invariant every at in found {
+      if horizon.has(at) { is_due(rules, cadence, at) }
+    }
+
+    invariant every done in first..day {
+      every at: Moment {
+        if cadence.falls_on(done) and is_due_for(rules, cadence, wall_on(cadence, done), at) {
+          found.has(at)
+        }
+      }
+    }
+
     if cadence.falls_on(day) {
       found.append(due_for(rules, cadence, Moment.epoch() + 24h * day + cadence.time_of_day))
     }
   }
 
-  found.retain(due => stretch.has(due))
+  prove every at: Moment {
+    if start <= at < end and is_due(rules, cadence, at) { found.has(at) }
+  }
+
+  found.retain(due => start <= due < end)
   found.sort()
   found.dedup()
   found
+}
+
+spec fn is_all_due(rules: Rules, cadence: Cadence, stretch: Period, listed: [Moment]) -> Bool {
+  (every j in 0..listed.size {
+    every i in 0..j { listed[i] <= listed[j] }
+  })
+    and every at: Moment {
+      listed.has(at) == (stretch.has(at) and is_due(rules, cadence, at))
+    }
 }
 
 fn day_number(wall: Moment) -> Int { wall.micros().floor_div(24h.micros()) }
 
 // Lists the instants that are due for the cadence's time on one date.
 fn due_for(rules: Rules, cadence: Cadence, wall: Moment) -> List<Moment> {
+  proved require is_mid_range(wall)
+  claim every at: Moment { result.has(at) == is_due_for(rules, cadence, wall, at) }
+
   shown = rules.showings(wall).sorted()
   if shown.is_empty() {
     jump = rules.first_reaching(wall)
