@@ -7,10 +7,10 @@ import time
 import ./src/cadences
 import ./src/cases
 import ./src/blame
+import ./src/due
 import ./src/faults
 import ./src/occurrences { Timing }
 import ./src/periods
-import ./src/punctuality { with_due_probes }
 import ./src/report
 import ./src/rules
 import ./src/sampling
@@ -116,10 +116,29 @@ pub fn Plan.check_periods<E: Shown>(
     }
   }
 
+  // Nor does an instant that's missed or not due.
+  claim if result.passed() and cadence is some(given) {
+    every case in @cases {
+      every at: Moment {
+        if due.is_probed(@rules, given, case.boundary, at) {
+          periods.keeps_cadence(at, @rules, given, period_of)
+        }
+      }
+    }
+  }
+
   // There's no false alarm: the function really has each fault that's reported.
-  claim every fault in result.ordinary_faults { periods.is_real(fault, period_of) }
+  claim every fault in result.ordinary_faults {
+    periods.is_real(fault, period_of)
+      or (cadence is some(given) and periods.breaks_cadence(fault, @rules, given, period_of))
+  }
+
   claim every failure: Failure {
-    if result.lists(failure) { periods.is_real(failure.fault, period_of) }
+    if result.lists(failure) {
+      periods.is_real(failure.fault, period_of)
+        or (cadence is some(given)
+          and periods.breaks_cadence(failure.fault, @rules, given, period_of))
+    }
   }
 
   // A trap is blamed only if the function really works on each of its case's ordinary days.
@@ -145,9 +164,13 @@ pub fn Plan.check_periods<E: Shown>(
   }
 
   timetable = @timetable(cadence)
-  by_trial = @check(trial => periods.judge(with_due_probes(trial, timetable), timetable, period_of))
+  by_trial = @check(trial => periods.judge(trial, timetable, period_of))
   prove every failure: Failure {
-    if by_trial.lists(failure) { periods.is_real(failure.fault, period_of) }
+    if by_trial.lists(failure) {
+      periods.is_real(failure.fault, period_of)
+        or (cadence is some(given)
+          and periods.breaks_cadence(failure.fault, @rules, given, period_of))
+    }
   }
 
   // Comparing trials that failed would report their faults a second time.
@@ -182,14 +205,29 @@ pub fn Plan.check_occurrences<E: Shown>(
     }
   }
 
+  // Nor does an instant that's missed or not due.
+  claim if result.passed() and schedule.as_cadence() is some(given) {
+    every case in @cases {
+      every at: Moment {
+        if due.is_probed(@rules, given, case.boundary, at) {
+          occurrences.keeps_cadence(at, @rules, given, next_after)
+        }
+      }
+    }
+  }
+
   // There's no false alarm: the function really has each fault that's reported.
   claim every fault in result.ordinary_faults {
     occurrences.is_real(fault, schedule.as_schedule(), next_after)
+      or (schedule.as_cadence() is some(given)
+        and occurrences.breaks_cadence(fault, @rules, given, next_after))
   }
 
   claim every failure: Failure {
     if result.lists(failure) {
       occurrences.is_real(failure.fault, schedule.as_schedule(), next_after)
+        or (schedule.as_cadence() is some(given)
+          and occurrences.breaks_cadence(failure.fault, @rules, given, next_after))
     }
   }
 
@@ -216,14 +254,8 @@ pub fn Plan.check_occurrences<E: Shown>(
   }
 
   timetable = @timetable(schedule.as_cadence())
-  by_trial = @check(
-    trial => occurrences.judge(
-      with_due_probes(trial, timetable),
-      schedule.as_schedule(),
-      timetable,
-      next_after,
-    )
-  )
+  by_trial =
+    @check(trial => occurrences.judge(trial, schedule.as_schedule(), timetable, next_after))
   if by_trial.passed()
       and occurrences.find_fault_between(@cases, schedule.as_schedule(), next_after)
         is some(fault) {
@@ -234,6 +266,11 @@ pub fn Plan.check_occurrences<E: Shown>(
 }
 
 fn Plan.timetable(self, cadence: Cadence?) -> Timetable? {
+  claim (result is none) == (cadence is none)
+  claim if result is some(made) {
+    identical(made.rules, @rules) and cadence is some(given) and identical(made.cadence, given)
+  }
+
   Timetable.new(@rules, try cadence, trials.extent(@cases))
 }
 

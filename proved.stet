@@ -5,7 +5,7 @@
 // answer.
 
 import time
-import ./caltraps { Change, Period, Plan, Report, Rules, Schedule }
+import ./caltraps { Cadence, Change, EndingCadence, Period, Plan, Report, Rules, Schedule }
 import ./src/sampling
 
 pub data Refusal { message: Text }
@@ -28,14 +28,26 @@ spec fn Setup.was_every_change_tried(self) -> Bool {
   }
 }
 
-pub fn check_any_periods(setup: Setup) -> Report {
+pub fn check_any_periods(setup: Setup, cadence: Cadence?) -> Report {
   claim if succeeds { setup.was_every_change_tried() }
 
-  setup.plan().check_periods(at => AnyFunction.period_of(at))
+  setup.plan().check_periods(cadence, at => AnyFunction.period_of(at))
 }
 
 pub fn check_any_occurrences(setup: Setup, schedule: Schedule) -> Report {
   claim if succeeds { setup.was_every_change_tried() }
 
   setup.plan().check_occurrences(schedule, at => AnyFunction.next_after(at))
+}
+
+pub fn check_any_cadence(setup: Setup, cadence: Cadence) -> Report {
+  claim if succeeds { setup.was_every_change_tried() }
+
+  setup.plan().check_occurrences(cadence, at => AnyFunction.next_after(at))
+}
+
+pub fn check_any_ending_cadence(setup: Setup, cadence: EndingCadence) -> Report {
+  claim if succeeds { setup.was_every_change_tried() }
+
+  setup.plan().check_occurrences(cadence, at => AnyFunction.next_after(at))
 }

@@ -5,6 +5,7 @@ import ./cadences { Cadence }
 import ./faults { Fault }
 import ./rules { Rules }
 import ./timetables { horizon }
+import ./traps { Boundary }
 
 pub spec fn is_due(rules: Rules, cadence: Cadence, at: Moment) -> Bool {
   opaque
@@ -62,6 +63,14 @@ pub spec fn is_latest(rules: Rules, cadence: Cadence, at: Moment, due: Moment) -
   (due == horizon.start or (due <= at and is_due(rules, cadence, due))) and every other: Moment {
     if due < other <= at { not is_due(rules, cadence, other) }
   }
+}
+
+// With a cadence, a case asks about its usual probes, and each due instant in the days around it.
+pub spec fn is_probed(rules: Rules, cadence: Cadence, boundary: Boundary, at: Moment) -> Bool {
+  traps.is_probed(boundary, boundary.at, at)
+    or (is_due(rules, cadence, at)
+      and (at - boundary.at).abs() <= 25h + boundary.width
+      and time.min_millis <= at.ms() <= time.max_millis)
 }
 
 pub spec fn is_in_local_years(rules: Rules, at: Moment) -> Bool {

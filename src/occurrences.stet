@@ -2,8 +2,10 @@
 
 import ./cadences { Cadence, EndingCadence }
 import ./cases { Case }
+import ./due { is_right_ahead, is_wrong_ahead }
 import ./faults { Fault, Outcome, Period, Problem, Trial }
 import ./punctuality
+import ./rules { Rules }
 import ./sampling
 import ./schedules { Schedule }
 import ./timetables { Timetable }
@@ -59,10 +61,26 @@ pub fn judge<E: Shown>(
 
   claim every at in trial.probes { sampling.ask_once(at: at) called }
 
-  // There's no false alarm.
-  claim if result is :failed(fault) { is_real(fault, schedule, next_after) }
+  // No occurrence that's missed or not due gets through a far trial.
+  claim if result is not :failed(_)
+      and trial.window == trials.calendar
+      and timetable is some(given) {
+    every at: Moment {
+      if punctuality.is_asked(trial, given, at) {
+        keeps_cadence(at, given.rules, given.cadence, next_after)
+      }
+    }
+  }
 
-  answers = sampling.gather(trial, next_after, edges) catch fault { return :failed(fault) }
+  // There's no false alarm.
+  claim if result is :failed(fault) {
+    is_real(fault, schedule, next_after)
+      or (timetable is some(given)
+        and breaks_cadence(fault, given.rules, given.cadence, next_after))
+  }
+
+  full_trial = punctuality.with_due_probes(trial, timetable)
+  answers = sampling.gather(full_trial, next_after, edges) catch fault { return :failed(fault) }
 
   // Each probe's occurrence has an answer of its own.
   prove every at in trial.probes {
@@ -80,6 +98,21 @@ pub fn judge<E: Shown>(
 }
 
 fn cadence_fault(answers: [Answer], trial: Trial, timetable: Timetable) -> Fault? {
+  claim if result is some(fault) {
+    any answer in answers {
+      answer.value is some(next)
+        and is_wrong_ahead(timetable.rules, timetable.cadence, answer.at, next, fault)
+    }
+  }
+
+  claim if result is none and trial.window == trials.calendar {
+    every answer in answers {
+      if answer.value is some(next) {
+        is_right_ahead(timetable.rules, timetable.cadence, answer.at, next)
+      }
+    }
+  }
+
   found = answers.filter_map(answer => {
     punctuality.fault_ahead(try answer.value, timetable.period_at(answer.at).end)
   })
@@ -164,6 +197,33 @@ pub spec fn is_real<E>(
       and next != due
       and is_pending(due, at, schedule, next_after)
     :outside(_) | :gap(_, _) | :overlap(_, _) | :missed(_) | :not_due(_) => false
+  }
+}
+
+// The next occurrence, if there is one, is the first due instant.
+pub spec fn keeps_cadence<E>(
+  at: Moment,
+  rules: Rules,
+  cadence: Cadence,
+  next_after: fn(Moment) -> Moment? fails E,
+) -> Bool {
+  opaque
+  next_after(at) returns value
+    and (if value is some(next) { is_right_ahead(rules, cadence, at, next) })
+}
+
+// The function really misses an instant, or gives one that isn't due, as a fault says.
+pub spec fn breaks_cadence<E>(
+  fault: Fault,
+  rules: Rules,
+  cadence: Cadence,
+  next_after: fn(Moment) -> Moment? fails E,
+) -> Bool {
+  opaque
+  any at: Moment {
+    next_after(at) returns value
+      and value is some(next)
+      and is_wrong_ahead(rules, cadence, at, next, fault)
   }
 }
 

@@ -1,9 +1,11 @@
 // Checks that a function's periods tile time, and start and end when they're due.
 
+import ./cadences { Cadence }
 import ./cases { Case }
+import ./due { is_in_local_years, is_right_ahead, is_right_behind, is_wrong_ahead, is_wrong_behind }
 import ./faults { Fault, Outcome, Period, Trial }
 import ./punctuality
-import ./rules { tick }
+import ./rules { Rules, tick }
 import ./sampling
 import ./timetables { Timetable }
 import ./trials
@@ -19,9 +21,24 @@ pub fn judge<E: Shown>(
     every at in trial.probes { meets_neighbors(at, trial.window, period_of) }
   }
 
+  claim if result is not :failed(_)
+      and trial.window == trials.calendar
+      and timetable is some(given) {
+    every at: Moment {
+      if punctuality.is_asked(trial, given, at) {
+        keeps_cadence(at, given.rules, given.cadence, period_of)
+      }
+    }
+  }
+
   claim every at in trial.probes { sampling.ask_once(at: at) called }
 
-  if find_fault(trial, timetable, period_of) is some(fault) { :failed(fault) } else { :passed }
+  if find_fault(punctuality.with_due_probes(trial, timetable), timetable, period_of)
+      is some(fault) {
+    :failed(fault)
+  } else {
+    :passed
+  }
 }
 
 fn find_fault<E: Shown>(
@@ -49,8 +66,16 @@ fn find_fault<E: Shown>(
 
   claim every at in trial.probes { sampling.ask_once(at: at) called }
 
+  // No start or end that's missed or not due gets through a far trial.
+  claim if result is none and trial.window == trials.calendar and timetable is some(given) {
+    every at in trial.probes { keeps_cadence(at, given.rules, given.cadence, period_of) }
+  }
+
   // There's no false alarm.
-  claim if result is some(fault) { is_real(fault, period_of) }
+  claim if result is some(fault) {
+    is_real(fault, period_of)
+      or (timetable is some(given) and breaks_cadence(fault, given.rules, given.cadence, period_of))
+  }
 
   // No time is called a gap if the trial was given a period that covers it.
   claim if result is some(fault) and fault.problem is :gap(a, b) {
@@ -83,8 +108,22 @@ fn find_fault<E: Shown>(
 }
 
 fn cadence_fault(answers: [Answer], trial: Trial, timetable: Timetable) -> Fault? {
+  claim if result is some(fault) {
+    any answer in answers { is_wrong(answer, timetable.rules, timetable.cadence, fault) }
+  }
+
+  claim if result is none and trial.window == trials.calendar {
+    every answer in answers { is_right(answer, timetable.rules, timetable.cadence) }
+  }
+
   var found = List<Fault>()
   for answer in answers {
+    invariant every fault in found {
+      if is_in_local_years(timetable.rules, fault.at) {
+        any other in answers { is_wrong(other, timetable.rules, timetable.cadence, fault) }
+      }
+    }
+
     (given, due) = (answer.value, timetable.period_at(answer.at))
     if punctuality.fault_behind(given.start, due.start) is some(fault) { found.push(fault) }
     if punctuality.fault_ahead(given.end, due.end) is some(fault) { found.push(fault) }
@@ -171,6 +210,40 @@ pub spec fn is_real<E>(fault: Fault, period_of: fn(Moment) -> Period fails E) ->
       and is_given(b, period_of)
     :no_occurrence | :not_advancing(_) | :changed(_, _) | :missed(_) | :not_due(_) => false
   }
+}
+
+// The instant's period runs from the last due instant to the next.
+pub spec fn keeps_cadence<E>(
+  at: Moment,
+  rules: Rules,
+  cadence: Cadence,
+  period_of: fn(Moment) -> Period fails E,
+) -> Bool {
+  opaque
+  period_of(at) returns value and is_right(Answer { at, value }, rules, cadence)
+}
+
+// The function really misses an instant, or gives one that isn't due, as a fault says.
+pub spec fn breaks_cadence<E>(
+  fault: Fault,
+  rules: Rules,
+  cadence: Cadence,
+  period_of: fn(Moment) -> Period fails E,
+) -> Bool {
+  opaque
+  any at: Moment {
+    period_of(at) returns value and is_wrong(Answer { at, value }, rules, cadence, fault)
+  }
+}
+
+spec fn is_right(answer: Answer, rules: Rules, cadence: Cadence) -> Bool {
+  is_right_behind(rules, cadence, answer.at, answer.value.start)
+    and is_right_ahead(rules, cadence, answer.at, answer.value.end)
+}
+
+spec fn is_wrong(answer: Answer, rules: Rules, cadence: Cadence, fault: Fault) -> Bool {
+  is_wrong_behind(rules, cadence, answer.at, answer.value.start, fault)
+    or is_wrong_ahead(rules, cadence, answer.at, answer.value.end, fault)
 }
 
 spec fn is_given<E>(period: Period, period_of: fn(Moment) -> Period fails E) -> Bool {

@@ -195,6 +195,8 @@ fn trial(boundary: Boundary, center: Moment, reach: Reach) -> Trial {
     if traps.is_probed(boundary, center, at) { result.probes.has(at) }
   }
 
+  claim result.days.start == center - (25h + boundary.width)
+  claim result.days.end == center + (25h + boundary.width) + 1us
   claim if reach == :far { result.window == calendar }
   claim if reach == :near {
     result.window.start >= center - (25h + boundary.width)
