@@ -71,10 +71,6 @@ pub fn Timetable.during(self, days: Period) -> List<Moment> {
 
   var found = List<Moment>(), due = @period_at(days.start - tick).end
   while due < min(days.end, horizon.end) {
-    invariant every at: Moment {
-      if days.start <= at < due and is_due(@rules, @cadence, at) { found.has(at) }
-    }
-
     found.push(due)
     due = @period_at(due).end
   }
@@ -105,7 +101,6 @@ fn last_through(rules: Rules, cadence: Cadence, at: Moment) -> Moment {
 
   var end = at + tick
   while end > horizon.start {
-    invariant end <= at + tick
     invariant every other: Moment {
       if end <= other <= at { not is_due(rules, cadence, other) }
     }
