@@ -9,12 +9,11 @@ import ./src/cases
 import ./src/blame
 import ./src/due
 import ./src/faults
-import ./src/occurrences { Timing }
+import ./src/occurrences
 import ./src/periods
 import ./src/report
 import ./src/rules
 import ./src/sampling
-import ./src/schedules
 import ./src/timetables { Timetable }
 import ./src/traps { Span, Year }
 import ./src/trials
@@ -29,7 +28,6 @@ pub type Case = cases.Case
 pub type Reach = cases.Reach
 
 pub type Cadence = cadences.Cadence
-pub type EndingCadence = cadences.EndingCadence
 pub type CadenceError = cadences.CadenceError
 pub type Weekday = cadences.Weekday
 pub type MissingDay = cadences.MissingDay
@@ -37,7 +35,7 @@ pub type SkippedTime = cadences.SkippedTime
 pub type RepeatedTime = cadences.RepeatedTime
 
 pub type Period = faults.Period
-pub type Schedule = schedules.Schedule
+pub type Schedule = occurrences.Schedule
 
 pub type Report = report.Report
 pub type CheckFailed = report.CheckFailed
@@ -49,7 +47,11 @@ pub type Fault = faults.Fault
 pub type Problem = faults.Problem
 
 // The cases for one zone and one span of years, in order of time. It can check many functions.
-pub type Plan { rules: Rules, pub readonly cases: List<Case> }
+pub type Plan {
+  rules: Rules,
+  pub readonly cases: List<Case>,
+  cadence: Cadence? = none,  // Only the plan inside a CadencePlan has one.
+}
 
 pub data InvalidSpan { first_year: Int, last_year: Int }
 
@@ -94,14 +96,7 @@ pub fn Plan.new(rules: Rules, first_year: Int, last_year: Int) -> Plan fails Inv
 
 // Checks that each instant is in the period that `period_of` gives it, and that adjacent periods
 // meet with no gap or overlap. If `period_of` fails, that's reported as a fault.
-//
-// With a cadence, each period has to run from the last due instant at or before the instant that
-// was asked about to the first one after it.
-pub fn Plan.check_periods<E: Shown>(
-  self,
-  cadence: Cadence? = none,
-  period_of: fn(Moment) -> Period fails E,
-) -> Report {
+pub fn Plan.check_periods<E: Shown>(self, period_of: fn(Moment) -> Period fails E) -> Report {
   // Every boundary is tried just before, at and just after its instant.
   claim every case in @cases { sampling.was_tried(case.boundary.at) }
 
@@ -117,7 +112,7 @@ pub fn Plan.check_periods<E: Shown>(
   }
 
   // Nor does an instant that's missed or not due.
-  claim if result.passed() and cadence is some(given) {
+  claim if result.passed() and @cadence is some(given) {
     every case in @cases {
       every at: Moment {
         if due.is_probed(@rules, given, case.boundary, at) {
@@ -130,13 +125,13 @@ pub fn Plan.check_periods<E: Shown>(
   // There's no false alarm: the function really has each fault that's reported.
   claim every fault in result.ordinary_faults {
     periods.is_real(fault, period_of)
-      or (cadence is some(given) and periods.breaks_cadence(fault, @rules, given, period_of))
+      or (@cadence is some(given) and periods.breaks_cadence(fault, @rules, given, period_of))
   }
 
   claim every failure: Failure {
     if result.lists(failure) {
       periods.is_real(failure.fault, period_of)
-        or (cadence is some(given)
+        or (@cadence is some(given)
           and periods.breaks_cadence(failure.fault, @rules, given, period_of))
     }
   }
@@ -163,12 +158,13 @@ pub fn Plan.check_periods<E: Shown>(
     }
   }
 
-  timetable = @timetable(cadence)
+  timetable = @timetable()
   by_trial = @check(trial => periods.judge(trial, timetable, period_of))
+  prove every case in @cases { sampling.was_tried(case.boundary.at) }
   prove every failure: Failure {
     if by_trial.lists(failure) {
       periods.is_real(failure.fault, period_of)
-        or (cadence is some(given)
+        or (@cadence is some(given)
           and periods.breaks_cadence(failure.fault, @rules, given, period_of))
     }
   }
@@ -183,12 +179,9 @@ pub fn Plan.check_periods<E: Shown>(
 
 // Checks that `next_after` always gives an occurrence that's strictly later, and keeps to it until
 // it has come. If `next_after` fails, that's reported as a fault.
-//
-// `schedule` is a Schedule, a Cadence or `cadence.until(ends)`. With a cadence, each occurrence has
-// to be the first due instant after the instant that was asked about.
 pub fn Plan.check_occurrences<E: Shown>(
   self,
-  schedule: any Timing = Schedule {},
+  schedule: Schedule = Schedule {},
   next_after: fn(Moment) -> Moment? fails E,
 ) -> Report {
   // Every boundary is tried just before, at and just after its instant.
@@ -199,14 +192,14 @@ pub fn Plan.check_occurrences<E: Shown>(
     every case in @cases {
       every at: Moment {
         if traps.is_probed(case.boundary, case.boundary.at, at) {
-          occurrences.advances_twice(at, trials.calendar, schedule.as_schedule(), next_after)
+          occurrences.advances_twice(at, trials.calendar, schedule, next_after)
         }
       }
     }
   }
 
   // Nor does an instant that's missed or not due.
-  claim if result.passed() and schedule.as_cadence() is some(given) {
+  claim if result.passed() and @cadence is some(given) {
     every case in @cases {
       every at: Moment {
         if due.is_probed(@rules, given, case.boundary, at) {
@@ -218,15 +211,14 @@ pub fn Plan.check_occurrences<E: Shown>(
 
   // There's no false alarm: the function really has each fault that's reported.
   claim every fault in result.ordinary_faults {
-    occurrences.is_real(fault, schedule.as_schedule(), next_after)
-      or (schedule.as_cadence() is some(given)
-        and occurrences.breaks_cadence(fault, @rules, given, next_after))
+    occurrences.is_real(fault, schedule, next_after)
+      or (@cadence is some(given) and occurrences.breaks_cadence(fault, @rules, given, next_after))
   }
 
   claim every failure: Failure {
     if result.lists(failure) {
-      occurrences.is_real(failure.fault, schedule.as_schedule(), next_after)
-        or (schedule.as_cadence() is some(given)
+      occurrences.is_real(failure.fault, schedule, next_after)
+        or (@cadence is some(given)
           and occurrences.breaks_cadence(failure.fault, @rules, given, next_after))
     }
   }
@@ -248,30 +240,55 @@ pub fn Plan.check_occurrences<E: Shown>(
   claim every case in @cases {
     result.lists_case(case) or every at: Moment {
       if traps.is_probed(case.boundary, case.boundary.at, at) {
-        occurrences.advances_twice(at, trials.calendar, schedule.as_schedule(), next_after)
+        occurrences.advances_twice(at, trials.calendar, schedule, next_after)
       }
     }
   }
 
-  timetable = @timetable(schedule.as_cadence())
-  by_trial =
-    @check(trial => occurrences.judge(trial, schedule.as_schedule(), timetable, next_after))
+  timetable = @timetable()
+  by_trial = @check(trial => occurrences.judge(trial, schedule, timetable, next_after))
   if by_trial.passed()
-      and occurrences.find_fault_between(@cases, schedule.as_schedule(), next_after)
-        is some(fault) {
+      and occurrences.find_fault_between(@cases, schedule, next_after) is some(fault) {
     return report.build(@rules, @cases, trials.Findings { ordinary_faults: [fault] })
   }
 
   by_trial
 }
 
-fn Plan.timetable(self, cadence: Cadence?) -> Timetable? {
-  claim (result is none) == (cadence is none)
+// A plan whose checks also hold a function to a cadence. They take no Schedule, so that a cadence
+// can't be given with a relative one.
+pub type CadencePlan { plan: Plan }
+
+pub fn Plan.with_cadence(self, cadence: Cadence) -> CadencePlan {
+  CadencePlan { plan: Plan { ..self, cadence } }
+}
+
+// Also checks that each period runs from the last due instant at or before the instant that was
+// asked about to the first one after it.
+pub fn CadencePlan.check_periods<E: Shown>(
+  self,
+  period_of: fn(Moment) -> Period fails E,
+) -> Report {
+  @plan.check_periods(period_of)
+}
+
+// Also checks that each occurrence is the first due instant after the instant that was asked about.
+// From `ends` on, the function may say that there are no more.
+pub fn CadencePlan.check_occurrences<E: Shown>(
+  self,
+  ends: Moment? = none,
+  next_after: fn(Moment) -> Moment? fails E,
+) -> Report {
+  @plan.check_occurrences(Schedule { ends }, next_after)
+}
+
+fn Plan.timetable(self) -> Timetable? {
+  claim (result is none) == (@cadence is none)
   claim if result is some(made) {
-    identical(made.rules, @rules) and cadence is some(given) and identical(made.cadence, given)
+    identical(made.rules, @rules) and @cadence is some(given) and identical(made.cadence, given)
   }
 
-  Timetable.new(@rules, try cadence, trials.extent(@cases))
+  Timetable.new(@rules, try @cadence, trials.extent(@cases))
 }
 
 fn Plan.check(self, judge: fn(faults.Trial) -> faults.Outcome) -> Report {

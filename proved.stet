@@ -5,7 +5,7 @@
 // answer.
 
 import time
-import ./caltraps { Cadence, Change, EndingCadence, Period, Plan, Report, Rules, Schedule }
+import ./caltraps { Cadence, Change, Period, Plan, Report, Rules, Schedule }
 import ./src/sampling
 
 pub data Refusal { message: Text }
@@ -28,10 +28,10 @@ spec fn Setup.was_every_change_tried(self) -> Bool {
   }
 }
 
-pub fn check_any_periods(setup: Setup, cadence: Cadence?) -> Report {
+pub fn check_any_periods(setup: Setup) -> Report {
   claim if succeeds { setup.was_every_change_tried() }
 
-  setup.plan().check_periods(cadence, at => AnyFunction.period_of(at))
+  setup.plan().check_periods(at => AnyFunction.period_of(at))
 }
 
 pub fn check_any_occurrences(setup: Setup, schedule: Schedule) -> Report {
@@ -40,14 +40,14 @@ pub fn check_any_occurrences(setup: Setup, schedule: Schedule) -> Report {
   setup.plan().check_occurrences(schedule, at => AnyFunction.next_after(at))
 }
 
-pub fn check_any_cadence(setup: Setup, cadence: Cadence) -> Report {
+pub fn check_any_due_periods(setup: Setup, cadence: Cadence) -> Report {
   claim if succeeds { setup.was_every_change_tried() }
 
-  setup.plan().check_occurrences(cadence, at => AnyFunction.next_after(at))
+  setup.plan().with_cadence(cadence).check_periods(at => AnyFunction.period_of(at))
 }
 
-pub fn check_any_ending_cadence(setup: Setup, cadence: EndingCadence) -> Report {
+pub fn check_any_due_occurrences(setup: Setup, cadence: Cadence, ends: Moment?) -> Report {
   claim if succeeds { setup.was_every_change_tried() }
 
-  setup.plan().check_occurrences(cadence, at => AnyFunction.next_after(at))
+  setup.plan().with_cadence(cadence).check_occurrences(ends, at => AnyFunction.next_after(at))
 }

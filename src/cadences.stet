@@ -107,11 +107,6 @@ fn on_dates(
   Cadence { dates, time_of_day, skipped, repeated }
 }
 
-pub data EndingCadence { cadence: Cadence, ends: Moment }
-
-// From `ends` on, a function may say that there are no more occurrences.
-pub fn Cadence.until(self, ends: Moment) -> EndingCadence { EndingCadence { cadence: self, ends } }
-
 // Whether a local date is one of the cadence's. Days are counted from 1 January 1970.
 internal fn Cadence.falls_on(self, day_number: Int) -> Bool {
   match @dates {

@@ -1,36 +1,22 @@
 // Checks that a function's occurrences advance, and come when they're due.
 
-import ./cadences { Cadence, EndingCadence }
+import ./cadences { Cadence }
 import ./cases { Case }
 import ./due { is_right_ahead, is_wrong_ahead }
 import ./faults { Fault, Outcome, Period, Problem, Trial }
 import ./punctuality
 import ./rules { Rules }
 import ./sampling
-import ./schedules { Schedule }
 import ./timetables { Timetable }
 import ./trials
 
-// A Schedule, a Cadence or `cadence.until(ends)`. A check takes just one of them, so that a cadence
-// can't be given with a relative schedule.
-pub trait Timing {
-  as_schedule(self) -> Schedule
-  as_cadence(self) -> Cadence?
-}
-
-pub Schedule is Timing {
-  fn as_schedule(self) -> Schedule { self }
-  fn as_cadence(self) -> Cadence? { none }
-}
-
-pub Cadence is Timing {
-  fn as_schedule(self) -> Schedule { Schedule {} }
-  fn as_cadence(self) -> Cadence? { self }
-}
-
-pub EndingCadence is Timing {
-  fn as_schedule(self) -> Schedule { Schedule { ends: @ends } }
-  fn as_cadence(self) -> Cadence? { @cadence }
+// What a next-occurrence function is meant to do.
+pub data Schedule {
+  // A relative schedule, such as "a month from now", counts from the instant that it's given. Any
+  // other, such as "daily at 9", has to give the same answer until that occurrence has come.
+  is_relative: Bool = false,
+  // From this instant on, the function may say that there are no more occurrences.
+  ends: Moment? = none,
 }
 
 type Answer = sampling.Answer<Moment?>

@@ -37,8 +37,8 @@ fn Drawn.due(self) -> List<Moment> {
 // Checks a reminder that fires at these instants, and periods that are cut at them.
 fn Drawn.check(self, instants: [Moment]) -> List<Report> {
   [
-    @plan().check_occurrences(@cadence(), at => around(instants, at).end),
-    @plan().check_periods(@cadence(), at => around(instants, at)),
+    @plan().with_cadence(@cadence()).check_occurrences(at => around(instants, at).end),
+    @plan().with_cadence(@cadence()).check_periods(at => around(instants, at)),
   ]
 }
 

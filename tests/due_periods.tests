@@ -16,16 +16,19 @@ fn between(here: Zone, at: Moment, is_start: fn(Date) -> Bool) -> Period {
 test "periods from the 30th that pass over February are blamed on it" {
   here = place("America/New_York")
   report = plan(here, 2016, 2028)
-    .check_periods(Cadence.monthly(30, 0s), at => between(here, at, start => start.day == 30))
+    .with_cadence(Cadence.monthly(30, 0s))
+    .check_periods(at => between(here, at, start => start.day == 30))
   expect tally(report) == [(Trap.leap_day, 4, 4), (Trap.short_february, 9, 9)]
   expect "{report}".contains("also failing here: skipped local time")
 }
 
 test "days that are cut at 01:00 all summer fail, with no trap blamed" {
-  report = plan(place("Europe/Berlin"), 2025, 2025).check_periods(Cadence.daily(0s), at => {
-    start = (at + 1h).round_down(24h) - 1h
-    Period { start, end: start + 24h }
-  })
+  report = plan(place("Europe/Berlin"), 2025, 2025)
+    .with_cadence(Cadence.daily(0s))
+    .check_periods(at => {
+      start = (at + 1h).round_down(24h) - 1h
+      Period { start, end: start + 24h }
+    })
 
   expect report.blamed() == []
   expect "{report}".lines().first_where(line => line.contains("the function"))
@@ -35,11 +38,15 @@ test "days that are cut at 01:00 all summer fail, with no trap blamed" {
 test "true local days, weeks and quarters pass" {
   here = place("Europe/Berlin")
   cases = plan(here, 2025, 2025)
-  cases.check_periods(Cadence.daily(0s), at => day(here, at)).ensure_passed()
-  cases.check_periods(Cadence.weekly(:monday, 0s), at => week(here, at)).ensure_passed()
-  cases.check_periods(Cadence.weekly(:sunday, 0s), at => week_from_sunday(here, at)).ensure_passed()
-  cases
-    .check_periods(Cadence.monthly(1, 0s, [1, 4, 7, 10]), at => quarter(here, at))
+  cases.with_cadence(Cadence.daily(0s)).check_periods(at => day(here, at)).ensure_passed()
+  cases.with_cadence(Cadence.weekly(:monday, 0s))
+    .check_periods(at => week(here, at))
+    .ensure_passed()
+  cases.with_cadence(Cadence.weekly(:sunday, 0s))
+    .check_periods(at => week_from_sunday(here, at))
+    .ensure_passed()
+  cases.with_cadence(Cadence.monthly(1, 0s, [1, 4, 7, 10]))
+    .check_periods(at => quarter(here, at))
     .ensure_passed()
 }
 
@@ -54,19 +61,22 @@ fn quarter(here: Zone, at: Moment) -> Period {
 test "weeks from the wrong weekday fail, with no trap blamed" {
   here = place("Europe/Berlin")
   report = plan(here, 2025, 2025)
-    .check_periods(Cadence.weekly(:monday, 0s), at => week_from_sunday(here, at))
+    .with_cadence(Cadence.weekly(:monday, 0s))
+    .check_periods(at => week_from_sunday(here, at))
   expect not report.passed() and report.blamed() == []
 }
 
 // Checks years in a zone with a fixed offset. They're sound, except that `cut` may move their ends.
 fn check_years(year: Int, offset: Duration, cut: fn(Moment) -> Moment) -> Report {
-  Plan.new(Rules.new(offset, []), year, year).check_periods(Cadence.monthly(1, 0s, [1]), at => {
-    now = time.date(at + offset).year
-    Period {
-      start: cut(date(now, 1, 1).start_of_day() - offset),
-      end: cut(date(now, 12, 31).start_of_day() + 24h - offset),
-    }
-  })
+  Plan.new(Rules.new(offset, []), year, year)
+    .with_cadence(Cadence.monthly(1, 0s, [1]))
+    .check_periods(at => {
+      now = time.date(at + offset).year
+      Period {
+        start: cut(date(now, 1, 1).start_of_day() - offset),
+        end: cut(date(now, 12, 31).start_of_day() + 24h - offset),
+      }
+    })
 }
 
 fn faults_in(report: Report) -> Set<Fault> {
@@ -87,7 +97,7 @@ test "a fault is counted from the start of the local year 0, and no earlier" {
     == Set.of([Fault { at: first, problem: :missed(first - 1h) }])
 
   // The first of these years from July passes over one in the year before 0.
-  report = plan(place("UTC"), 1, 1).check_periods(Cadence.monthly(1, 0s, [7]), at => {
+  report = plan(place("UTC"), 1, 1).with_cadence(Cadence.monthly(1, 0s, [7])).check_periods(at => {
     july = date(0, 7, 1).start_of_day()
     if at < july { return Period { start: july - 24h * 9_999, end: july } }
     year = time.date(at).year - if time.date(at).month < 7 { 1 } else { 0 }

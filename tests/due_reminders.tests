@@ -35,10 +35,9 @@ fn once_reached(here: Zone, wall: LocalTime) -> List<Moment> {
 
 fn check_berlin(cadence: Cadence, firings: fn(Zone, LocalTime) -> List<Moment>) -> Report {
   here = place("Europe/Berlin")
-  plan(here, 2025, 2025).check_occurrences(
-    cadence,
-    at => next_firing(here, at, day => firings(here, local(day, 2, 30))),
-  )
+  plan(here, 2025, 2025)
+    .with_cadence(cadence)
+    .check_occurrences(at => next_firing(here, at, day => firings(here, local(day, 2, 30))))
 }
 
 test "a reminder that's lost in spring and fires twice in autumn is blamed on the clocks" {
@@ -85,7 +84,7 @@ test "a reminder that fires once its time is reached keeps only a cadence of jum
 // Checks a reminder that fires at 09:00 UTC on some dates, through 2025.
 fn check_dates(first_year: Int, cadence: Cadence, fires_on: fn(Date) -> Bool) -> Report {
   here = place("UTC")
-  plan(here, first_year, 2025).check_occurrences(cadence, at => {
+  plan(here, first_year, 2025).with_cadence(cadence).check_occurrences(at => {
     next_firing(here, at, day => if fires_on(day) { [day.start_of_day() + 9h] } else { [] })
   })
 }
@@ -118,7 +117,7 @@ test "a reminder that fires only in leap years is blamed on the other Februaries
 
 fn check_apia(cadence: Cadence) -> Report {
   here = place("Pacific/Apia")
-  plan(here, 2011, 2011).check_occurrences(cadence, at => {
+  plan(here, 2011, 2011).with_cadence(cadence).check_occurrences(at => {
     next_firing(here, at, day => whenever_shown(here, local(day, 9, 0)))
   })
 }
@@ -134,11 +133,11 @@ test "a skipped day's time shifts onto the next day's, and counts once" {
 fn next_nine(at: Moment) -> Moment { (at - 9h).round_down(24h) + 33h }
 
 test "a reminder may give none only from its cadence's end on" {
-  (cadence, ends) = (Cadence.daily(9h), date(2025, 6, 30).start_of_day() + 9h)
-  cases = plan(place("UTC"), 2025, 2025)
-  expect cases.check_occurrences(cadence.until(ends), at => nine_until(ends, at)).passed()
-  expect not cases.check_occurrences(cadence.until(ends + 1us), at => nine_until(ends, at)).passed()
-  expect not cases.check_occurrences(cadence, at => nine_until(ends, at)).passed()
+  ends = date(2025, 6, 30).start_of_day() + 9h
+  cases = plan(place("UTC"), 2025, 2025).with_cadence(Cadence.daily(9h))
+  expect cases.check_occurrences(ends, at => nine_until(ends, at)).passed()
+  expect not cases.check_occurrences(ends + 1us, at => nine_until(ends, at)).passed()
+  expect not cases.check_occurrences(at => nine_until(ends, at)).passed()
 }
 
 fn nine_until(ends: Moment, at: Moment) -> Moment? {
@@ -146,16 +145,17 @@ fn nine_until(ends: Moment, at: Moment) -> Moment? {
 }
 
 test "an occurrence that's given after the end still has to be due" {
-  ended = Cadence.daily(9h).until(Moment.epoch())
-  cases = plan(place("UTC"), 2025, 2025)
-  expect cases.check_occurrences(ended, at => next_nine(at)).passed()
-  expect not cases.check_occurrences(ended, at => next_nine(at - 1h) + 1h).passed()
+  ends = Moment.epoch()
+  cases = plan(place("UTC"), 2025, 2025).with_cadence(Cadence.daily(9h))
+  expect cases.check_occurrences(ends, at => next_nine(at)).passed()
+  expect not cases.check_occurrences(ends, at => next_nine(at - 1h) + 1h).passed()
 }
 
 test "an occurrence that doesn't advance is reported before an earlier one that isn't due" {
   stuck = date(2025, 1, 1).start_of_day() + 12h
   report = plan(place("UTC"), 2025, 2025)
-    .check_occurrences(Cadence.daily(10h), at => if at == stuck { at } else { next_nine(at) })
+    .with_cadence(Cadence.daily(10h))
+    .check_occurrences(at => if at == stuck { at } else { next_nine(at) })
   expect report.unexplained[0].failures[0].fault.problem == :not_advancing(stuck)
 
   // The next case has two that aren't due, and reports the earlier.
@@ -164,7 +164,7 @@ test "an occurrence that doesn't advance is reported before an earlier one that 
 
 test "a reminder that stays on February's last day through March isn't blamed on the clocks" {
   here = place("America/New_York")
-  report = plan(here, 2016, 2028).check_occurrences(Cadence.monthly(30, 9h), at => {
+  report = plan(here, 2016, 2028).with_cadence(Cadence.monthly(30, 9h)).check_occurrences(at => {
     next_firing(here, at, day => {
       chosen = if day.month is 2 | 3 { time.days_in_month(day.year, 2) } else { 30 }
       if day.day == chosen { whenever_shown(here, local(day, 9, 0)) } else { [] }

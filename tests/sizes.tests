@@ -21,11 +21,8 @@ test "both checks cope with a cadence among many changes" {
   (spacing, last_year) = each((61s, 1970), (24h * 70, 2970))
   changes = List.filled_by(5_000, n => Change { at: Moment.epoch() + spacing * n, offset: 0s })
   (plan, cadence) = (Plan.new(Rules.new(0s, changes), 1970, last_year), Cadence.daily(0s))
-  expect plan.check_occurrences(cadence, at => at.round_down(24h) + 24h).passed()
-  expect plan
-    .check_periods(cadence, at => Period {
-      start: at.round_down(24h),
-      end: at.round_down(24h) + 24h,
-    })
+  expect plan.with_cadence(cadence).check_occurrences(at => at.round_down(24h) + 24h).passed()
+  expect plan.with_cadence(cadence)
+    .check_periods(at => Period { start: at.round_down(24h), end: at.round_down(24h) + 24h })
     .passed()
 }
