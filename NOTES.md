@@ -23,13 +23,11 @@ None.
 - The year end that opens the span is tried, as well as the one that closes it.
 - A function is also asked about instants outside the span. A control may fall up to a month before it or a year after it, and a period's ends are followed anywhere in the years 0 to 9999.
 - An offset more than 26 hours from UTC is refused, and so are two different offsets for one instant. The same change given twice counts once.
-- If every trial passes, the answers from different trials are compared too. The first overlap or moved occurrence among them is listed under ordinary days, and no trap is blamed for it.
 - Time is called a gap only if the function was seen to go straight from the period before it to the one after, and nothing in that trial covers it. Otherwise its first instant is reported as outside its period.
 - A case reports only the first fault that it finds.
 - A control in which the schedule runs out of occurrences hasn't passed. It counts as one that couldn't be found.
 - No trap is blamed for an incident in which a case failed near its boundary, and its control failed too or couldn't be found. Nor is one blamed for a far-off fault outside the span.
 - A report's text shows three examples under each heading, and counts the rest.
-- A change that keeps the offset counts as a clock change of under 24 hours, in the rule for whole days.
 - An answer that passes over several due instants has missed the one that it should have given, which is the nearest to the instant asked about.
 - If an end and a start are both missed or not due at one instant, the answer for the earlier instant is reported.
 - A time that the clock jumps past, but shows after it goes back, isn't a skipped time.

@@ -52,15 +52,77 @@ In a test, call `report.ensure_passed()`, which fails with the report's text. `s
 | `plan.check_periods(at => …)` | Checks that each instant is in its `Period`, and that periods meet with no gap or overlap. A period leaves out its end. |
 | `plan.check_occurrences(at => …)` | Checks that there is a next occurrence, that it's later, and that it stays the same until it has come. |
 | `plan.check_occurrences(schedule, at => …)` | `Schedule { is_relative: true }` is for "a month from now", whose answer moves. With `Schedule { ends }`, the answer may be none from then on. |
+| `plan.with_cadence(cadence)` | Gives a plan whose two checks also hold your function to a cadence. See below. |
 | `report.passed()`, `report.blamed()` | Say whether all was well, and which traps are blamed. A function can fail with none blamed. |
 | `report.groups`, `.unexplained`, `.ordinary_faults` | Hold the failures by trap, those with no culprit, and those on control days alone or between trials. |
 
 If your function fails, that's reported as a fault. If it may panic, pass `at => tasks.isolated(() => yours(at))`, and in a test call `sim.allow_panics` first.
 
+## Cadences
+A cadence says when your function is meant to come round: a local time of day, on every day, one weekday or one day of the month. With the zone's rules, it gives the **due instants**.
+
+```stet
+import local/caltraps { Cadence, Plan, Rules }
+import time
+
+// The bug: June and September have no 31st, so their quarters get no reminder.
+fn next_reminder(at: Moment) -> Moment? {
+  var next = (at - 9h).round_down(24h) + 24h + 9h
+  while time.date(next).day != 31 or time.date(next).month % 3 != 0 { next += 24h }
+  next
+}
+
+fn main() {
+  plan = Plan.new(Rules.new(0s, []), 2025, 2025)
+  quarter_ends = Cadence.monthly(31, 9h, months: [3, 6, 9, 12])
+  Console.print("{plan.with_cadence(quarter_ends).check_occurrences(next_reminder)}")
+}
+```
+```text
+Faults were found among 13 cases.
+
+Blamed: end of a 30-day month (2 of 4)
+  end of a 30-day month at 2025-07-01T00:00+00:00
+    the function missed 2025-06-30T09:00+00:00, and gave 2025-12-31T09:00+00:00
+    the ordinary case at 2025-07-15T00:00+00:00 passed
+    also failing here: end of a 28-day February, end of a 30-day month, end of a 31-day month, year end
+  end of a 30-day month at 2025-10-01T00:00+00:00
+    the function missed 2025-09-30T09:00+00:00, and gave 2025-12-31T09:00+00:00
+    the ordinary case at 2025-10-15T00:00+00:00 passed
+    also failing here: end of a 31-day month
+
+No trap is blamed
+  year end at 2026-01-01T00:00+00:00
+    the function missed 2026-06-30T09:00+00:00, and gave 2026-12-31T09:00+00:00
+    the ordinary case at 2026-03-05T00:00+00:00 failed too
+```
+
+| Cadence | When it's due |
+|-|-|
+| `Cadence.daily(2h + 30m)` | Every day at 02:30. |
+| `Cadence.weekly(:sunday, 0s)` | Sundays at 00:00. |
+| `Cadence.monthly(31, 9h)` | The 31st at 09:00. Add `months: [1, 4, 7, 10]` for quarters, or one month for years. |
+
+Three choices settle the odd dates, as in `Cadence.daily(2h + 30m, skipped: :omit, repeated: :each)`. Due instants that coincide count once.
+
+| Choice | For | Default | Others |
+|-|-|-|-|
+| `missing` | a day that a chosen month lacks | `:last_day` | `:next_first` (the next month's first), `:omit` |
+| `skipped` | a time that the clock never shows | `:shift` (read it with the offset before the first jump past it) | `:jump` (that jump's instant), `:omit` |
+| `repeated` | a time that's shown more than once | `:first` | `:last`, `:each` |
+
+A time that's negative or 24 hours or more, a day or month out of range, and a cadence with no dates fail with a `CadenceError` that says why.
+
+After `plan.with_cadence(cadence)`:
+- `check_periods(at => …)` also checks that each period runs from the last due instant at or before the instant asked about to the first one after it.
+- `check_occurrences(at => …)` also checks that each occurrence is the first due instant after the instant asked about. With `check_occurrences(ends, at => …)`, the answer may be none from then on. It takes no `Schedule`, so it can't be relative.
+
+An instant is **missed** if an answer passes over it, and the fault lies at that due instant. An occurrence, start or end is **not due** if it's nearer than the due one, and the fault lies at the given instant. Both faults show both instants. A near trial or control counts only those that lie within its days, and a far one counts all within the local years 0 to 9999. A trial reports any other kind of fault first, and otherwise the earliest of these.
+
 ## How it decides
 **Traps** are `skipped_time`, `repeated_time`, `same_offset` (a change that moves no clock), `leap_day`, `short_february`, `short_month` (30 days), `month_end` (31 days) and `year_end`.
 
-**A case** asks about a boundary, a microsecond on each side of it, and every half hour of the days around it. It then asks about the period ends or occurrences that it was given: first those nearby, and if all is well, those far off, such as the end of the week.
+**A case** asks about a boundary, a microsecond on each side of it, and every half hour of the days around it. It then asks about the period ends or occurrences that it was given: first those nearby, and if all is well, those far off, such as the end of the week. With a cadence, it also asks about each due instant in those days, and when it looks far off, the instant just before them.
 
 **Its control** is the same trial at the same local time and weekday, some weeks away, clear of any clock change or month end. A case has a near control, and a far one that's tried if it fails far off. It's then blamed only if both passed. A failure's `control_reach` says which one it shows.
 
@@ -68,11 +130,17 @@ If your function fails, that's reported as a fault. If it may panic, pass `at =>
 
 **Blame.** Failures that touch the same days are one incident, with at most one culprit. Of the traps whose controls passed, that's the one that fails most regularly across the span. This is evidence and not certainty, and a span of several years with a leap year gives the best. A trap that's blamed for only some of its cases may be a bystander, so look at where the fault itself lies.
 
-**Whole days.** A fault is off by whole days if it shows one or two periods, and all their starts and ends have the same local time of day. Suppose that a clock change of under 24 hours would be blamed for such a fault, and a month end of any kind could be blamed for the same incident. If the two traps failed the same share of their cases, with passing controls, the month end is blamed, and the clock change is listed as also failing. This applies only to periods.
+**Whole days.** A fault is off by whole days if it shows one or two periods, and all their starts and ends have the same local time of day. So is an instant that's missed or not due, in either check, if the given and the due instant have the same local time of day. Suppose that a clock change of under 24 hours would be blamed for such a fault, and a month end of any kind could be blamed for the same incident. If the two traps failed the same share of their cases, with passing controls, the month end is blamed, and the clock change is listed as also failing. A change that keeps the offset counts here as a clock change of under 24 hours.
 
+## Limits
 A function's answers can't always settle the cause, so a clock change can still be blamed for a calendar bug beside it, or the reverse. Checking the function in UTC helps to tell them apart, since no clocks change there. Have the function work in UTC too, and give the plan `Rules.new(0s, [])`.
 
-It samples time, and doesn't know what your function is for. Periods that tile at the wrong hour pass, and so does a reminder that consistently fires twice in a repeated hour or leaves out a day.
+- **It samples time,** and without a cadence it doesn't know what your function is for. Periods that tile at the wrong hour then pass, and so does a reminder that consistently fires twice in a repeated hour or leaves out a day.
+- **Ordinary days aren't searched as far as traps are.** A week that ends an hour early in the middle of July passes, since its end isn't among the days that are tried.
+- **The trap that fails most regularly is blamed, even if the fault lies at another.** Monthly periods that give October 30 days are blamed on the end of a 30-day month (UTC, 2025), since the ends of September and November both run into the fault.
+- **A control needn't hold a period's end or an occurrence,** so it can pass though all of them are wrong. Ten-day periods that all end a second early are blamed on six kinds of trap (New York, 2016 to 2028).
+- **When a fault falls on a trap's own ordinary day, a bystander may be blamed.** Billing from the 15th in 24-hour days (New York, 2026) blames a 30-day month for the gap that the autumn clock change causes.
+- **A clash between trials shows only once the other faults are mended.** Just the first is listed, under ordinary days, and no trap is blamed for it.
 
 ## What's proved
 **The plan**
@@ -86,7 +154,7 @@ It samples time, and doesn't know what your function is for. Periods that tile a
 - If `check_periods` passes, then those instants, and each half hour of the days around them, are in their periods. Each of those periods is met exactly by the one before and the one after, within the years 0 to 9999.
 - If `check_occurrences` passes, then each of those instants has a later occurrence, and so has that occurrence if it's in the years 0 to 9999. There may be none only once the schedule has ended.
 - A trial drops no answer. It passes only if every period that it was given holds its instant and overlaps no other, or if every occurrence is later than the instant asked about.
-- There are no false alarms. For each failed case and each ordinary fault in a report, your function really does fail at that instant, leave it out of its period, give two periods that overlap there, or give an occurrence that's missing, isn't later or moved before it had come.
+- There are no false alarms. For each failed case and each ordinary fault in a report, your function really does fail at that instant, leave it out of its period, give two periods that overlap there, or give an occurrence that's missing, isn't later or moved before it had come. Or else you gave a cadence, and the function really breaks it, as below.
 - A reported gap lies between two periods that your function gives for consecutive instants.
 
 **The report**
@@ -94,6 +162,13 @@ It samples time, and doesn't know what your function is for. Periods that tile a
 - A case is listed whenever the instants around it break the rules for passing, above, however many other cases fail.
 - The trials' report holds the first fault of each case, and that of a nearby control whose trap's days were sound.
 - The report passes exactly when nothing was found, and `ensure_passed` fails exactly when it doesn't pass.
+
+**Cadences**
+- A cadence is refused exactly when its time, day or a month is out of range, or no chosen month can give a date.
+- Given the cadence's dates, the due instants that are found are just those that the choices for skipped and repeated times describe, whatever the zone's rules. Which dates a cadence has is only tested.
+- If a check with a cadence passes, then each occurrence, start and end is the due one, at each case's instant, a microsecond on each side, and each half hour and each due instant of the days around it. The exception is one whose fault would lie outside the local years 0 to 9999.
+- A function that keeps its cadence gets no false alarm. If an instant is reported as missed or not due, your function really gives the one instant where the other is due, and the fault lies in the local years 0 to 9999. If the zone skips every due time until about the year 11000, and those are omitted, the end of that search is shown as the due instant. The same goes back to about 7000 BC.
+- Without a cadence, nothing is reported as missed or not due.
 
 **Where the proofs stop.** They're about checks that return, so they say nothing if your function panics. They hold for any function that always gives the same answer, or the same failure, for an instant: proved.stet has them proved for an unknown function of that kind. The proofs of what's asked watch one helper, `ask_once`, through which the package makes all its calls.
 
@@ -103,6 +178,9 @@ It samples time, and doesn't know what your function is for. Periods that tile a
 - That `Rules.from_zone` gives a zone's offsets, for every zone in tzdata.
 - That an overlap between the periods of different trials is found, on generated periods.
 - That a check fails if an occurrence moves before it has come, within a trial or between trials, on generated schedules.
+- Which dates a cadence has, for every day of the month and each choice for a missing day, and that the time and choices you gave reach the check.
+- That one instant which is missed or not due anywhere in a trap's days fails both checks, on generated rules and at the very ends of those days.
+- Which of several such faults a trial reports, and that a near trial counts only those in its days.
 - Functions that keep state or use ports: one bad answer is reported whichever call gives it, and so is a panic in isolation.
 - Which of an incident's traps gets the blame, on familiar bugs in real zones.
 - The rule for whole days, and that one February billing bug gets the same blame as in UTC, in generated zones.

@@ -1,7 +1,8 @@
 // Plants bugs that have nothing to do with any trap, and expects their controls to show that.
 
-import caltraps { Schedule }
-import ./samples { NoSuchDate, date, place, plan, today, week }
+import caltraps { Period, Schedule, Trap }
+import time
+import ./samples { NoSuchDate, date, place, plan, plus_days, tally, today, week }
 
 test "a month end isn't blamed for a far fault when its ordinary day nearby fails too" {
   here = place("UTC")
@@ -58,4 +59,16 @@ test "a schedule that may end still has its trap blamed, if it goes on through t
   })
 
   expect report.blamed() == [:leap_day]
+}
+
+// README.md gives this limit.
+test "a bystander may be blamed when a fault falls on a trap's own ordinary day" {
+  here = place("America/New_York")
+  report = plan(here, 2026, 2026).check_periods(at => {
+    first = plus_days(today(here, at), -14).with_day(15)
+    start = here.start_of_day(first)
+    Period { start, end: start + 24h * time.days_in_month(first.year, first.month) }
+  })
+
+  expect tally(report) == [(Trap.skipped_time, 1, 1), (Trap.short_month, 1, 4)]
 }
