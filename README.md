@@ -64,37 +64,36 @@ A cadence says when your function is meant to come round: a local time of day, o
 ```stet
 import local/caltraps { Cadence, Plan, Rules }
 import time
+import tzdata
 
-// The bug: June and September have no 31st, so their quarters get no reminder.
-fn next_reminder(at: Moment) -> Moment? {
-  var next = (at - 9h).round_down(24h) + 24h + 9h
-  while time.date(next).day != 31 or time.date(next).month % 3 != 0 { next += 24h }
-  next
+// The bug: the clock may show 02:30 twice in a day, or not at all.
+fn next_reminder(rules: Rules, at: Moment) -> Moment? {
+  var next = at.round_down(30m)
+  loop {
+    next += 30m
+    clock = time.time_of_day(next + rules.offset_at(next))
+    if clock.hour == 2 and clock.minute == 30 { return next }
+  }
 }
 
 fn main() {
-  plan = Plan.new(Rules.new(0s, []), 2025, 2025)
-  quarter_ends = Cadence.monthly(31, 9h, months: [3, 6, 9, 12])
-  Console.print("{plan.with_cadence(quarter_ends).check_occurrences(next_reminder)}")
+  rules = Rules.from_zone(tzdata.load("Europe/Berlin") else panic("tzdata has Berlin"))
+  plan = Plan.new(rules, 2025, 2025).with_cadence(Cadence.daily(2h + 30m))
+  Console.print("{plan.check_occurrences(at => next_reminder(rules, at))}")
 }
 ```
 ```text
-Faults were found among 13 cases.
+Faults were found among 15 cases.
 
-Blamed: end of a 30-day month (2 of 4)
-  end of a 30-day month at 2025-07-01T00:00+00:00
-    the function missed 2025-06-30T09:00+00:00, and gave 2025-12-31T09:00+00:00
-    the ordinary case at 2025-07-15T00:00+00:00 passed
-    also failing here: end of a 28-day February, end of a 30-day month, end of a 31-day month, year end
-  end of a 30-day month at 2025-10-01T00:00+00:00
-    the function missed 2025-09-30T09:00+00:00, and gave 2025-12-31T09:00+00:00
-    the ordinary case at 2025-10-15T00:00+00:00 passed
-    also failing here: end of a 31-day month
+Blamed: skipped local time (1 of 1)
+  skipped local time at 2025-03-30T03:00+02:00
+    the function missed 2025-03-30T03:30+02:00, and gave 2025-03-31T02:30+02:00
+    the ordinary case at 2025-03-16T02:00+01:00 passed
 
-No trap is blamed
-  year end at 2026-01-01T00:00+00:00
-    the function missed 2026-06-30T09:00+00:00, and gave 2026-12-31T09:00+00:00
-    the ordinary case at 2026-03-05T00:00+00:00 failed too
+Blamed: repeated local time (1 of 1)
+  repeated local time at 2025-10-26T02:00+01:00
+    the function gave 2025-10-26T02:30+01:00, which isn't due, but 2025-10-27T02:30+01:00 is
+    the ordinary case at 2025-10-12T03:00+02:00 passed
 ```
 
 | Cadence | When it's due |
