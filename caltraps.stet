@@ -64,6 +64,7 @@ pub InvalidSpan is Shown {
 // Both years are included.
 pub fn Plan.new(rules: Rules, first_year: Int, last_year: Int) -> Plan fails InvalidSpan {
   claim succeeds == (1 <= first_year <= last_year <= 9998)
+  claim if succeeds { result.cadence is none }
   claim if succeeds {
     every change in rules.changes {
       if first_year <= time.date(change.at).year <= last_year {

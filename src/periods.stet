@@ -193,6 +193,7 @@ pub spec fn meets_neighbors<E>(
 
 // The function really does what a fault says, which one that tiles time never would.
 pub spec fn is_real<E>(fault: Fault, period_of: fn(Moment) -> Period fails E) -> Bool {
+  opaque
   at = fault.at
   match fault.problem {
     :failed(_) => period_of(at) fails
