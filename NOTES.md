@@ -1,7 +1,7 @@
 # Notes
 
 ## Open questions
-None.
+1. **What if the week that I chose isn't ordinary?** In New York in 2026, a week after the end of February is the day when the clocks change, and a week before that change is the end of February. The ticket would put controls there, but rule 6 forbids it. For now, such a case has the near control that it would have with no number, so that its trap can still be blamed. That may be the very week that I wanted to avoid. Should it have the nearest ordinary week instead, or no control?
 
 ## Rules that must always hold
 1. Every offset change that I supply in the span is tried just before, at and just after its instant.
@@ -14,6 +14,8 @@ None.
 8. With a cadence, if an instant is missed or not due in the days around any trap, the check fails.
 9. A function that keeps its cadence gets no false alarm, whatever the zone's rules.
 10. Without a cadence, nothing is reported as missed or not due.
+11. If I choose a number of weeks, each near control is that many weeks from its trap, on the same weekday and at the same local time, unless that would break rule 6.
+12. The number changes neither the traps that are tried nor their far controls.
 
 ## Other rules
 - A period is a start and an exclusive end, and not a label, since labels such as "2024-W01" can't show a gap.
@@ -32,3 +34,5 @@ None.
 - If an end and a start are both missed or not due at one instant, the answer for the earlier instant is reported.
 - A time that the clock jumps past, but shows after it goes back, isn't a skipped time.
 - A cadence's dates go on past the year 9999 and before the year 0. So a last period that's cut short within 9999 has an end that's not due.
+- A chosen week is ordinary unless a local day that its control would probe is the first or last of a month, or has a clock change. A change counts for every day whose times it skips or repeats, and one at midnight counts for both days.
+- If a plan is given a number of weeks twice, only the later one counts.
