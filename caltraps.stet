@@ -95,6 +95,21 @@ pub fn Plan.new(rules: Rules, first_year: Int, last_year: Int) -> Plan fails Inv
   fail InvalidSpan { first_year, last_year }
 }
 
+pub data InvalidControlWeeks { weeks: Int }
+
+pub InvalidControlWeeks is Shown {
+  fn text(self) -> Text {
+    "{@weeks} isn't a number of weeks from 1 to 3 after a trap, or from -1 to -3 before it"
+  }
+}
+
+// Puts each near control this many weeks after its trap, or before it if the number is negative.
+// Where those days have a clock change or a month end, a case has its usual control instead.
+pub fn Plan.with_control_weeks(self, weeks: Int) -> Plan fails InvalidControlWeeks {
+  chosen = cases.ControlWeeks.of(weeks) else fail InvalidControlWeeks { weeks }
+  Plan { ..self, cases: @cases.map(case => cases.move_control(@rules, case, chosen)) }
+}
+
 // Checks that each instant is in the period that `period_of` gives it, and that adjacent periods
 // meet with no gap or overlap. If `period_of` fails, that's reported as a fault.
 pub fn Plan.check_periods<E: Shown>(self, period_of: fn(Moment) -> Period fails E) -> Report {

@@ -12,6 +12,9 @@ pub type Reach = near | far
 // if the clocks change so often that there's no such day.
 pub data Case { boundary: Boundary, near_control: Moment?, far_control: Moment? }
 
+// How far after its trap the user wants each near control, or how far before it if it's negative.
+pub type ControlWeeks = Int where -3 <= it <= 3 and it != 0
+
 // A far trial sees both ends of a monthly period. This many weeks put a whole month between the
 // trap's month and its control's, so that they share neither end.
 const far_weeks = 9
@@ -36,6 +39,12 @@ pub fn build(rules: Rules, span: Span) -> List<Case> {
   traps.boundaries(rules, span)
     .map(boundary => with_controls(rules, boundary))
     .sorted_by(case => case.boundary.at)
+}
+
+// Moves the near control to the chosen week. If that isn't ordinary, the control is the usual one.
+pub fn move_control(rules: Rules, case: Case, weeks: ControlWeeks) -> Case {
+  center = chosen_control(rules, case.boundary, weeks) else near_control(rules, case.boundary)
+  Case { ..case, near_control: center }
 }
 
 internal fn Case.control(self, reach: Reach) -> Moment? {
@@ -136,6 +145,21 @@ fn is_ordinary(rules: Rules, start: Moment, end: Moment) -> Bool {
     and first.day >= 2
     and last.day <= 27
     and rules.is_steady(start, end)
+}
+
+// Like `control_at`, which can afford wide margins since it has other weeks to try. A week that the
+// user chose is turned down only if one of its days starts or ends a month, or has a clock change.
+fn chosen_control(rules: Rules, boundary: Boundary, weeks: ControlWeeks) -> Moment? {
+  wall = wall_time(rules, boundary) + 24h * 7 * weeks
+  (first, last) = (time.date(wall - boundary.radius()), time.date(wall + boundary.radius()))
+  is_inside_month = first.year_month() == last.year_month()
+    and first.day > 1
+    and last.day < time.days_in_month(last.year, last.month)
+  if is_inside_month and rules.runs_through(first.start_of_day(), last.start_of_day() + 24h) {
+    return rules.first_reaching(wall)
+  }
+
+  none
 }
 
 // What the local clock is about to show as the boundary arrives.

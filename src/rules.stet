@@ -166,6 +166,16 @@ internal fn Rules.is_steady(self, start: Moment, end: Moment) -> Bool {
   @count_through(start - max_jump) == @count_through(end + max_jump)
 }
 
+// Whether the clock runs from one wall time through another with no change at those times, and none
+// that skips or repeats any of them.
+internal fn Rules.runs_through(self, first: Moment, last: Moment) -> Bool {
+  nearby = @changes[@count_through(first - max_offset - tick)..@count_through(last + max_offset)]
+  nearby.all(change => {
+    (before, after) = (change.at + @offset_at(change.at - tick), change.at + change.offset)
+    max(before, after) < first or min(before, after) > last
+  })
+}
+
 // Counts the changes at or before an instant.
 fn Rules.count_through(self, at: Moment) -> Int {
   claim 0 <= result <= @changes.size

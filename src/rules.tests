@@ -13,6 +13,20 @@ test "the time of day goes by the local clock, even before 1970" {
   expect Rules.new(-5h, []).time_of_day(instant("1969-07-21T02:56:00Z")) == 21h + 56m
 }
 
+test "the clock doesn't run through a time that it skips, repeats or changes at" {
+  start = instant(each("2024-03-31T02:00:00Z", "2024-10-27T02:00:00Z"))
+  end = start + 1h
+  expect berlin_2024().runs_through(start - 24h, start - tick)
+  expect berlin_2024().runs_through(end + tick, end + 24h)
+  for wall in [start, start + 30m, end] { expect not berlin_2024().runs_through(wall, wall) }
+}
+
+test "a change counts even at the furthest that a wall time can be from its instant" {
+  offset = each(-26h, 26h)
+  rules = Rules.new(offset, [Change { at: Moment.epoch(), offset }])
+  expect not rules.runs_through(Moment.epoch() + offset, Moment.epoch() + offset)
+}
+
 test "changes are sorted, and one that's given twice counts once" {
   changes = berlin_2024().changes
   expect Rules.new(1h, [changes[1], changes[0], changes[1]]).changes == changes

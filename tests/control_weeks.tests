@@ -1,0 +1,85 @@
+// Chooses how many weeks from their traps the near controls are.
+
+import caltraps { Case, InvalidControlWeeks, Plan }
+import time
+import ./samples { date, place, plan }
+
+const numbers = [1, 2, 3, -1, -2, -3]
+
+fn instant(text: Str) -> Moment { time.parse(text) else panic("{text} isn't a timestamp") }
+
+fn near_control(cases: Plan, trap_at: Str) -> Moment? {
+  case = cases.cases.first_where(case => case.boundary.at == instant(trap_at))
+    else panic("there's no case at {trap_at}")
+  case.near_control
+}
+
+test "with 1, each month end has its control on the 8th" {
+  controls =
+    plan(place("UTC"), 2025, 2025).with_control_weeks(1).cases.map(case => case.near_control)
+  expect controls.size == 13
+  for index, control in controls {
+    expect control == date(2025 + index / 12, index % 12 + 1, 8).start_of_day()
+  }
+}
+
+test "a negative number puts the controls before their traps" {
+  in_2025 = plan(place("UTC"), 2025, 2025).with_control_weeks(-1)
+  expect near_control(in_2025, "2025-01-01T00:00:00Z") == instant("2024-12-25T00:00:00Z")
+  expect near_control(in_2025, "2025-03-01T00:00:00Z") == instant("2025-02-22T00:00:00Z")
+
+  in_2024 = plan(place("UTC"), 2024, 2024).with_control_weeks(-3)
+  expect near_control(in_2024, "2024-03-01T00:00:00Z") == instant("2024-02-09T00:00:00Z")
+}
+
+test "a control keeps its trap's local time, in another month or across a clock change" {
+  new_york = plan(place("America/New_York"), 2026, 2026).with_control_weeks(-2)
+  expect near_control(new_york, "2026-03-08T03:00:00-04:00") == instant("2026-02-22T02:00:00-05:00")
+  expect near_control(new_york, "2026-11-01T01:00:00-05:00") == instant("2026-10-18T02:00:00-04:00")
+
+  berlin = plan(place("Europe/Berlin"), 2025, 2025).with_control_weeks(-3)
+  expect near_control(berlin, "2025-04-01T00:00:00+02:00") == instant("2025-03-11T00:00:00+01:00")
+}
+
+test "the number changes neither the traps nor their far controls" {
+  usual = plan(place(each("UTC", "America/New_York")), 2025, 2025)
+  moved = usual.with_control_weeks(each(numbers))
+  expect moved.cases.map(case => Case { ..case, near_control: none })
+    == usual.cases.map(case => Case { ..case, near_control: none })
+}
+
+test "a chosen week with a clock change or a month end gives way to the usual control" {
+  (weeks, trap_at, usual) = each(
+    (1, "2026-03-01T00:00:00-05:00", "2026-03-15T00:00:00-04:00"),
+    (-1, "2026-03-08T03:00:00-04:00", "2026-03-22T02:00:00-04:00"),
+  )
+
+  new_york = plan(place("America/New_York"), 2026, 2026)
+  expect near_control(new_york, trap_at) == instant(usual)
+  expect near_control(new_york.with_control_weeks(weeks), trap_at) == instant(usual)
+}
+
+test "a chosen week is kept if it only comes close to a month end or a clock change" {
+  // This one's days are the 28th to the 30th of March.
+  new_york = plan(place("America/New_York"), 2026, 2026).with_control_weeks(3)
+  expect near_control(new_york, "2026-03-08T03:00:00-04:00") == instant("2026-03-29T02:00:00-04:00")
+
+  // This one's are the 23rd to the 26th, and the clocks change on the 27th.
+  london = plan(place("Europe/London"), 2022, 2022).with_control_weeks(-1)
+  expect near_control(london, "2022-04-01T00:00:00+01:00") == instant("2022-03-25T00:00:00Z")
+}
+
+test "only the later of two numbers counts" {
+  usual = plan(place("America/New_York"), 2026, 2026)
+  (earlier, later) = (each(numbers), each(numbers))
+  expect usual.with_control_weeks(earlier).with_control_weeks(later).cases
+    == usual.with_control_weeks(later).cases
+}
+
+test "any other number is refused, with the reason" {
+  weeks = each(0, 4, -4, Int.min_value(), Int.max_value())
+  expect plan(place("UTC"), 2025, 2025).with_control_weeks(weeks) fails refusal
+    and refusal == InvalidControlWeeks { weeks }
+  expect "{InvalidControlWeeks { weeks: 4 }}"
+    == "4 isn't a number of weeks from 1 to 3 after a trap, or from -1 to -3 before it"
+}
