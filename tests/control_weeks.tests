@@ -1,8 +1,8 @@
 // Chooses how many weeks from their traps the near controls are.
 
-import caltraps { Case, InvalidControlWeeks, Plan }
+import caltraps { Cadence, Case, InvalidControlWeeks, Period, Plan, Report, Trap }
 import time
-import ./samples { date, place, plan }
+import ./samples { NoSuchDate, date, day, place, plan, tally, today }
 
 const numbers = [1, 2, 3, -1, -2, -3]
 
@@ -82,4 +82,48 @@ test "any other number is refused, with the reason" {
     and refusal == InvalidControlWeeks { weeks }
   expect "{InvalidControlWeeks { weeks: 4 }}"
     == "4 isn't a number of weeks from 1 to 3 after a trap, or from -1 to -3 before it"
+}
+
+test "a report names the chosen ordinary cases" {
+  here = place("Europe/Berlin")
+  report = plan(here, 2025, 2025).with_control_weeks(2).check_periods(at => {
+    start = here.start_of_day(today(here, at))
+    Period { start, end: start + 24h }
+  })
+
+  expect tally(report) == [(Trap.skipped_time, 1, 1), (Trap.repeated_time, 1, 1)]
+  expect "{report}".contains("the ordinary case at 2025-04-13T02:00+02:00 passed")
+  expect "{report}".contains("the ordinary case at 2025-11-09T03:00+01:00 passed")
+}
+
+// Checks some days as periods and their ends as occurrences, without a cadence and with one.
+fn check_every_way(cases: Plan, day_of: fn(Moment) -> Period fails NoSuchDate) -> List<Report> {
+  daily = cases.with_cadence(Cadence.daily(0s))
+  [
+    cases.check_periods(day_of),
+    cases.check_occurrences(at => day_of(at).end),
+    daily.check_periods(day_of),
+    daily.check_occurrences(at => day_of(at).end),
+  ]
+}
+
+test "true days pass, even in the first and last years" {
+  here = place("UTC")
+  (year, weeks) = each((2024, -3), (1, -3), (9998, 3))
+  cases = plan(here, year, year).with_control_weeks(weeks)
+  for report in check_every_way(cases, at => day(here, at)) {
+    expect "{report}" == "All 13 cases passed."
+  }
+}
+
+test "both checks compare a trap with just the chosen week, with or without a cadence" {
+  here = place("UTC")
+  leap_day_end = date(2024, 3, 1).start_of_day()
+  (chosen, broken) = (each(numbers), each(numbers))
+  reports = check_every_way(plan(here, 2024, 2024).with_control_weeks(chosen), at => {
+    if at == leap_day_end or at == leap_day_end + 168h * broken { fail NoSuchDate {} }
+    day(here, at)
+  })
+
+  for report in reports { expect report.blamed().has(:leap_day) == (chosen != broken) }
 }

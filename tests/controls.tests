@@ -2,6 +2,7 @@
 
 import caltraps { Period, Schedule, Trap }
 import time
+import zone { Zone }
 import ./samples { NoSuchDate, date, place, plan, plus_days, tally, today, week }
 
 test "a month end isn't blamed for a far fault when its ordinary day nearby fails too" {
@@ -61,14 +62,23 @@ test "a schedule that may end still has its trap blamed, if it goes on through t
   expect report.blamed() == [:leap_day]
 }
 
+// This takes every day to have 24 hours.
+fn billed_from_15th(here: Zone, at: Moment) -> Period {
+  first = plus_days(today(here, at), -14).with_day(15)
+  start = here.start_of_day(first)
+  Period { start, end: start + 24h * time.days_in_month(first.year, first.month) }
+}
+
 // README.md gives this limit.
 test "a bystander may be blamed when a fault falls on a trap's own ordinary day" {
   here = place("America/New_York")
-  report = plan(here, 2026, 2026).check_periods(at => {
-    first = plus_days(today(here, at), -14).with_day(15)
-    start = here.start_of_day(first)
-    Period { start, end: start + 24h * time.days_in_month(first.year, first.month) }
-  })
-
+  report = plan(here, 2026, 2026).check_periods(at => billed_from_15th(here, at))
   expect tally(report) == [(Trap.skipped_time, 1, 1), (Trap.short_month, 1, 4)]
+}
+
+test "moving the ordinary days off that fault clears the bystander" {
+  here = place("America/New_York")
+  report =
+    plan(here, 2026, 2026).with_control_weeks(-2).check_periods(at => billed_from_15th(here, at))
+  expect tally(report) == [(Trap.skipped_time, 1, 1), (Trap.repeated_time, 1, 1)]
 }

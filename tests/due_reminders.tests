@@ -56,6 +56,17 @@ test "a reminder that's lost in spring and fires twice in autumn is blamed on th
     """
 }
 
+test "that reminder is compared with the week that the plan chose" {
+  here = place("Europe/Berlin")
+  report = plan(here, 2025, 2025)
+    .with_control_weeks(-3)
+    .with_cadence(Cadence.daily(2h + 30m))
+    .check_occurrences(at => next_firing(here, at, day => whenever_shown(here, local(day, 2, 30))))
+  expect tally(report) == [(Trap.skipped_time, 1, 1), (Trap.repeated_time, 1, 1)]
+  expect "{report}".contains("the ordinary case at 2025-03-09T02:00+01:00 passed")
+  expect "{report}".contains("the ordinary case at 2025-10-05T03:00+02:00 passed")
+}
+
 test "that reminder passes if the cadence says so, or if there's no cadence" {
   expect check_berlin(Cadence.daily(2h + 30m, :omit, :each), whenever_shown).passed()
 
