@@ -2,6 +2,7 @@
 
 import caltraps { Cadence, Case, InvalidControlWeeks, Period, Plan, Report, Trap }
 import time
+import tzdata
 import ./samples { NoSuchDate, date, day, place, plan, tally, today }
 
 const numbers = [1, 2, 3, -1, -2, -3]
@@ -126,4 +127,24 @@ test "both checks compare a trap with just the chosen week, with or without a ca
   })
 
   for report in reports { expect report.blamed().has(:leap_day) == (chosen != broken) }
+}
+
+// The zone library is the judge here, and shares no code with the package.
+test "in every real zone, a control is an ordinary day that matches its trap, whatever the number" {
+  for name in tzdata.names() {
+    here = place(name)
+    usual = plan(here, 2011, 2011)
+    for weeks in numbers {
+      for case in usual.with_control_weeks(weeks).cases {
+        center = case.near_control else panic("{name} has no control for {case.boundary}")
+        (shown, trap_time) = (here.to_local(center - 1us), here.to_local(case.boundary.at - 1us))
+        expect shown.time == trap_time.time and shown.date.weekday() == trap_time.date.weekday()
+
+        radius = 25h + case.boundary.width
+        (start, end) = (day(here, center - radius).start, day(here, center + radius).end)
+        if here.next_change(start - 1us) is some(change) { expect change > end }
+        expect today(here, start - 1us).month == today(here, end).month
+      }
+    }
+  }
 }

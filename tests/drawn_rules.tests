@@ -96,6 +96,38 @@ test "a control is missing only if the coming months have no calm day to match" 
   }
 }
 
+// The local dates that a change skips, repeats or falls on. Midnight counts for both of its dates.
+fn Clocks.dates_of(self, change: Change) -> List<time.Date> {
+  walls = [change.at + @offset(change.at - 1us), change.at + change.offset].sorted()
+  time.date(walls[0] - 1us).through(time.date(walls[1]))
+}
+
+test "a control is at the chosen week if its days are ordinary, and otherwise is the usual one" (
+  year: Year,
+  usual: Minutes,
+  bursts: Bursts,
+) {
+  clocks = draw(year, usual, bursts)
+  changed = Set.of(clocks.changes.flat_map(change => clocks.dates_of(change)))
+  plan = clocks.plan(year)
+  for weeks in [1, 2, 3, -1, -2, -3] {
+    for index, case in plan.with_control_weeks(weeks).cases {
+      wall = case.boundary.at + clocks.offset(case.boundary.at - 1us) + 168h * weeks
+      radius = 25h + case.boundary.width
+      days = time.date(wall - radius).through(time.date(wall + radius))
+      if days.any(day => changed.has(day) or day.day == 1 or day == day.year_month().last_day()) {
+        expect case == plan.cases[index]
+        continue
+      }
+
+      center = case.near_control else panic("an ordinary week has a control")
+      expect center + clocks.offset(center) == wall
+      expect clocks.is_ordinary(case.boundary, center, 0s)
+      expect center - radius >= case.boundary.at - 24h * 31
+    }
+  }
+}
+
 fn is_clock_change(trap: Trap) -> Bool { trap is :skipped_time | :repeated_time | :same_offset }
 
 test "each month end has one case, where the local clock leaves that month" (
