@@ -52,6 +52,7 @@ pub type Plan {
   pub readonly cases: List<Case>,
   cadence: Cadence? = none,  // Only the plan inside a CadencePlan has one.
 }
+  claim every case in @cases { case.boundary.width >= 0s }
 
 pub data InvalidSpan { first_year: Int, last_year: Int }
 
@@ -106,6 +107,26 @@ pub InvalidControlWeeks is Shown {
 // Puts each near control this many weeks after its trap, or before it if the number is negative.
 // Where those days have a clock change or a month end, a case has its usual control instead.
 pub fn Plan.with_control_weeks(self, weeks: Int) -> Plan fails InvalidControlWeeks {
+  claim succeeds == (1 <= weeks <= 3 or -3 <= weeks <= -1)
+
+  // Nothing changes but the near controls.
+  claim if succeeds {
+    identical(result, Plan { ..self, cases: result.cases })
+      and result.cases.size == @cases.size
+      and every i, case in result.cases {
+        case.boundary == @cases[i].boundary and case.far_control == @cases[i].far_control
+      }
+  }
+
+  claim if succeeds {
+    every case in result.cases { case.follows_choice(@rules, weeks) }
+  }
+
+  // An ordinary day really is ordinary, whatever the number.
+  claim if succeeds {
+    every case in result.cases { case.has_calm_control(@rules) }
+  }
+
   chosen = cases.ControlWeeks.of(weeks) else fail InvalidControlWeeks { weeks }
   Plan { ..self, cases: @cases.map(case => cases.move_control(@rules, case, chosen)) }
 }

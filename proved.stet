@@ -16,10 +16,17 @@ pub port AnyFunction {
 }
 
 // All that a user supplies, apart from the function.
-pub data Setup { first_offset: Duration, changes: List<Change>, first_year: Int, last_year: Int }
+pub data Setup {
+  first_offset: Duration,
+  changes: List<Change>,
+  first_year: Int,
+  last_year: Int,
+  control_weeks: Int?,
+}
 
 fn Setup.plan(self) -> Plan {
-  Plan.new(Rules.new(@first_offset, @changes), @first_year, @last_year)
+  usual = Plan.new(Rules.new(@first_offset, @changes), @first_year, @last_year)
+  if @control_weeks is some(weeks) { usual.with_control_weeks(weeks) } else { usual }
 }
 
 spec fn Setup.was_every_change_tried(self) -> Bool {

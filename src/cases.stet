@@ -43,6 +43,11 @@ pub fn build(rules: Rules, span: Span) -> List<Case> {
 
 // Moves the near control to the chosen week. If that isn't ordinary, the control is the usual one.
 pub fn move_control(rules: Rules, case: Case, weeks: ControlWeeks) -> Case {
+  claim result.boundary == case.boundary and result.far_control == case.far_control
+  claim if case.boundary.width >= 0s {
+    result.follows_choice(rules, weeks) and result.has_calm_control(rules)
+  }
+
   center = chosen_control(rules, case.boundary, weeks) else near_control(rules, case.boundary)
   Case { ..case, near_control: center }
 }
@@ -72,6 +77,48 @@ spec fn is_fair_control(rules: Rules, boundary: Boundary, center: Moment) -> Boo
         1 < time.date_of(at + rules.offset_at(at)).day < 28
       }
     }
+}
+
+// The near control is at its boundary's local time, this many weeks away, if those days are
+// ordinary. If they aren't, it's as fair as any other control.
+pub spec fn Case.follows_choice(self, rules: Rules, weeks: Int) -> Bool {
+  wall = @boundary.at + rules.offset_at(@boundary.at - 1us) + 168h * weeks
+  if are_days_ordinary(rules, wall, 25h + @boundary.width) {
+    @near_control is some(center) and rules.shows(center, wall)
+  } else {
+    if @near_control is some(center) { is_fair_control(rules, @boundary, center) }
+  }
+}
+
+// No day that's this near to a wall time starts or ends a month, or has a clock change.
+spec fn are_days_ordinary(rules: Rules, wall: Moment, radius: Duration) -> Bool {
+  first_midnight = time.date_of(wall - radius).start_of_day()
+  last_midnight = time.date_of(wall + radius).start_of_day() + 24h
+  are_inner_days(wall - radius, wall + radius)
+    and every change in rules.changes { rules.is_clear_of(change, first_midnight, last_midnight) }
+}
+
+spec fn are_inner_days(start: Moment, end: Moment) -> Bool {
+  every wall: Moment {
+    if start <= wall <= end { is_inner_day(time.date_of(wall)) }
+  }
+}
+
+// Wherever the near control is, its trial meets no clock change, month end or leap day.
+pub spec fn Case.has_calm_control(self, rules: Rules) -> Bool {
+  if @near_control is some(center) { is_calm(rules, center, 25h + @boundary.width) }
+}
+
+spec fn is_calm(rules: Rules, center: Moment, radius: Duration) -> Bool {
+  (every change in rules.changes { (change.at - center).abs() > radius }) and every at: Moment {
+    if center - radius <= at <= center + radius {
+      is_inner_day(time.date_of(at + rules.offset_at(at)))
+    }
+  }
+}
+
+spec fn is_inner_day(date: time.Date) -> Bool {
+  1 < date.day < time.month_length(date.year, date.month)
 }
 
 fn with_controls(rules: Rules, boundary: Boundary) -> Case {
@@ -150,16 +197,48 @@ fn is_ordinary(rules: Rules, start: Moment, end: Moment) -> Bool {
 // Like `control_at`, which can afford wide margins since it has other weeks to try. A week that the
 // user chose is turned down only if one of its days starts or ends a month, or has a clock change.
 fn chosen_control(rules: Rules, boundary: Boundary, weeks: ControlWeeks) -> Moment? {
-  wall = wall_time(rules, boundary) + 24h * 7 * weeks
-  (first, last) = (time.date(wall - boundary.radius()), time.date(wall + boundary.radius()))
-  is_inside_month = first.year_month() == last.year_month()
-    and first.day > 1
-    and last.day < time.days_in_month(last.year, last.month)
-  if is_inside_month and rules.runs_through(first.start_of_day(), last.start_of_day() + 24h) {
-    return rules.first_reaching(wall)
+  spec target = boundary.at + rules.offset_at(boundary.at - 1us) + 168h * weeks
+  claim if boundary.width >= 0s {
+    (result is not none) == are_days_ordinary(rules, target, 25h + boundary.width)
   }
 
-  none
+  claim if boundary.width >= 0s and result is some(center) {
+    rules.shows(center, target) and is_calm(rules, center, 25h + boundary.width)
+  }
+
+  wall = wall_time(rules, boundary) + 24h * 7 * weeks
+  (start, end) = (wall - boundary.radius(), wall + boundary.radius())
+  if not is_inside_month(start, end) { return none }
+
+  (first, last) = (time.date(start).start_of_day(), time.date(end).start_of_day() + 24h)
+  if not rules.runs_through(first, last) { return none }
+
+  center = rules.first_reaching(wall)
+  proof if boundary.width >= 0s {
+    inner_day_is_on_calendar(start)
+    inner_day_is_on_calendar(end)
+    prove first <= start and end <= last
+    rules.clear_times_are_steady(first, last, wall, center)
+  }
+
+  center
+}
+
+// Whether the days from one wall time to another neither start nor end a month.
+fn is_inside_month(start: Moment, end: Moment) -> Bool {
+  claim if start <= end { result == are_inner_days(start, end) }
+
+  (first, last) = (time.date(start), time.date(end))
+
+  // If the months differ, the first of the later one is among those days.
+  proof if start <= end and first.year_month() != last.year_month() {
+    turn = last.with_day(1).start_of_day()
+    prove start <= turn <= end and time.date_of(turn).day == 1
+  }
+
+  first.year_month() == last.year_month()
+    and first.day > 1
+    and last.day < time.days_in_month(last.year, last.month)
 }
 
 // What the local clock is about to show as the boundary arrives.
@@ -171,6 +250,6 @@ fn local_date(rules: Rules, at: Moment) -> time.Date { time.date(at + rules.offs
 
 // An instant off the calendar gets its first or last date.
 proof fn inner_day_is_on_calendar(at: Moment) {
-  require 1 < time.date_of(at).day < 28
+  require is_inner_day(time.date_of(at))
   claim time.min_millis <= at.ms() <= time.max_millis
 }

@@ -169,11 +169,59 @@ internal fn Rules.is_steady(self, start: Moment, end: Moment) -> Bool {
 // Whether the clock runs from one wall time through another with no change at those times, and none
 // that skips or repeats any of them.
 internal fn Rules.runs_through(self, first: Moment, last: Moment) -> Bool {
+  claim if is_mid_range(first) and is_mid_range(last) {
+    result == every change in @changes { @is_clear_of(change, first, last) }
+  }
+
   nearby = @changes[@count_through(first - max_offset - tick)..@count_through(last + max_offset)]
   nearby.all(change => {
     (before, after) = (change.at + @offset_at(change.at - tick), change.at + change.offset)
     max(before, after) < first or min(before, after) > last
   })
+}
+
+// The clock's readings on both sides of a change come before these wall times, or both come after.
+pub spec fn Rules.is_clear_of(self, change: Change, first: Moment, last: Moment) -> Bool {
+  (before, after) = (change.at + @offset_at(change.at - 1us), change.at + @offset_at(change.at))
+  (before < first and after < first) or (before > last and after > last)
+}
+
+// Between wall times that every change is clear of, the clock runs at one offset.
+pub proof fn Rules.clear_times_are_steady(
+  self,
+  first: Moment,
+  last: Moment,
+  wall: Moment,
+  center: Moment,
+) {
+  require is_mid_range(first), is_mid_range(last), first <= wall <= last
+  require every change in @changes { @is_clear_of(change, first, last) }
+  require @is_first_reaching(wall, center)
+  claim @shows(center, wall)
+  claim every change in @changes {
+    change.at < center - (wall - first) or change.at > center + (last - wall)
+  }
+
+  claim every at: Moment {
+    if center - (wall - first) <= at <= center + (last - wall) {
+      @offset_at(at) == @offset_at(center)
+    }
+  }
+
+  next = @count_through(center)
+  if next > 0 {
+    prove @offset_at(center) == @changes[next - 1].offset
+    prove @is_clear_of(@changes[next - 1], first, last)
+    prove @changes[next - 1].at < center
+  }
+
+  prove @offset_at(center - 1us) == @offset_at(center)
+  prove @shows(center, wall)
+  if next > 0 { prove @changes[next - 1].at < center - (wall - first) }
+  if next < @changes.size {
+    prove @offset_at(@changes[next].at - 1us) == @offset_at(center)
+    prove @changes[next].at > center + (last - wall)
+  }
 }
 
 // Counts the changes at or before an instant.
