@@ -210,18 +210,11 @@ pub proof fn Rules.clear_times_are_steady(
 
   next = @count_through(center)
   if next > 0 {
-    prove @offset_at(center) == @changes[next - 1].offset
     prove @is_clear_of(@changes[next - 1], first, last)
     prove @changes[next - 1].at < center
   }
 
   prove @offset_at(center - 1us) == @offset_at(center)
-  prove @shows(center, wall)
-  if next > 0 { prove @changes[next - 1].at < center - (wall - first) }
-  if next < @changes.size {
-    prove @offset_at(@changes[next].at - 1us) == @offset_at(center)
-    prove @changes[next].at > center + (last - wall)
-  }
 }
 
 // Counts the changes at or before an instant.
