@@ -52,6 +52,7 @@ In a test, call `report.ensure_passed()`, which fails with the report's text. `s
 | `plan.check_periods(at => …)` | Checks that each instant is in its `Period`, and that periods meet with no gap or overlap. A period leaves out its end. |
 | `plan.check_occurrences(at => …)` | Checks that there is a next occurrence, that it's later, and that it stays the same until it has come. |
 | `plan.check_occurrences(schedule, at => …)` | `Schedule { is_relative: true }` is for "a month from now", whose answer moves. With `Schedule { ends }`, the answer may be none from then on. |
+| `plan.with_control_weeks(weeks)` | Gives a plan whose ordinary cases are 1, 2 or 3 weeks after their traps, or with -1, -2 or -3, before them. Any other number fails with `InvalidControlWeeks`. Call it before `with_cadence`. See Limits. |
 | `plan.with_cadence(cadence)` | Gives a plan whose two checks also hold your function to a cadence. See below. |
 | `report.passed()`, `report.blamed()` | Say whether all was well, and which traps are blamed. A function can fail with none blamed. |
 | `report.groups`, `.unexplained`, `.ordinary_faults` | Hold the failures by trap, those with no culprit, and those on control days alone or between trials. |
@@ -125,6 +126,8 @@ An instant is **missed** if an answer passes over it, and the fault lies at that
 
 **Its control** is the same trial at the same local time and weekday, some weeks away, clear of any clock change or month end. A case has a near control, and a far one that's tried if it fails far off. It's then blamed only if both passed. A failure's `control_reach` says which one it shows.
 
+**The near control** is usually two weeks after its trap. After `plan.with_control_weeks(weeks)`, it's that many weeks away, in the trap's month or not. But if a day that it would probe is the first or last of a month, or has a clock change, that week isn't ordinary, and the case keeps its usual control. `plan.cases` and the report's text show the one that's used.
+
 **Between trials.** If all the cases and controls pass, their answers are compared with one another's, which finds, say, daily periods in the middle of a monthly one, or a monthly reminder that moves in the middle of the month.
 
 **Blame.** Failures that touch the same days are one incident, with at most one culprit. Of the traps whose controls passed, that's the one that fails most regularly across the span. This is evidence and not certainty, and a span of several years with a leap year gives the best. A trap that's blamed for only some of its cases may be a bystander, so look at where the fault itself lies.
@@ -138,7 +141,10 @@ A function's answers can't always settle the cause, so a clock change can still 
 - **Ordinary days aren't searched as far as traps are.** A week that ends an hour early in the middle of July passes, since its end isn't among the days that are tried.
 - **The trap that fails most regularly is blamed, even if the fault lies at another.** Monthly periods that give October 30 days are blamed on the end of a 30-day month (UTC, 2025), since the ends of September and November both run into the fault.
 - **A control needn't hold a period's end or an occurrence,** so it can pass though all of them are wrong. Ten-day periods that all end a second early are blamed on six kinds of trap (New York, 2016 to 2028).
-- **When a fault falls on a trap's own ordinary day, a bystander may be blamed.** Billing from the 15th in 24-hour days (New York, 2026) blames a 30-day month for the gap that the autumn clock change causes.
+- **When a fault falls on a trap's own ordinary day, a bystander may be blamed.** Billing from the 15th in 24-hour days (New York, 2026) blames a 30-day month for the gap that the autumn clock change causes, since that change is compared with 15 November. If you know where your periods turn, move the comparison. With -2, only skipped and repeated local time are blamed here. Another number may give another blame.
+  ```stet
+  plan = Plan.new(rules, 2026, 2026).with_control_weeks(-2)
+  ```
 - **A clash between trials shows only once the other faults are mended.** Just the first is listed, under ordinary days, and no trap is blamed for it.
 
 ## What's proved
@@ -146,7 +152,9 @@ A function's answers can't always settle the cause, so a clock change can still 
 - Rules are refused only for an offset over 26 hours or for two offsets at one instant. Otherwise they hold just the changes that you supplied.
 - There's a case for every supplied change whose UTC year is in the span.
 - There's a case of the right kind for every month end in the span, and for the year end that opens it. It's at the instant when the local clock first leaves that month.
-- A control has its trap's weekday and local time. The days that it probes lie from the 2nd to the 27th, and no clock changes within two days of them. A far trial then follows your answers off those days.
+- A control has its trap's weekday and local time. Unless it's at a week that you chose, the days that it probes lie from the 2nd to the 27th, and no clock changes within two days of them. A far trial then follows your answers off those days.
+- A number of weeks is refused exactly when it isn't 1, 2, 3, -1, -2 or -3. It changes nothing in a plan but the near controls.
+- A near control is at the week that you chose whenever none of the days that it would probe there starts or ends a month, or has a clock change. Whatever the number, no clock changes among the instants that a near control probes, and none of them is on the first or last day of a month.
 
 **The checks**
 - Your function is asked just before, at and just after each case's instant, even if it fails.
@@ -172,7 +180,8 @@ A function's answers can't always settle the cause, so a clock change can still 
 **Where the proofs stop.** They're about checks that return, so they say nothing if your function panics. They hold for any function that always gives the same answer, or the same failure, for an instant: proved.stet has them proved for an unknown function of that kind. The proofs of what's asked watch one helper, `ask_once`, through which the package makes all its calls.
 
 ## What's only tested
-- That a control is found wherever the coming months have a calm day, on generated rules and for three years of every zone in tzdata. The proof would allow a plan with no controls.
+- That a control is found wherever the coming months have a calm day, on generated rules and for three years of every zone in tzdata. With no number of weeks, the proof would allow a plan with no controls.
+- That a case whose chosen week isn't ordinary has the same control as with no number, on generated rules.
 - Each clock change's kind and width, and the cases for changes within three days outside the span, on generated rules.
 - That `Rules.from_zone` gives a zone's offsets, for every zone in tzdata.
 - That an overlap between the periods of different trials is found, on generated periods.
