@@ -148,36 +148,42 @@ A function's answers can't always settle the cause, so a clock change can still 
 - **A clash between trials shows only once the other faults are mended.** Just the first is listed, under ordinary days, and no trap is blamed for it.
 
 ## What's proved
+Here, the **days around** a trap or its control are the 25 hours on each side of it, plus any time that the trap skips, repeats or adds as a leap day.
+
 **The plan**
 - Rules are refused only for an offset over 26 hours or for two offsets at one instant. Otherwise they hold just the changes that you supplied.
 - There's a case for every supplied change whose UTC year is in the span.
 - There's a case of the right kind for every month end in the span, and for the year end that opens it. It's at the instant when the local clock first leaves that month.
-- A control has its trap's weekday and local time. Unless it's at a week that you chose, the days that it probes lie from the 2nd to the 27th, and no clock changes within two days of them. A far trial then follows your answers off those days.
+- A control has its trap's weekday and local time. For a clock change, that's the time that the clock was about to show.
+- The days around a control have no clock change, and don't touch the first or last day of a month. Unless it's at a week that you chose, they also lie from the 2nd to the 27th, over two days from any clock change.
 - A number of weeks is refused exactly when it isn't 1, 2, 3, -1, -2 or -3. It changes nothing in a plan but the near controls.
-- A near control is at the week that you chose whenever none of the days that it would probe there starts or ends a month, or has a clock change. Whatever the number, no clock changes among the instants that a near control probes, and none of them is on the first or last day of a month.
+- A near control is at the week that you chose whenever none of the dates that it would try there starts or ends a month, or has a clock change.
 
 **The checks**
 - Your function is asked just before, at and just after each case's instant, even if it fails.
 - If `check_periods` passes, then those instants, and each half hour of the days around them, are in their periods. Each of those periods is met exactly by the one before and the one after, within the years 0 to 9999.
 - If `check_occurrences` passes, then each of those instants has a later occurrence, and so has that occurrence if it's in the years 0 to 9999. There may be none only once the schedule has ended.
-- A trial drops no answer. It passes only if every period that it was given holds its instant and overlaps no other, or if every occurrence is later than the instant asked about.
-- There are no false alarms. For each failed case and each ordinary fault in a report, your function really does fail at that instant, leave it out of its period, give two periods that overlap there, or give an occurrence that's missing, isn't later or moved before it had come. Or else you gave a cadence, and the function really breaks it, as below.
-- A reported gap lies between two periods that your function gives for consecutive instants.
+- A case or control judges every answer that it gets. Each period must hold its instant and overlap no other in that trial, and each occurrence must be later than the instant asked about.
+- There are no false alarms. For each failed case and each ordinary fault in a report, your function really goes wrong. It fails, leaves the instant out of its period, gives periods that overlap, breaks your cadence, or gives an occurrence that's missing, isn't later or moved before it had come.
+- At a reported gap, your function really goes straight from the period before it to the one after. But it may still have periods inside that gap, on days that the trial didn't ask about.
 
 **The report**
-- Each incident that a trap is blamed for has a cause: a case of that trap whose trial found the listed fault, and whose own control's trial found none. At each half hour of that case's near control, and of its far one if it failed far off, your function really gives a period that holds the instant, or a later occurrence.
-- A case is listed whenever the instants around it break the rules for passing, above, however many other cases fail.
-- The trials' report holds the first fault of each case, and that of a nearby control whose trap's days were sound.
+- A trap is blamed only if one of its cases found the listed fault, and that case's control passed. That doesn't prove that the trap caused the fault (see Limits).
+- At each half hour of the days around that control, your function really gives a period that holds the instant, or a later occurrence. If the case failed far off, this goes for both of its controls. That a near control also checks your cadence is only tested.
+- One failure never hides another case's. A case is listed whenever the periods at its half hours don't tile or the occurrences don't advance.
+- Each case's first fault is kept for the report, and so is its near control's if the days around the trap were sound.
 - The report passes exactly when nothing was found, and `ensure_passed` fails exactly when it doesn't pass.
 
-**Cadences**
+**Cadences.** Which dates a cadence has is only tested, and so is that `with_cadence` hands your cadence to the checks unchanged. Given those:
 - A cadence is refused exactly when its time, day or a month is out of range, or no chosen month can give a date.
-- Given the cadence's dates, the due instants that are found are just those that the choices for skipped and repeated times describe, whatever the zone's rules. Which dates a cadence has is only tested.
-- If a check with a cadence passes, then each occurrence, start and end is the due one, at each case's instant, a microsecond on each side, and each half hour and each due instant of the days around it. The exception is one whose fault would lie outside the local years 0 to 9999.
-- A function that keeps its cadence gets no false alarm. If an instant is reported as missed or not due, your function really gives the one instant where the other is due, and the fault lies in the local years 0 to 9999. If the zone skips every due time until about the year 11000, and those are omitted, the end of that search is shown as the due instant. The same goes back to about 7000 BC.
+- The due instants follow your choices for skipped and repeated times exactly, whatever the zone's rules.
+- If a check with a cadence passes, your function gives the due occurrence, or the due start and end, just before, at and just after each trap, and at each half hour and each due instant of the days around it. It may still give none from `ends` on, and faults outside the local years 0 to 9999 aren't counted.
+- A function that keeps its cadence gets no false alarm. If an instant is reported as missed or not due, your function really gives the one instant where the other is due. The search for a due instant stops at about 7000 BC and AD 11000, and if it finds none, the report shows that limit as due.
 - Without a cadence, nothing is reported as missed or not due.
 
-**Where the proofs stop.** They're about checks that return, so they say nothing if your function panics. They hold for any function that always gives the same answer, or the same failure, for an instant: proved.stet has them proved for an unknown function of that kind. The proofs of what's asked watch one helper, `ask_once`, through which the package makes all its calls.
+**Where the proofs stop.** Only the days around a control are proved ordinary. A long period there, such as a quarter, can still reach a trap, fail the control and move the blame to a bystander.
+
+The proofs are about checks that return, so they say nothing if your function panics. They hold for any function that always gives the same answer, or the same failure, for an instant: proved.stet has them proved for an unknown function of that kind. The proofs of what's asked watch one helper, `ask_once`, through which the package makes all its calls.
 
 ## What's only tested
 - That a control is found wherever the coming months have a calm day, on generated rules and for three years of every zone in tzdata. With no number of weeks, the proof would allow a plan with no controls.
@@ -186,9 +192,9 @@ A function's answers can't always settle the cause, so a clock change can still 
 - That `Rules.from_zone` gives a zone's offsets, for every zone in tzdata.
 - That an overlap between the periods of different trials is found, on generated periods.
 - That a check fails if an occurrence moves before it has come, within a trial or between trials, on generated schedules.
-- Which dates a cadence has, for every day of the month and each choice for a missing day, and that the time and choices you gave reach the check.
+- Which dates a cadence has, for every day of the month and each choice for a missing day, and that the cadence you gave reaches the check.
 - That one instant which is missed or not due anywhere in a trap's days fails both checks, on generated rules and at the very ends of those days.
-- Which of several such faults a trial reports, and that a near trial counts only those in its days.
+- Which of several such faults a trial reports, and that a near trial or control counts just those in its days.
 - Functions that keep state or use ports: one bad answer is reported whichever call gives it, and so is a panic in isolation.
 - Which of an incident's traps gets the blame, on familiar bugs in real zones.
 - The rule for whole days, and that one February billing bug gets the same blame as in UTC, in generated zones.
