@@ -16,6 +16,7 @@
 10. Without a cadence, nothing is reported as missed or not due.
 11. If I choose a number of weeks, each near control is that many weeks from its trap, on the same weekday and at the same local time, unless that would break rule 6.
 12. The number changes neither the traps that are tried nor their far controls.
+13. A reminder for 1 to 31 days or a month from now can't pass if it fails on landing in the time that a change in the span skips or repeats.
 
 ## Other rules
 - A period is a start and an exclusive end, and not a label, since labels such as "2024-W01" can't show a gap.
@@ -23,10 +24,13 @@
 - Without a cadence, it's no fault for a reminder to fire twice in a repeated hour, or not at all in a skipped one. Both advance, and both are right for an hourly job.
 - A span lies within the years 1 to 9998, since cases and controls look past its ends.
 - The year end that opens the span is tried, as well as the one that closes it.
-- A function is also asked about instants outside the span. A control may fall up to a month before it or a year after it, and a period's ends are followed anywhere in the years 0 to 9999.
+- A function is also asked about instants outside the span. A control may fall up to a month before it or a year after it, a relative schedule is asked from up to 31 days before that, and a period's ends are followed anywhere in the years 0 to 9999.
 - An offset more than 26 hours from UTC is refused, and so are two different offsets for one instant. The same change given twice counts once.
 - Time is called a gap only if the function was seen to go straight from the period before it to the one after, and nothing in that trial covers it. Otherwise its first instant is reported as outside its period.
-- A case reports only the first fault that it finds.
+- A case reports only the first fault that it finds: near its trap, then on landing, and then far off.
+- A landing is compared only with the landing on its near control. If the days around that control fail too, as they do for a reminder that's two weeks ahead, that's an ordinary fault, and the change can still be blamed.
+- If no instant would land on a control, as a month before 29 March 2026, it counts as one that couldn't be found.
+- For blame, a month from now keeps the day of the month. A fault on a day that the next month lacks is left to that month end.
 - A control in which the schedule runs out of occurrences hasn't passed. It counts as one that couldn't be found.
 - No trap is blamed for an incident in which a case failed near its boundary, and its control failed too or couldn't be found. Nor is one blamed for a far-off fault outside the span.
 - A report's text shows three examples under each heading, and counts the rest.

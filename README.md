@@ -51,11 +51,11 @@ In a test, call `report.ensure_passed()`, which fails with the report's text. `s
 | `Plan.new(rules, first_year, last_year)` | Builds the cases, which are in `plan.cases`. |
 | `plan.check_periods(at => …)` | Checks that each instant is in its `Period`, and that periods meet with no gap or overlap. A period leaves out its end. |
 | `plan.check_occurrences(at => …)` | Checks that there is a next occurrence, that it's later, and that it stays the same until it has come. |
-| `plan.check_occurrences(schedule, at => …)` | `Schedule { is_relative: true }` is for "a month from now", whose answer moves. With `Schedule { ends }`, the answer may be none from then on. |
+| `plan.check_occurrences(schedule, at => …)` | `Schedule { is_relative: true }` is for "a month from now", whose answer moves (see Landings). With `Schedule { ends }`, the answer may be none from then on. |
 | `plan.with_control_weeks(weeks)` | Gives a plan whose ordinary cases are 1, 2 or 3 weeks after their traps, or with -1, -2 or -3, before them. Any other number fails with `InvalidControlWeeks`. Call it before `with_cadence`. See Limits. |
 | `plan.with_cadence(cadence)` | Gives a plan whose two checks also hold your function to a cadence. See below. |
 | `report.passed()`, `report.blamed()` | Say whether all was well, and which traps are blamed. A function can fail with none blamed. |
-| `report.groups`, `.unexplained`, `.ordinary_faults` | Hold the failures by trap, those with no culprit, and those on control days alone or between trials. |
+| `report.groups`, `.unexplained`, `.ordinary_faults` | Hold the failures by trap, those with no culprit, and those on control days alone, between trials or on landing at an unknown distance. |
 
 If your function fails, that's reported as a fault. If it may panic, pass `at => tasks.isolated(() => yours(at))`, and in a test call `sim.allow_panics` first.
 
@@ -128,6 +128,8 @@ An instant is **missed** if an answer passes over it, and the fault lies at that
 
 **The near control** is usually two weeks after its trap. After `plan.with_control_weeks(weeks)`, it's that many weeks away, in the trap's month or not. But if a day that it would probe is the first or last of a month, or has a clock change, that week isn't ordinary, and the case keeps its usual control. `plan.cases` and the report's text show the one that's used.
 
+**Landings.** A clock change breaks a relative schedule where its answer lands. So it's also asked from each of the 31 days before each change, at both ends of the local times that the change skips or repeats, and each half hour of them. If over half of those answers are the same 1 to 31 days ahead, or a month ahead, that's its distance. The change and its near control are then each tried from the instants whose answers would land on them, and such a failure has `is_landing` set.
+
 **Between trials.** If all the cases and controls pass, their answers are compared with one another's, which finds, say, daily periods in the middle of a monthly one, or a monthly reminder that moves in the middle of the month.
 
 **Blame.** Failures that touch the same days are one incident, with at most one culprit. Of the traps whose controls passed, that's the one that fails most regularly across the span. This is evidence and not certainty, and a span of several years with a leap year gives the best. A trap that's blamed for only some of its cases may be a bystander, so look at where the fault itself lies.
@@ -138,6 +140,7 @@ An instant is **missed** if an answer passes over it, and the fault lies at that
 A function's answers can't always settle the cause, so a clock change can still be blamed for a calendar bug beside it, or the reverse. Checking the function in UTC helps to tell them apart, since no clocks change there. Have the function work in UTC too, and give the plan `Rules.new(0s, [])`.
 
 - **It samples time,** and without a cadence it doesn't know what your function is for. Periods that tile at the wrong hour then pass, and so does a reminder that consistently fires twice in a repeated hour or leaves out a day.
+- **Landings are only aimed from 1 to 31 days or one month away.** A relative schedule of any other distance, such as six weeks or a year, may pass though every clock change breaks it. If the distance is up to 31 days but varies, a fault on landing shows once the others are mended, under ordinary days, with no trap blamed. And in a single year, a month end can take the blame if the reminder is asked on it: "a week from now" in New York in 2026 fails on 1 March, and blames February.
 - **Ordinary days aren't searched as far as traps are.** A week that ends an hour early in the middle of July passes, since its end isn't among the days that are tried.
 - **The trap that fails most regularly is blamed, even if the fault lies at another.** Monthly periods that give October 30 days are blamed on the end of a 30-day month (UTC, 2025), since the ends of September and November both run into the fault.
 - **A control needn't hold a period's end or an occurrence,** so it can pass though all of them are wrong. Ten-day periods that all end a second early are blamed on six kinds of trap (New York, 2016 to 2028).
@@ -195,6 +198,8 @@ The proofs are about checks that return, so they say nothing if your function pa
 - Which dates a cadence has, for every day of the month and each choice for a missing day, and that the cadence you gave reaches the check.
 - That one instant which is missed or not due anywhere in a trap's days fails both checks, on generated rules and at the very ends of those days.
 - Which of several such faults a trial reports, and that a near trial or control counts just those in its days.
+- Telling a relative schedule's distance, and trying a change and its control from that far away, on familiar bugs in real zones.
+- That a reminder can't pass if it fails on landing in a change's time, on generated rules.
 - Functions that keep state or use ports: one bad answer is reported whichever call gives it, and so is a panic in isolation.
 - Which of an incident's traps gets the blame, on familiar bugs in real zones.
 - The rule for whole days, and that one February billing bug gets the same blame as in UTC, in generated zones.

@@ -9,6 +9,7 @@ import ./src/cases
 import ./src/blame
 import ./src/due
 import ./src/faults
+import ./src/landings { Landing }
 import ./src/occurrences
 import ./src/periods
 import ./src/report
@@ -215,7 +216,8 @@ pub fn Plan.check_periods<E: Shown>(self, period_of: fn(Moment) -> Period fails 
 }
 
 // Checks that `next_after` always gives an occurrence that's strictly later, and keeps to it until
-// it has come. If `next_after` fails, that's reported as a fault.
+// it has come. If `next_after` fails, that's reported as a fault. A relative schedule is also tried
+// from the instants whose answers would land on each clock change.
 pub fn Plan.check_occurrences<E: Shown>(
   self,
   schedule: Schedule = Schedule {},
@@ -283,9 +285,12 @@ pub fn Plan.check_occurrences<E: Shown>(
   }
 
   timetable = @timetable()
-  by_trial = @check(trial => occurrences.judge(trial, schedule, timetable, next_after))
+  survey = occurrences.survey(@rules, @cases, schedule, next_after)
+  by_trial =
+    @check(survey.landing, trial => occurrences.judge(trial, schedule, timetable, next_after))
   if by_trial.passed()
-      and occurrences.find_fault_between(@cases, schedule, next_after) is some(fault) {
+      and (survey.first_fault else occurrences.find_fault_between(@cases, schedule, next_after))
+        is some(fault) {
     return report.build(@rules, @cases, trials.Findings { ordinary_faults: [fault] })
   }
 
@@ -328,17 +333,17 @@ fn Plan.timetable(self) -> Timetable? {
   Timetable.new(@rules, try @cadence, trials.extent(@cases))
 }
 
-fn Plan.check(self, judge: fn(faults.Trial) -> faults.Outcome) -> Report {
+fn Plan.check(self, landing: Landing? = none, judge: fn(faults.Trial) -> faults.Outcome) -> Report {
   // A trap is blamed only if its case's trial found the fault, and its control's found none.
   claim every group in result.groups {
     every incident in group.incidents {
       report.is_fair_blame(group.trap, incident)
-        and every failure in incident.failures { trials.is_genuine(failure, judge) }
+        and every failure in incident.failures { trials.is_genuine(failure, landing, judge) }
     }
   }
 
   claim every failure: Failure {
-    if result.lists(failure) { trials.is_genuine(failure, judge) }
+    if result.lists(failure) { trials.is_genuine(failure, landing, judge) }
   }
 
   claim every failure: Failure {
@@ -350,7 +355,7 @@ fn Plan.check(self, judge: fn(faults.Trial) -> faults.Outcome) -> Report {
   // What each case finds is in the report.
   claim every case in @cases { result.lists_case(case) or trials.passes_far(case, judge) }
   claim every case in @cases {
-    if trials.first_fault(case, judge) is some(fault) {
+    if trials.first_fault(case, landing, judge) is some(fault) {
       any failure: Failure {
         failure.case == case and failure.fault == fault and result.lists(failure)
       }
@@ -363,5 +368,5 @@ fn Plan.check(self, judge: fn(faults.Trial) -> faults.Outcome) -> Report {
     }
   }
 
-  report.build(@rules, @cases, trials.run(@cases, judge))
+  report.build(@rules, @cases, trials.run(@cases, landing, judge))
 }

@@ -139,7 +139,7 @@ fn near_control(rules: Rules, boundary: Boundary) -> Moment? {
   month = time.date(wall_time(rules, boundary)).year_month()
   for weeks in [2, -2, 3, -3, 1, -1] {
     control = control_at(rules, boundary, weeks) else continue
-    if local_date(rules, control).year_month() == month { return control }
+    if rules.date_at(control).year_month() == month { return control }
   }
 
   first_control(rules, boundary, 1)
@@ -186,8 +186,8 @@ fn is_ordinary(rules: Rules, start: Moment, end: Moment) -> Bool {
     }
   }
 
-  first = local_date(rules, start)
-  last = local_date(rules, end)
+  first = rules.date_at(start)
+  last = rules.date_at(end)
   first.year_month() == last.year_month()
     and first.day >= 2
     and last.day <= 27
@@ -245,8 +245,6 @@ fn is_inside_month(start: Moment, end: Moment) -> Bool {
 fn wall_time(rules: Rules, boundary: Boundary) -> Moment {
   boundary.at + rules.offset_at(boundary.at - tick)
 }
-
-fn local_date(rules: Rules, at: Moment) -> time.Date { time.date(at + rules.offset_at(at)) }
 
 // An instant off the calendar gets its first or last date.
 proof fn inner_day_is_on_calendar(at: Moment) {

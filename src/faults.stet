@@ -7,7 +7,7 @@ pub fn Period.has(self, at: Moment) -> Bool { @start <= at < @end }
 
 // A function is asked about every probe, and then about the instants that its answers point to, if
 // those are in the window. The probes are spread over `days`, which a far trial's window goes
-// beyond.
+// beyond. A trial of where answers land has neither days nor a window.
 pub data Trial { probes: List<Moment>, days: Period, window: Period }
 
 pub type Outcome =

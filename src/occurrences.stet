@@ -4,6 +4,7 @@ import ./cadences { Cadence }
 import ./cases { Case }
 import ./due { is_right_ahead, is_wrong_ahead }
 import ./faults { Fault, Outcome, Period, Problem, Trial }
+import ./landings { Landing, Poll }
 import ./punctuality
 import ./rules { Rules }
 import ./sampling
@@ -104,6 +105,41 @@ fn cadence_fault(answers: [Answer], trial: Trial, timetable: Timetable) -> Fault
   })
 
   punctuality.earliest(timetable.rules, trial, found)
+}
+
+// What came of asking a relative schedule from each of the 31 days before each clock change. The
+// landing is none unless its answers show how far ahead they land.
+pub data Survey { landing: Landing? = none, first_fault: Fault? = none }
+
+// Every distance is tried, so that a wrong guess at the schedule's own can't let it pass.
+pub fn survey<E: Shown>(
+  rules: Rules,
+  cases: [Case],
+  schedule: Schedule,
+  next_after: fn(Moment) -> Moment? fails E,
+) -> Survey {
+  claim if result.first_fault is some(fault) { is_real(fault, schedule, next_after) }
+
+  if not schedule.is_relative { return Survey {} }
+
+  var poll = Poll.new(), first_fault: Fault? = none
+  for case in cases {
+    if not case.boundary.trap.is_clock_change() { continue }
+    for days in 1..landings.max_days + 1 {
+      trial = landings.trial_from(rules, case.boundary, days)
+      answers = sampling.gather(trial, next_after, edges) catch fault {
+        if first_fault is none { first_fault = fault }
+        continue
+      }
+
+      if first_fault is none { first_fault = advance_fault(answers, schedule) }
+      for answer in answers {
+        if answer.value is some(next) { poll.add(rules, answer.at, next) }
+      }
+    }
+  }
+
+  Survey { landing: poll.distance().map(distance => Landing { rules, distance }), first_fault }
 }
 
 // Trials that each passed may still have been told of different occurrences for the same time.

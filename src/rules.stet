@@ -102,6 +102,8 @@ pub fn Rules.offset_at(self, at: Moment) -> Duration {
   if count == 0 { @first_offset } else { @changes[count - 1].offset }
 }
 
+internal fn Rules.date_at(self, at: Moment) -> time.Date { time.date(at + @offset_at(at)) }
+
 // What the local clock shows at an instant, counted from 00:00.
 internal fn Rules.time_of_day(self, at: Moment) -> Duration {
   1us * (at.micros() + @offset_at(at).micros()).floor_mod(24h.micros())
@@ -149,6 +151,21 @@ internal fn Rules.showings(self, wall: Moment) -> List<Moment> {
   var readings = nearby.map(change => wall - change.offset)
   readings.push(wall - @offset_at(start))
   readings.filter(at => at + @offset_at(at) == wall)
+}
+
+// Lists the first and last instants of each run of time in which the clock keeps one offset, and
+// shows the wall times from `low` through `high`.
+internal fn Rules.runs_showing(self, low: Moment, high: Moment) -> List<(Moment, Moment)> {
+  var runs = List<(Moment, Moment)>()
+  for count in @count_through(low - max_offset)..@count_through(high + max_offset) + 1 {
+    offset = if count == 0 { @first_offset } else { @changes[count - 1].offset }
+    var first = low - offset, last = high - offset
+    if count > 0 { first = max(first, @changes[count - 1].at) }
+    if count < @changes.size { last = min(last, @changes[count].at - tick) }
+    if first <= last { runs.push((first, last)) }
+  }
+
+  runs
 }
 
 pub spec fn Rules.shows(self, at: Moment, wall: Moment) -> Bool { at + @offset_at(at) == wall }

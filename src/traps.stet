@@ -137,7 +137,7 @@ pub spec fn is_probed(boundary: Boundary, center: Moment, at: Moment) -> Bool {
   distance <= 1us or (distance <= 25h + boundary.width and distance % 30m == 0s)
 }
 
-const probe_spacing = 30m
+internal const probe_spacing = 30m
 
 // Lists the instants to try, in no particular order. `center` is the boundary's own instant or that
 // of a control, so that both get the same pattern.
@@ -169,4 +169,4 @@ internal fn Boundary.probes(self, center: Moment) -> List<Moment> {
   instants + around(center - @width) + around(center + @width) + around(center)
 }
 
-fn around(at: Moment) -> List<Moment> { [at - tick, at, at + tick] }
+internal fn around(at: Moment) -> List<Moment> { [at - tick, at, at + tick] }

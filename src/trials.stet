@@ -3,33 +3,48 @@
 import time
 import ./cases { Case, Reach }
 import ./faults { Fault, Outcome, Period, Trial }
+import ./landings { Landing }
 import ./rules { tick }
 import ./traps { Boundary, Trap }
 
-// It's missing if there's no ordinary day, or if the schedule runs out there.
+// It's missing if there's no ordinary day, if the schedule runs out there, or if no answer would
+// land there.
 pub type Control = passed | failed(Fault) | missing
 
 // A case that failed, and what came of the same trial on its ordinary day. `control_reach`
 // says which of the case's controls that was: the far one is tried only if the near one passed.
-pub data Failure { case: Case, reach: Reach, fault: Fault, control: Control, control_reach: Reach }
+pub data Failure {
+  case: Case,
+  reach: Reach,
+  fault: Fault,
+  control: Control,
+  control_reach: Reach,
+  // The case and its near control were tried from the instants whose answers would land on them.
+  is_landing: Bool = false,
+}
 
 // `ordinary_faults` were found on control days, though the days around their traps were sound.
 pub data Findings { failures: List<Failure> = [], ordinary_faults: List<Fault> = [] }
 
 pub fn Failure.trap(self) -> Trap { @case.boundary.trap }
 
-// Whether an instant is probed on one of the ordinary days that a failure is compared with.
+// Whether an instant is probed on one of the ordinary days that a failure is compared with. A
+// landing's control is asked from other days.
 pub spec fn Failure.has_control_probe(self, at: Moment) -> Bool {
   opaque
-  (@case.near_control is some(near) and traps.is_probed(@case.boundary, near, at))
+  (not @is_landing
+      and @case.near_control is some(near)
+      and traps.is_probed(@case.boundary, near, at))
     or (@reach == :far
       and @case.far_control is some(far)
       and traps.is_probed(@case.boundary, far, at))
 }
 
-pub fn run(cases: [Case], judge: fn(Trial) -> Outcome) -> Findings {
+pub fn run(cases: [Case], landing: Landing? = none, judge: fn(Trial) -> Outcome) -> Findings {
   // A listed fault is the one that its case's trial found, and the same goes for its control.
-  claim every failure in result.failures { cases.has(failure.case) and is_genuine(failure, judge) }
+  claim every failure in result.failures {
+    cases.has(failure.case) and is_genuine(failure, landing, judge)
+  }
 
   // A control is said to have passed only if all of its failure's ordinary days did.
   claim every failure in result.failures {
@@ -40,7 +55,7 @@ pub fn run(cases: [Case], judge: fn(Trial) -> Outcome) -> Findings {
 
   // Every case is run, and the first fault that it finds is listed.
   claim every case in cases {
-    if first_fault(case, judge) is some(fault) {
+    if first_fault(case, landing, judge) is some(fault) {
       result.failures.any(failure => failure.case == case and failure.fault == fault)
     }
   }
@@ -50,8 +65,17 @@ pub fn run(cases: [Case], judge: fn(Trial) -> Outcome) -> Findings {
     if fault_on_control_alone(case, judge) is some(fault) { result.ordinary_faults.has(fault) }
   }
 
+  claim every case in cases {
+    if fault_on_landing_control_alone(case, landing, judge) is some(fault) {
+      result.ordinary_faults.has(fault)
+    }
+  }
+
   claim every fault in result.ordinary_faults {
-    any case in cases { fault_on_control_alone(case, judge) == fault }
+    any case in cases {
+      fault_on_control_alone(case, judge) == fault
+        or fault_on_landing_control_alone(case, landing, judge) == fault
+    }
   }
 
   // Each case that isn't listed was followed as far as its answers led.
@@ -77,6 +101,23 @@ pub fn run(cases: [Case], judge: fn(Trial) -> Outcome) -> Findings {
 
     if near_control is :failed(fault) { findings.ordinary_faults.push(fault) }
 
+    landing_fault = try_landing(case, landing, judge)
+    landing_control = try_landing_control(case, landing, judge)
+    if landing_fault is some(fault) {
+      findings.failures.push(Failure {
+        case,
+        reach: :near,
+        fault,
+        control: landing_control,
+        control_reach: :near,
+        is_landing: true,
+      })
+
+      continue
+    }
+
+    if landing_control is :failed(fault) { findings.ordinary_faults.push(fault) }
+
     if try_case(case, :far, judge) is some(fault) {
       (control, control_reach) = if near_control is :passed {
         (try_control(case, :far, judge), Reach.far)
@@ -99,13 +140,40 @@ pub spec fn passes_far(case: Case, judge: fn(Trial) -> Outcome) -> Bool {
   try_case(case, :far, judge) returns _ and try_case(case, :far, judge) is none
 }
 
-pub spec fn first_fault(case: Case, judge: fn(Trial) -> Outcome) -> Fault? {
-  own_fault(case, :near, judge) else own_fault(case, :far, judge)
+spec fn landing_outcome(
+  case: Case,
+  center: Moment?,
+  landing: Landing?,
+  judge: fn(Trial) -> Outcome,
+) -> Outcome? {
+  judge(try landing?.trial(case.boundary, try center))
+}
+
+spec fn own_landing_fault(case: Case, landing: Landing?, judge: fn(Trial) -> Outcome) -> Fault? {
+  landing_outcome(case, case.boundary.at, landing, judge)?.fault()
+}
+
+pub spec fn first_fault(case: Case, landing: Landing?, judge: fn(Trial) -> Outcome) -> Fault? {
+  own_fault(case, :near, judge)
+    else own_landing_fault(case, landing, judge)
+    else own_fault(case, :far, judge)
 }
 
 pub spec fn fault_on_control_alone(case: Case, judge: fn(Trial) -> Outcome) -> Fault? {
   if own_fault(case, :near, judge) is none and case.near_control is some(center) {
     judge(trial(case.boundary, center, :near)).fault()
+  } else {
+    none
+  }
+}
+
+spec fn fault_on_landing_control_alone(
+  case: Case,
+  landing: Landing?,
+  judge: fn(Trial) -> Outcome,
+) -> Fault? {
+  if own_fault(case, :near, judge) is none and own_landing_fault(case, landing, judge) is none {
+    landing_outcome(case, case.near_control, landing, judge)?.fault()
   } else {
     none
   }
@@ -124,8 +192,15 @@ pub spec fn is_cleared(at: Moment, judge: fn(Trial) -> Outcome) -> Bool {
 }
 
 // Whether a failure records just what its trial and its control's trial found.
-pub spec fn is_genuine(failure: Failure, judge: fn(Trial) -> Outcome) -> Bool {
+pub spec fn is_genuine(failure: Failure, landing: Landing?, judge: fn(Trial) -> Outcome) -> Bool {
   case = failure.case
+  if failure.is_landing {
+    return own_landing_fault(case, landing, judge) == failure.fault
+      and failure.reach == :near
+      and failure.control_reach == :near
+      and failure.control == control_from(landing_outcome(case, case.near_control, landing, judge))
+  }
+
   is_far_control = failure.reach == :far and control_of(case, :near, judge) is :passed
   own_fault(case, failure.reach, judge) == failure.fault
     and (failure.control_reach == :far) == is_far_control
@@ -134,10 +209,14 @@ pub spec fn is_genuine(failure: Failure, judge: fn(Trial) -> Outcome) -> Bool {
 
 spec fn control_of(case: Case, reach: Reach, judge: fn(Trial) -> Outcome) -> Control {
   center = (if reach == :near { case.near_control } else { case.far_control }) else return :missing
-  match judge(trial(case.boundary, center, reach)) {
-    :passed => :passed
-    :failed(fault) => :failed(fault)
-    :ran_out => :missing
+  control_from(judge(trial(case.boundary, center, reach)))
+}
+
+spec fn control_from(outcome: Outcome?) -> Control {
+  match outcome {
+    some(:passed) => :passed
+    some(:failed(fault)) => :failed(fault)
+    some(:ran_out) | none => :missing
   }
 }
 
@@ -147,7 +226,20 @@ fn try_case(case: Case, reach: Reach, judge: fn(Trial) -> Outcome) -> Fault? {
 
 fn try_control(case: Case, reach: Reach, judge: fn(Trial) -> Outcome) -> Control {
   center = case.control(reach) else return :missing
-  match judge(trial(case.boundary, center, reach)) {
+  as_control(judge(trial(case.boundary, center, reach)))
+}
+
+fn try_landing(case: Case, landing: Landing?, judge: fn(Trial) -> Outcome) -> Fault? {
+  judge(try landing?.trial(case.boundary, case.boundary.at)).fault()
+}
+
+fn try_landing_control(case: Case, landing: Landing?, judge: fn(Trial) -> Outcome) -> Control {
+  center = case.near_control else return :missing
+  as_control(judge(landing?.trial(case.boundary, center) else return :missing))
+}
+
+fn as_control(outcome: Outcome) -> Control {
+  match outcome {
     :passed => :passed
     :failed(fault) => :failed(fault)
     :ran_out => :missing

@@ -15,6 +15,10 @@ pub fn incident_lines(rules: Rules, incident: Incident) -> List<Text> {
     "  {control_line(rules, lead)}",
   ]
 
+  if lead.is_landing {
+    lines.push("  both were tried from the instants whose answers would land there")
+  }
+
   if incident.cause is none and lead.control is :passed {
     lines.push("  the fault is outside the span")
   }
@@ -42,6 +46,7 @@ fn control_line(rules: Rules, failure: Failure) -> Text {
   verdict = match failure.control {
     :passed => "passed"
     :failed(_) => "failed too"
+    :missing if failure.is_landing => "has no answer that lands on it"
     :missing => "runs past the schedule's end"
   }
 

@@ -2,7 +2,7 @@
 
 import caltraps { Plan, Report, Schedule, Trap }
 import time { Date }
-import zone { LocalTime, Zone }
+import zone { LocalTime, Offset, Zone }
 import ./samples { NoSuchDate, date, place, plan, plus_days, tally }
 
 const relative = Schedule { is_relative: true }
@@ -71,4 +71,99 @@ test "a reminder that fails when the next month lacks the day isn't blamed on th
   here = place(each("Europe/Berlin", "America/New_York"))
   report = plan(here, 2016, 2028).check_occurrences(relative, at => same_day_next_month(here, at))
   expect tally(report) == [(Trap.month_end, 65, 78)]
+}
+
+test "a report shows where the reminder was asked, and the ordinary day where it lands" {
+  here = place("Europe/Berlin")
+  expect "{check_strict(plan(here, 2025, 2025), here, :days(7))}" == """
+    Faults were found among 15 cases.
+
+    Blamed: skipped local time (1 of 1)
+      skipped local time at 2025-03-30T03:00+02:00
+        the function failed at 2025-03-23T02:00+01:00: NoSuchDate
+        the ordinary case at 2025-03-16T02:00+01:00 passed
+        both were tried from the instants whose answers would land there
+
+    Blamed: repeated local time (1 of 1)
+      repeated local time at 2025-10-26T02:00+01:00
+        the function failed at 2025-10-19T02:00+02:00: NoSuchDate
+        the ordinary case at 2025-10-12T03:00+02:00 passed
+        both were tried from the instants whose answers would land there
+    """
+}
+
+test "with enough years, the clocks alone are blamed at every distance" {
+  set_time_limit(120s)
+  here = place(each("Europe/Berlin", "America/New_York"))
+  expect check_strict(plan(here, 2016, 2028), here, each(delays)).blamed()
+    == [:skipped_time, :repeated_time]
+}
+
+// Fails where it would land on the days that `is_lost` picks.
+fn check_lost(cases: Plan, here: Zone, delay: Delay, is_lost: fn(Date) -> Bool) -> Report {
+  cases.check_occurrences(relative, at => {
+    wall = target(here, delay, at)
+    if is_lost(wall.date) { fail NoSuchDate {} }
+    leniently(here, wall)
+  })
+}
+
+test "a change is compared with the ordinary day where the answer lands" {
+  here = place("Europe/Berlin")
+  (change, delay) = (date(2025, 10, 26), each(Delay.days(7), :days(14), :days(18), :month))
+  (chosen, broken) = (each(-1, -2, -3), each(-1, -2, -3))
+  cases = plan(here, 2025, 2025).with_control_weeks(chosen)
+  report =
+    check_lost(cases, here, delay, day => day == change or day == plus_days(change, 7 * broken))
+  expect report.blamed().has(:repeated_time) == (chosen != broken)
+}
+
+test "a fault on landing in the ordinary day alone is reported" {
+  here = place("Europe/Berlin")
+  report = check_lost(plan(here, 2025, 2025), here, :month, day => day == date(2025, 10, 12))
+  expect report.blamed() == []
+  expect report.ordinary_faults is [fault] and here.to_local(fault.at).date == date(2025, 9, 12)
+}
+
+test "an ordinary day on which no answer lands hasn't passed" {
+  here = place("America/New_York")
+  report = check_strict(plan(here, 2026, 2026).with_control_weeks(3), here, :month)
+  expect not report.blamed().has(:skipped_time)
+  expect "{report}".contains("case at 2026-03-29T02:00-04:00 has no answer that lands on it")
+}
+
+// Auckland's clocks changed on 30 September 2018, and Asuncion's just as 1 October 2017 began.
+test "a day that the next month lacks isn't blamed on a change at that month's end" {
+  (name, year) = each(("Pacific/Auckland", 2018), ("America/Asuncion", 2017))
+  here = place(name)
+  report = plan(here, year, year).check_occurrences(relative, at => same_day_next_month(here, at))
+  expect tally(report) == [(Trap.month_end, 5, 6)]
+}
+
+test "a skipped day doesn't hide how far ahead the answers land" {
+  (before, after) =
+    (Offset { seconds: -36_000, name: "-10" }, Offset { seconds: 50_400, name: "+14" })
+  here = Zone.from_changes(before, [(date(2011, 6, 20).start_of_day() + 10h, after)])
+  report = check_strict(plan(here, 2011, 2011), here, :days(30))
+  expect tally(report) == [(Trap.skipped_time, 1, 1)]
+}
+
+test "a reminder whose distance varies still fails, with no trap blamed" {
+  here = place("Europe/Berlin")
+  report = plan(here, 2025, 2025).check_occurrences(relative, at => {
+    strictly(here, target(here, :days(7 + here.to_local(at).date.weekday() % 7), at))
+  })
+
+  expect report.blamed() == []
+  expect "{report}".contains("On ordinary days\n  the function failed at 2025-03-23T02:00+01:00")
+}
+
+test "a reminder that ends is tried on the changes that it reaches" {
+  here = place("Europe/Berlin")
+  ends = here.start_of_day(date(2025, 3, 25))
+  report = plan(here, 2025, 2025).check_occurrences(Schedule { ..relative, ends }, at => {
+    if at >= ends { none } else { strictly(here, target(here, :days(7), at)) }
+  })
+
+  expect tally(report) == [(Trap.skipped_time, 1, 1)]
 }

@@ -1,7 +1,7 @@
 // Has a sound function slip on just one of its calls. Most of the proofs leave out a function like
 // this, whose answer for an instant isn't always the same.
 
-import caltraps { Change, Period, Plan, Report, Rules }
+import caltraps { Change, Period, Plan, Report, Rules, Schedule }
 import sim
 import ./samples { NoSuchDate }
 
@@ -29,9 +29,9 @@ fn check_days(slip: Slip, bad_call: Int?) -> (Report, Int) {
   (report, calls)
 }
 
-fn check_reminders(slip: Slip, bad_call: Int?) -> (Report, Int) {
+fn check_reminders(slip: Slip, bad_call: Int?, schedule: Schedule = Schedule {}) -> (Report, Int) {
   var calls = 0
-  report = plan().check_occurrences(at => {
+  report = plan().check_occurrences(schedule, at => {
     is_bad = calls == bad_call
     calls += 1
     if not is_bad { return at.round_down(24h) + 24h }
@@ -60,6 +60,16 @@ test "one bad period is reported once, whichever call gives it" (slip: Slip) {
 test "one bad occurrence is reported once, whichever call gives it" (slip: Slip) {
   (sound, calls) = check_reminders(slip, none)
   (report, _) = check_reminders(slip, Sim.below(calls))
+  expect sound.passed() and not report.passed()
+  expect fault_count(report) == 1
+}
+
+test "one bad answer of a relative schedule is reported once, whichever call gives it" (
+  slip: Slip,
+) {
+  relative = Schedule { is_relative: true }
+  (sound, calls) = check_reminders(slip, none, relative)
+  (report, _) = check_reminders(slip, Sim.below(calls), relative)
   expect sound.passed() and not report.passed()
   expect fault_count(report) == 1
 }

@@ -1,0 +1,86 @@
+// Aims a relative schedule at a clock change, from the instants whose answers would land on it.
+
+import time
+import ./faults { Period, Trial }
+import ./rules { Rules, tick }
+import ./traps { Boundary, around, probe_spacing }
+
+// How far ahead a relative schedule's answers land.
+pub type Distance = days(Int) | month
+
+// No month is longer, so a month from now is always some number of days up to this.
+pub const max_days = 31
+
+pub data Landing { rules: Rules, distance: Distance }
+
+// Asks from the instants whose answers would land on a clock change, or on its control, whichever
+// `center` is. It's none if there are no such instants, as for a month before 30 March.
+pub fn Landing.trial(self, boundary: Boundary, center: Moment) -> Trial? {
+  if not boundary.trap.is_clock_change() { return none }
+
+  probes = match @distance {
+    :days(days) => origins(@rules, boundary, center, days)
+
+    // A day that the next month lacks is left to its month end, which is the likelier cause.
+    :month => [28, 29, 30, 31].flat_map(days => {
+      origins(@rules, boundary, center, days).filter(at => {
+        wall = at + @rules.offset_at(at)
+        time.date(wall).day == time.date(wall + 24h * days).day
+      })
+    })
+  }
+
+  if probes.is_empty() { none } else { asking_only(probes, center) }
+}
+
+// Asks from the instants that are some days before a clock change, whatever the distance is.
+pub fn trial_from(rules: Rules, boundary: Boundary, days: Int) -> Trial {
+  asking_only(origins(rules, boundary, boundary.at, days), boundary.at)
+}
+
+// The window is empty, since the days where the answers land have trials of their own.
+fn asking_only(probes: [Moment], center: Moment) -> Trial {
+  nowhere = Period { start: center, end: center }
+  Trial { probes: probes.sorted(), days: nowhere, window: nowhere }
+}
+
+// Lists instants that are some days before the local times that a change skips or repeats, or the
+// same times on its control's day. They take in both ends of those times, and each half hour.
+fn origins(rules: Rules, boundary: Boundary, center: Moment, days: Int) -> List<Moment> {
+  jump = rules.offset_at(boundary.at) - rules.offset_at(boundary.at - tick)
+  wall = center + rules.offset_at(center - tick) - 24h * days
+
+  // A schedule may count days of 24 hours, and not go by the local clock.
+  var found = around(center - 24h * days)
+  for (first, last) in rules.runs_showing(min(wall, wall + jump), max(wall, wall + jump)) {
+    found.append(around(first) + around(last))
+    for step in 1..=(last - first) / probe_spacing { found.push(first + probe_spacing * step) }
+  }
+
+  found
+}
+
+// Tells a schedule's distance from its answers, since the user doesn't give it.
+pub type Poll { answers: Int = 0, votes: Map<Distance, Int> = Map() }
+
+pub fn Poll.new() -> Poll { Poll {} }
+
+// One answer can fit several distances: a month, some local dates, or some days of 24 hours.
+pub fn Poll.add(edit self, rules: Rules, at: Moment, next: Moment) {
+  (today, then) = (rules.date_at(at), rules.date_at(next))
+  var fits: List<Int> = [time.days_between(today, then)]
+  if (next - at) % 24h == 0s { fits.push_unique((next - at) / 24h) }
+
+  @answers += 1
+  for days in fits {
+    if 1 <= days <= max_days { @votes.increment(:days(days)) }
+  }
+
+  if today.plus_months(1) == then { @votes.increment(:month) }
+}
+
+// The distance that the most answers fit, if that's over half of them.
+pub fn Poll.distance(self) -> Distance? {
+  best = try @votes.entry_list().max_by(entry => entry.value)
+  if best.value > @answers / 2 { best.key } else { none }
+}
