@@ -25,6 +25,11 @@ pub fn incidents(rules: Rules, cases: [Case], failures: [Failure]) -> List<Incid
       or every failure in incident.failures { failure.reach == :far or failure.control is :passed }
   }
 
+  // Nor is a month end blamed for periods that each hold several.
+  claim every incident in result {
+    if incident.cause is some(cause) { not is_guess(cause) }
+  }
+
   // No failure is left out, and none is made up.
   claim every failure in failures { result.any(incident => incident.failures.has(failure)) }
   claim every incident in result {
@@ -36,6 +41,17 @@ pub fn incidents(rules: Rules, cases: [Case], failures: [Failure]) -> List<Incid
   suspicions = Trap.all.map(trap => suspicion(trap, cases, failures))
   clusters(failures)
     .map(cluster => Incident { failures: cluster, cause: cause(rules, cluster, cases, suspicions) })
+}
+
+// Whether a failure is a month end's, and its fault shows only periods of over 63 days.
+pub spec fn is_guess(failure: Failure) -> Bool {
+  opaque
+  failure.case.boundary.trap is :leap_day | :short_february | :short_month | :month_end | :year_end
+    and match failure.fault.problem {
+      :outside(a) => a.end - a.start > 24h * 63
+      :gap(a, b) | :overlap(a, b) => a.end - a.start > 24h * 63 and b.end - b.start > 24h * 63
+      else => false
+    }
 }
 
 // Gathers the failures whose stretches overlap, directly or through others.
