@@ -33,6 +33,7 @@
 - For blame, a month from now keeps the day of the month. A fault on a day that the next month lacks is left to that month end.
 - A control in which the schedule runs out of occurrences hasn't passed. It counts as one that couldn't be found.
 - No trap is blamed for an incident in which a case failed near its boundary, and its control failed too or couldn't be found. Nor is one blamed for a far-off fault outside the span.
+- The periods that a gap shows are the ones on each side of it. An instant that's missed or not due shows none, so a month end can be blamed for it in quarters or years too.
 - A report's text shows three examples under each heading, and counts the rest.
 - An answer that passes over several due instants has missed the one that it should have given, which is the nearest to the instant asked about.
 - If an end and a start are both missed or not due at one instant, the answer for the earlier instant is reported.

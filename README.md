@@ -143,6 +143,7 @@ A function's answers can't always settle the cause, so a clock change can still 
 - **Landings are only aimed from 1 to 31 days or one month away.** A relative schedule of any other distance, such as six weeks or a year, may pass though every clock change breaks it. If the distance is up to 31 days but varies, a fault on landing shows once the others are mended, under ordinary days, with no trap blamed. And in a single year, a month end can take the blame if the reminder is asked on it: "a week from now" in New York in 2026 fails on 1 March, and blames February.
 - **Ordinary days aren't searched as far as traps are.** A week that ends an hour early in the middle of July passes, since its end isn't among the days that are tried.
 - **The trap that fails most regularly is blamed, even if the fault lies at another.** Monthly periods that give October 30 days are blamed on the end of a 30-day month (UTC, 2025), since the ends of September and November both run into the fault.
+- **Quarters and years hold too many traps to tell apart.** Where a month end of any kind would be blamed for a fault that shows periods, and each lasts more than 63 times 24 hours, no trap is blamed. The incident is in `report.unexplained`, with that failure as its `too_long`, and its text says why. Try the function in UTC: if it passes there, the clocks are the cause, and otherwise the calendar.
 - **A control needn't hold a period's end or an occurrence,** so it can pass though all of them are wrong. Ten-day periods that all end a second early are blamed on six kinds of trap (New York, 2016 to 2028).
 - **When a fault falls on a trap's own ordinary day, a bystander may be blamed.** Billing from the 15th in 24-hour days (New York, 2026) blames a 30-day month for the gap that the autumn clock change causes, since that change is compared with 15 November. If you know where your periods turn, move the comparison. With -2, only skipped and repeated local time are blamed here. Another number may give another blame.
   ```stet
@@ -173,6 +174,7 @@ Here, the **days around** a trap or its control are the 25 hours on each side of
 **The report**
 - A trap is blamed only if one of its cases found the listed fault, and that case's control passed. That doesn't prove that the trap caused the fault (see Limits).
 - At each half hour of the days around that control, your function really gives a period that holds the instant, or a later occurrence. If the case failed far off, this goes for both of its controls. That a near control also checks your cadence is only tested.
+- No month end is blamed for a fault whose periods all last more than 63 times 24 hours.
 - One failure never hides another case's. A case is listed whenever the periods at its half hours don't tile or the occurrences don't advance.
 - Each case's first fault is kept for the report, and so is its near control's if the days around the trap were sound.
 - The report passes exactly when nothing was found, and `ensure_passed` fails exactly when it doesn't pass.

@@ -10,7 +10,12 @@ import ./traps { Trap }
 import ./trials { Failure }
 
 // The cause is the one of the failures whose trap is blamed, if any is.
-pub data Incident { failures: List<Failure>, cause: Failure? }
+pub data Incident {
+  failures: List<Failure>,
+  cause: Failure?,
+  // The failure that would be the cause, if its periods weren't too long to tell the traps apart.
+  too_long: Failure? = none,
+}
 
 // Lists the incidents in order of time, which is the order that the cases have to be in.
 pub fn incidents(rules: Rules, cases: [Case], failures: [Failure]) -> List<Incident> {
@@ -39,8 +44,14 @@ pub fn incidents(rules: Rules, cases: [Case], failures: [Failure]) -> List<Incid
   claim result.is_empty() == failures.is_empty()
 
   suspicions = Trap.all.map(trap => suspicion(trap, cases, failures))
-  clusters(failures)
-    .map(cluster => Incident { failures: cluster, cause: cause(rules, cluster, cases, suspicions) })
+  clusters(failures).map(cluster => {
+    chosen = cause(rules, cluster, cases, suspicions)
+    if chosen is some(failure) and is_too_long(failure) {
+      Incident { failures: cluster, cause: none, too_long: chosen }
+    } else {
+      Incident { failures: cluster, cause: chosen }
+    }
+  })
 }
 
 // Whether a failure is a month end's, and its fault shows only periods of over 63 days.
@@ -155,6 +166,22 @@ fn is_off_by_whole_days(rules: Rules, fault: Fault) -> Bool {
   }
 
   edges.all(edge => rules.time_of_day(edge) == rules.time_of_day(edges[0]))
+}
+
+// Two months fit in this. A longer period holds several month ends, whatever its fault's cause.
+const max_period = 24h * 63
+
+fn is_too_long(failure: Failure) -> Bool {
+  claim result == is_guess(failure)
+
+  shortest = match failure.fault.problem {
+    :outside(given) => given.length()
+    :gap(earlier, later) | :overlap(earlier, later) => min(earlier.length(), later.length())
+    :failed(_) | :no_occurrence | :not_advancing(_) | :changed(_, _) | :missed(_) | :not_due(_) =>
+      return false
+  }
+
+  not failure.trap().is_clock_change() and shortest > max_period
 }
 
 // A far fault that's outside the span may belong to a trap there, which has no case to claim it.

@@ -187,6 +187,35 @@ test "of several month ends, the one with more cases takes the blame, or else th
     == [:month_end, :month_end, :skipped_time]
 }
 
+fn lasting(length: Duration) -> Period { Period { start: day(0), end: day(0) + length } }
+
+fn with_problem(trap: Trap, problem: Problem) -> Failure {
+  Failure { ..near(59, trap), fault: Fault { at: day(59), problem } }
+}
+
+test "a month end is cleared only if each period that's shown is over 63 days" {
+  (short, long, trap) = (lasting(24h * 63), lasting(24h * 63 + 1us), each(Trap.all))
+  for problem in [Problem.outside(long), :gap(long, long), :overlap(long, long)] {
+    expect verdicts([with_problem(trap, problem)])
+      == [if trap.is_clock_change() { trap } else { none }]
+  }
+
+  for problem in [
+    Problem.outside(short),
+    :gap(long, short),
+    :overlap(short, long),
+    :missed(day(200)),
+  ] {
+    expect verdicts([with_problem(trap, problem)]) == [trap]
+  }
+}
+
+test "a clock change doesn't get back the blame that it yielded to a month end" {
+  problem: Problem = :outside(days(-4, 86))
+  month_end = Failure { ..far(59, :leap_day, 86), fault: Fault { at: day(86), problem } }
+  expect verdicts([month_end, clocks_with(problem)]) == [none]
+}
+
 test "each failure is in one incident, and an incident whose controls all passed has a cause" (
   drawn: List<(u8, Trap, Reach, u8, Control)>,
 ) {

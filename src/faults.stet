@@ -4,6 +4,7 @@
 pub data Period { start: Moment, end: Moment }
 
 pub fn Period.has(self, at: Moment) -> Bool { @start <= at < @end }
+internal fn Period.length(self) -> Duration { @end - @start }
 
 // A function is asked about every probe, and then about the instants that its answers point to, if
 // those are in the window. The probes are spread over `days`, which a far trial's window goes

@@ -19,7 +19,9 @@ pub fn incident_lines(rules: Rules, incident: Incident) -> List<Text> {
     lines.push("  both were tried from the instants whose answers would land there")
   }
 
-  if incident.cause is none and lead.control is :passed {
+  if incident.too_long is not none {
+    lines.push("  the periods are too long to tell the traps apart")
+  } else if incident.cause is none and lead.control is :passed {
     lines.push("  the fault is outside the span")
   }
 
@@ -35,7 +37,7 @@ pub fn incident_lines(rules: Rules, incident: Incident) -> List<Text> {
 
 // The failure that's blamed, or else the one that best shows why none is.
 fn lead_failure(incident: Incident) -> Failure {
-  if incident.cause is some(cause) { return cause }
+  if (incident.cause else incident.too_long) is some(chosen) { return chosen }
   incident.failures.max_by(failure => (failure.control is not :passed, failure.reach == :near))
     else panic("an incident has a failure")
 }
