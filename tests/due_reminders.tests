@@ -1,6 +1,6 @@
 // Checks reminders against the cadences that they're meant to keep.
 
-import caltraps { Cadence, Report, Trap }
+import caltraps { Cadence, Report, Schedule, Trap }
 import time { Date, TimeOfDay }
 import zone { LocalTime, Zone }
 import ./samples { date, place, plan, plus_days, tally, today }
@@ -143,12 +143,30 @@ test "a skipped day's time shifts onto the next day's, and counts once" {
 
 fn next_nine(at: Moment) -> Moment { (at - 9h).round_down(24h) + 33h }
 
-test "a reminder may give none only from its cadence's end on" {
-  ends = date(2025, 6, 30).start_of_day() + 9h
+fn july() -> Moment { date(2025, 7, 1).start_of_day() }
+
+test "a reminder may give none once nothing more is due by its end" {
+  last = july() - 15h
   cases = plan(place("UTC"), 2025, 2025).with_cadence(Cadence.daily(9h))
-  expect cases.check_occurrences(ends, at => nine_until(ends, at)).passed()
-  expect not cases.check_occurrences(ends + 1us, at => nine_until(ends, at)).passed()
-  expect not cases.check_occurrences(at => nine_until(ends, at)).passed()
+  for ends in [last, july(), july() + 9h - 1us] {
+    cases.check_occurrences(ends, at => nine_until(last, at)).ensure_passed()
+  }
+
+  expect not cases.check_occurrences(july() + 9h, at => nine_until(last, at)).passed()
+  expect not cases.check_occurrences(at => nine_until(last, at)).passed()
+}
+
+test "without a cadence, a reminder may give none only from its end on" {
+  report = plan(place("UTC"), 2025, 2025)
+    .check_occurrences(Schedule { ends: july() }, at => nine_until(july() - 15h, at))
+  expect "{report}".contains("there's no occurrence after 2025-06-30T09:00+00:00")
+}
+
+test "an occurrence that was promised has to be given, though it's due after the end" {
+  report = plan(place("UTC"), 2025, 2025)
+    .with_cadence(Cadence.daily(9h))
+    .check_occurrences(july(), at => nine_until(july(), at))
+  expect "{report}".contains("there's no occurrence after 2025-07-01T00:00+00:00")
 }
 
 fn nine_until(ends: Moment, at: Moment) -> Moment? {
