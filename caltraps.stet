@@ -321,6 +321,15 @@ pub fn CadencePlan.check_occurrences<E: Shown>(
   ends: Moment? = none,
   next_after: fn(Moment) -> Moment? fails E,
 ) -> Report {
+  // There's no false alarm for stopping: an occurrence that's said to be lacking is owed.
+  claim if ends is some(end) and @plan.cadence is some(given) {
+    every fault: Fault {
+      if result.shows(fault) and fault.problem is :no_occurrence {
+        occurrences.is_owed(fault.at, @plan.rules, given, end, next_after)
+      }
+    }
+  }
+
   @plan.check_occurrences(Schedule { ends }, next_after)
 }
 

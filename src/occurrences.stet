@@ -2,7 +2,7 @@
 
 import ./cadences { Cadence }
 import ./cases { Case }
-import ./due { is_right_ahead, is_wrong_ahead }
+import ./due { is_due, is_right_ahead, is_wrong_ahead }
 import ./faults { Fault, Outcome, Period, Problem, Trial }
 import ./landings { Landing, Poll }
 import ./punctuality
@@ -246,6 +246,21 @@ pub spec fn breaks_cadence<E>(
     next_after(at) returns value
       and value is some(next)
       and is_wrong_ahead(rules, cadence, at, next, fault)
+  }
+}
+
+// After this instant, an occurrence is due by the end or has been promised. Nothing is said of the
+// time before the search for due instants starts.
+pub spec fn is_owed<E>(
+  at: Moment,
+  rules: Rules,
+  cadence: Cadence,
+  end: Moment,
+  next_after: fn(Moment) -> Moment? fails E,
+) -> Bool {
+  at < timetables.horizon.start or any due: Moment {
+    (at < due <= end and is_due(rules, cadence, due))
+      or is_pending(due, at, Schedule {}, next_after)
   }
 }
 

@@ -61,6 +61,10 @@ pub spec fn Report.lists(self, failure: Failure) -> Bool {
     or @groups.any(group => group.incidents.any(incident => incident.failures.has(failure)))
 }
 
+pub spec fn Report.shows(self, fault: Fault) -> Bool {
+  @ordinary_faults.has(fault) or any failure: Failure { failure.fault == fault and @lists(failure) }
+}
+
 pub spec fn Report.lists_case(self, case: Case) -> Bool {
   any failure: Failure { failure.case == case and @lists(failure) }
 }

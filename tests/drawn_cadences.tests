@@ -70,6 +70,30 @@ test "a function that keeps its cadence passes, whatever the clocks do" (drawn: 
   for report in drawn.check(drawn.due()) { report.ensure_passed() }
 }
 
+// Checks a reminder that fires at the due instants through `last`, and then stops.
+fn Drawn.check_until(self, last: Moment, ends: Moment) -> Report {
+  due = @due()
+  @plan().with_cadence(@cadence()).check_occurrences(ends, at => {
+    next = around(due, at).end
+    if next <= last { next } else { none }
+  })
+}
+
+test "a reminder may stop after the last instant that's due by its end, and no sooner" (
+  drawn: Drawn,
+  minutes: Minutes,
+) {
+  somewhen = february + 1m * minutes
+  due = around(drawn.due(), somewhen)
+  ends = [due.start, somewhen, due.end - 1us][Sim.below(3)]
+  drawn.check_until(ends, ends).ensure_passed()
+
+  // A last instant that's left out can only be seen in the days around a trap.
+  if drawn.plan().cases.any(case => (due.start - case.boundary.at).abs() <= 25h) {
+    expect not drawn.check_until(due.start - 1us, ends).passed()
+  }
+}
+
 test "one instant that's missed or not due in the days around a trap is found" (drawn: Drawn) {
   cases = drawn.plan().cases
   boundary = cases[Sim.below(cases.size)].boundary
