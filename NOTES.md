@@ -17,6 +17,7 @@
 11. If I choose a number of weeks, each near control is that many weeks from its trap, on the same weekday and at the same local time, unless that would break rule 6.
 12. The number changes neither the traps that are tried nor their far controls.
 13. A reminder for 1 to 31 days or a month from now can't pass if it fails on landing in the time that a change in the span skips or repeats.
+14. A reminder that keeps its cadence up to and including its end, and then stops, gets no false alarm.
 
 ## Other rules
 - A period is a start and an exclusive end, and not a label, since labels such as "2024-W01" can't show a gap.

@@ -51,7 +51,7 @@ In a test, call `report.ensure_passed()`, which fails with the report's text. `s
 | `Plan.new(rules, first_year, last_year)` | Builds the cases, which are in `plan.cases`. |
 | `plan.check_periods(at => …)` | Checks that each instant is in its `Period`, and that periods meet with no gap or overlap. A period leaves out its end. |
 | `plan.check_occurrences(at => …)` | Checks that there is a next occurrence, that it's later, and that it stays the same until it has come. |
-| `plan.check_occurrences(schedule, at => …)` | `Schedule { is_relative: true }` is for "a month from now", whose answer moves (see Landings). With `Schedule { ends }`, the answer may be none from then on. |
+| `plan.check_occurrences(schedule, at => …)` | `Schedule { is_relative: true }` is for "a month from now", whose answer moves (see Landings). With `Schedule { ends }`, the answer may be none from then on. So without a cadence, `ends` must be no later than the last occurrence. |
 | `plan.with_control_weeks(weeks)` | Gives a plan whose ordinary cases are 1, 2 or 3 weeks after their traps, or with -1, -2 or -3, before them. Any other number fails with `InvalidControlWeeks`. Call it before `with_cadence`. See Limits. |
 | `plan.with_cadence(cadence)` | Gives a plan whose two checks also hold your function to a cadence. See below. |
 | `report.passed()`, `report.blamed()` | Say whether all was well, and which traps are blamed. A function can fail with none blamed. |
@@ -115,7 +115,7 @@ A time that's negative or 24 hours or more, a day or month out of range, and a c
 
 After `plan.with_cadence(cadence)`:
 - `check_periods(at => …)` also checks that each period runs from the last due instant at or before the instant asked about to the first one after it.
-- `check_occurrences(at => …)` also checks that each occurrence is the first due instant after the instant asked about. With `check_occurrences(ends, at => …)`, the answer may be none from then on. It takes no `Schedule`, so it can't be relative.
+- `check_occurrences(at => …)` also checks that each occurrence is the first due instant after the instant asked about. With `check_occurrences(ends, at => …)`, the answer may be none whenever that due instant is later than `ends`, so you can give a closing date. One that's due exactly at `ends` must still be given, and so must one that an earlier answer promised. It takes no `Schedule`, so it can't be relative.
 
 An instant is **missed** if an answer passes over it, and the fault lies at that due instant. An occurrence, start or end is **not due** if it's nearer than the due one, and the fault lies at the given instant. Both faults show both instants. A near trial or control counts only those that lie within its days, and a far one counts all within the local years 0 to 9999. A trial reports any other kind of fault first, and otherwise the earliest of these.
 
@@ -182,8 +182,8 @@ Here, the **days around** a trap or its control are the 25 hours on each side of
 **Cadences.** Which dates a cadence has is only tested, and so is that `with_cadence` hands your cadence to the checks unchanged. Given those:
 - A cadence is refused exactly when its time, day or a month is out of range, or no chosen month can give a date.
 - The due instants follow your choices for skipped and repeated times exactly, whatever the zone's rules.
-- If a check with a cadence passes, your function gives the due occurrence, or the due start and end, just before, at and just after each trap, and at each half hour and each due instant of the days around it. It may still give none from `ends` on, and faults outside the local years 0 to 9999 aren't counted.
-- A function that keeps its cadence gets no false alarm. If an instant is reported as missed or not due, your function really gives the one instant where the other is due. The search for a due instant stops at about 7000 BC and AD 11000, and if it finds none, the report shows that limit as due.
+- If a check with a cadence passes, your function gives the due occurrence, or the due start and end, just before, at and just after each trap, and at each half hour and each due instant of the days around it. It may still give none from the last instant that's due by `ends`, and faults outside the local years 0 to 9999 aren't counted.
+- A function that keeps its cadence gets no false alarm, even if it stops after `ends`: an occurrence is only said to be lacking if one is due by then, or was promised. If an instant is reported as missed or not due, your function really gives the one instant where the other is due. The search for a due instant stops at about 7000 BC and AD 11000, and if it finds none, the report shows that limit as due.
 - Without a cadence, nothing is reported as missed or not due.
 
 **Where the proofs stop.** Only the days around a control are proved ordinary. A long period there, such as a quarter, can still reach a trap, fail the control and move the blame to a bystander.
@@ -199,6 +199,7 @@ The proofs are about checks that return, so they say nothing if your function pa
 - That a check fails if an occurrence moves before it has come, within a trial or between trials, on generated schedules.
 - Which dates a cadence has, for every day of the month and each choice for a missing day, and that the cadence you gave reaches the check.
 - That one instant which is missed or not due anywhere in a trap's days fails both checks, on generated rules and at the very ends of those days.
+- That a reminder fails if it stops before an instant that's due by `ends`, on generated rules.
 - Which of several such faults a trial reports, and that a near trial or control counts just those in its days.
 - Telling a relative schedule's distance, and trying a change and its control from that far away, on familiar bugs in real zones.
 - That a reminder can't pass if it fails on landing in a change's time, on generated rules.

@@ -315,7 +315,7 @@ pub fn CadencePlan.check_periods<E: Shown>(
 }
 
 // Also checks that each occurrence is the first due instant after the instant that was asked about.
-// From `ends` on, the function may say that there are no more.
+// The function may say that there are no more once that instant is later than `ends`.
 pub fn CadencePlan.check_occurrences<E: Shown>(
   self,
   ends: Moment? = none,
@@ -330,7 +330,9 @@ pub fn CadencePlan.check_occurrences<E: Shown>(
     }
   }
 
-  @plan.check_occurrences(Schedule { ends }, next_after)
+  cadence = @plan.cadence else panic("a CadencePlan has a cadence")
+  last_due = ends.map(end => timetables.last_through(@plan.rules, cadence, end))
+  @plan.check_occurrences(Schedule { ends: last_due }, next_after)
 }
 
 fn Plan.timetable(self) -> Timetable? {

@@ -96,7 +96,7 @@ fn first_after(rules: Rules, cadence: Cadence, at: Moment) -> Moment {
   horizon.end
 }
 
-fn last_through(rules: Rules, cadence: Cadence, at: Moment) -> Moment {
+pub fn last_through(rules: Rules, cadence: Cadence, at: Moment) -> Moment {
   claim is_latest(rules, cadence, at, result)
 
   var end = at + tick

@@ -203,3 +203,11 @@ test "a reminder that stays on February's last day through March isn't blamed on
   expect tally(report) == [(Trap.leap_day, 4, 4), (Trap.short_february, 9, 9)]
   expect "{report}".contains("also failing here: skipped local time")
 }
+
+test "an end may be as far off as a Moment can be" {
+  cases = plan(place("UTC"), 2025, 2025).with_cadence(Cadence.daily(9h))
+  ages = 24h * 100_000_000
+  expect cases.check_occurrences(july() - ages, _ => none).passed()
+  expect cases.check_occurrences(july() + ages, at => next_nine(at)).passed()
+  expect not cases.check_occurrences(july() + ages, at => nine_until(july() - 15h, at)).passed()
+}
