@@ -1,6 +1,7 @@
 // Checks that the time which a report calls a gap really has no period.
 
 import caltraps { Fault, Period, Plan, Report, Rules }
+import ./samples { date, days_from, place, plan, today }
 
 fn utc_1970() -> Plan { Plan.new(Rules.new(0s, []), 1970, 1970) }
 
@@ -20,6 +21,26 @@ test "a day isn't called a gap because its first instant was given the next one"
   march = Moment.epoch() + 24h * 59
   report = utc_1970().check_periods(at => block(if at == march { at + 24h } else { at }, 24h))
   expect faults(report) == [Fault { at: march, problem: :outside(block(march + 24h, 24h)) }]
+}
+
+test "days whose day and month are swapped aren't called a gap" {
+  here = place("UTC")
+  report = plan(here, 2025, 2025).check_periods(at => {
+    now = today(here, at)
+    days_from(here, if now.day <= 12 { date(now.year, now.day, now.month) } else { now }, 1)
+  })
+
+  expect not "{report}".contains("no period covers")
+  expect "{report}".contains(
+    "2025-01-02T00:00+00:00 was given [2025-02-01T00:00+00:00, 2025-02-02T00:00+00:00), which doesn't hold it"
+  )
+}
+
+test "a day that's in no month is still called a gap" {
+  here = place("UTC")
+  report =
+    plan(here, 2025, 2025).check_periods(at => days_from(here, today(here, at).with_day(1), 30))
+  expect "{report}".contains("no period covers [2025-01-31T00:00+00:00, 2025-02-01T00:00+00:00)")
 }
 
 fn faults(report: Report) -> List<Fault> {
