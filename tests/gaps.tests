@@ -1,7 +1,8 @@
 // Checks that the time which a report calls a gap really has no period.
 
 import caltraps { Fault, Period, Plan, Report, Rules }
-import ./samples { date, days_from, place, plan, today }
+import sim
+import ./samples { NoSuchDate, date, days_from, place, plan, today }
 
 fn utc_1970() -> Plan { Plan.new(Rules.new(0s, []), 1970, 1970) }
 
@@ -64,4 +65,101 @@ test "a gap is just the time between one period and the next" (
     // A period that's shorter than the probes' spacing may go unseen.
     expect fault.problem == :gap(given, next) or (length <= 30 and fault.problem == :outside(given))
   }
+}
+
+// Takes in the controls' faults, and those on ordinary days.
+fn all_faults(report: Report) -> List<Fault> {
+  incidents = report.groups.flat_map(group => group.incidents) + report.unexplained
+  on_controls = incidents.flat_map(incident => incident.failures).filter_map(failure => {
+    if failure.control is :failed(fault) { fault } else { none }
+  })
+
+  faults(report) + on_controls + report.ordinary_faults
+}
+
+// Days are counted from 1 January 1970. The first three months hold traps and controls.
+type Day = Int where -2 <= it <= 80
+type Length = Int where 1 <= it <= 20
+
+// For some days, the function fails or gives another day's period.
+data Detour { first: Day, length: Length, to: Day? }
+
+type Detours = List<Detour> where it.size <= 4
+
+fn nth_day(number: Int) -> Moment { Moment.epoch() + 24h * number }
+
+fn day_by(detours: [Detour], at: Moment) -> Period {
+  detour = detours.first_where(one => nth_day(one.first) <= at < nth_day(one.first + one.length))
+    else return block(at, 24h)
+  block(nth_day(detour.to else fail NoSuchDate {}), 24h)
+}
+
+// Checks a function, and expects the report to be true of the periods that the check was given.
+fn expect_true_gaps(period_of: fn(Moment) -> Period fails NoSuchDate) {
+  var given = Set<(Moment, Period)>()
+  report = utc_1970().check_periods(at => {
+    period = period_of(at)
+    given.add((at, period))
+    period
+  })
+
+  for fault in all_faults(report) {
+    if fault.problem is :outside(period) { expect given.has((fault.at, period)) }
+    if fault.problem is :gap(earlier, later) {
+      expect given.all(((_, period)) => period.end <= earlier.end or later.start <= period.start)
+    }
+  }
+}
+
+type Lost = Int where 1 <= it <= 40
+
+test "no time is called a gap if the check was given a period for it" (
+  first: Day,
+  lost: Lost,
+  detours: Detours,
+) {
+  // These days go straight on to a later one's period.
+  leap = Detour { first, length: min(lost, 1 + Sim.below(20)), to: min(first + lost, 80) }
+  expect_true_gaps(at => day_by([leap] + detours, at))
+}
+
+test "a period counts against a gap whichever call gives it, even in a trial that fails" (
+  fails_next: Bool,
+) {
+  skips_the_31st: List<Detour> = [Detour { first: 30, length: 1, to: 31 }]
+  var total = 0
+  _ = utc_1970().check_periods(at => {
+    total += 1
+    day_by(skips_the_31st, at)
+  })
+
+  odd_call = Sim.below(total)
+  var calls = -1
+  expect_true_gaps(at => {
+    calls += 1
+    if calls == odd_call + 1 and fails_next { fail NoSuchDate {} }
+    if calls == odd_call { block(nth_day(30), 24h) } else { day_by(skips_the_31st, at) }
+  })
+}
+
+test "a period that's given later isn't called a gap when trials are compared" {
+  var total = 0
+  _ = utc_1970().check_periods(at => {
+    total += 1
+    block(at, 24h)
+  })
+
+  // Trials are compared last. From some call on, the function goes from the 30th to the 1st.
+  first_bad_call = total - each(100, 300, 400)
+  var calls = 0
+  expect_true_gaps(at => {
+    calls += 1
+    day = if calls >= first_bad_call and block(at, 24h).start == nth_day(364) {
+      at + 24h
+    } else {
+      at
+    }
+
+    block(day, 24h)
+  })
 }
