@@ -18,6 +18,7 @@
 12. The number changes neither the traps that are tried nor their far controls.
 13. A reminder for 1 to 31 days or a month from now can't pass if it fails on landing in the time that a change in the span skips or repeats.
 14. A reminder that keeps its cadence up to and including its end, and then stops, gets no false alarm.
+15. Time that the check saw covered is never called a gap.
 
 ## Other rules
 - A period is a start and an exclusive end, and not a label, since labels such as "2024-W01" can't show a gap.
@@ -27,7 +28,7 @@
 - The year end that opens the span is tried, as well as the one that closes it.
 - A function is also asked about instants outside the span. A control may fall up to a month before it or a year after it, a relative schedule is asked from up to 31 days before that, and a period's ends are followed anywhere in the years 0 to 9999.
 - An offset more than 26 hours from UTC is refused, and so are two different offsets for one instant. The same change given twice counts once.
-- Time is called a gap only if the function was seen to go straight from the period before it to the one after, and nothing in that trial covers it. Otherwise its first instant is reported as outside its period.
+- Time is called a gap only if the function was seen to go straight from the period before it to the one after, and no period given in that check covers any of it, even one that was given to an instant that it doesn't hold. Otherwise its first instant is reported as outside its period. The same goes for time between the periods of a trial that passed, which is in doubt.
 - A case reports only the first fault that it finds: near its trap, then on landing, and then far off.
 - A landing is compared only with the landing on its near control. If the days around that control fail too, as they do for a reminder that's two weeks ahead, that's an ordinary fault, and the change can still be blamed.
 - If no instant would land on a control, as a month before 29 March 2026, it counts as one that couldn't be found.

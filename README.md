@@ -130,6 +130,8 @@ An instant is **missed** if an answer passes over it, and the fault lies at that
 
 **Landings.** A clock change breaks a relative schedule where its answer lands. So it's also asked from each of the 31 days before each change, at both ends of the local times that the change skips or repeats, and each half hour of them. If over half of those answers are the same 1 to 31 days ahead, or a month ahead, that's its distance. The change and its near control are then each tried from the instants whose answers would land on them, and such a failure has `is_landing` set.
 
+**Gaps.** Time is called a gap only if no period given in that check, to a case or a control, covers any of it. Where that's in doubt, its first instant is reported as outside its period.
+
 **Between trials.** If all the cases and controls pass, their answers are compared with one another's, which finds, say, daily periods in the middle of a monthly one, or a monthly reminder that moves in the middle of the month.
 
 **Blame.** Failures that touch the same days are one incident, with at most one culprit. Of the traps whose controls passed, that's the one that fails most regularly across the span. This is evidence and not certainty, and a span of several years with a leap year gives the best. A trap that's blamed for only some of its cases may be a bystander, so look at where the fault itself lies.
@@ -169,7 +171,7 @@ Here, the **days around** a trap or its control are the 25 hours on each side of
 - If `check_occurrences` passes, then each of those instants has a later occurrence, and so has that occurrence if it's in the years 0 to 9999. There may be none only once the schedule has ended.
 - A case or control judges every answer that it gets. Each period must hold its instant and overlap no other in that trial, and each occurrence must be later than the instant asked about.
 - There are no false alarms. For each failed case and each ordinary fault in a report, your function really goes wrong. It fails, leaves the instant out of its period, gives periods that overlap, breaks your cadence, or gives an occurrence that's missing, isn't later or moved before it had come.
-- At a reported gap, your function really goes straight from the period before it to the one after. But it may still have periods inside that gap, on days that the trial didn't ask about.
+- At a reported gap, your function really goes straight from the period before it to the one after. But it may still have periods inside that gap, on days that the check didn't ask about.
 
 **The report**
 - A trap is blamed only if one of its cases found the listed fault, and that case's control passed. That doesn't prove that the trap caused the fault (see Limits).
@@ -195,6 +197,7 @@ The proofs are about checks that return, so they say nothing if your function pa
 - That a case whose chosen week isn't ordinary has the same control as with no number, on generated rules.
 - Each clock change's kind and width, and the cases for changes within three days outside the span, on generated rules.
 - That `Rules.from_zone` gives a zone's offsets, for every zone in tzdata.
+- That no period given in a check covers a reported gap, on generated periods.
 - That an overlap between the periods of different trials is found, on generated periods.
 - That a check fails if an occurrence moves before it has come, within a trial or between trials, on generated schedules.
 - Which dates a cadence has, for every day of the month and each choice for a missing day, and that the cadence you gave reaches the check.

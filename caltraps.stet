@@ -17,7 +17,7 @@ import ./src/rules
 import ./src/sampling
 import ./src/timetables { Timetable }
 import ./src/traps { Span, Year }
-import ./src/trials
+import ./src/trials { Verdict }
 
 pub type Change = rules.Change
 pub type Rules = rules.Rules
@@ -286,8 +286,10 @@ pub fn Plan.check_occurrences<E: Shown>(
 
   timetable = @timetable()
   survey = occurrences.survey(@rules, @cases, schedule, next_after)
-  by_trial =
-    @check(survey.landing, trial => occurrences.judge(trial, schedule, timetable, next_after))
+  by_trial = @check(survey.landing, trial => Verdict {
+    outcome: occurrences.judge(trial, schedule, timetable, next_after),
+  })
+
   if by_trial.passed()
       and (survey.first_fault else occurrences.find_fault_between(@cases, schedule, next_after))
         is some(fault) {
@@ -344,7 +346,7 @@ fn Plan.timetable(self) -> Timetable? {
   Timetable.new(@rules, try @cadence, trials.extent(@cases))
 }
 
-fn Plan.check(self, landing: Landing? = none, judge: fn(faults.Trial) -> faults.Outcome) -> Report {
+fn Plan.check(self, landing: Landing? = none, judge: fn(faults.Trial) -> Verdict) -> Report {
   // A trap is blamed only if its case's trial found the fault, and its control's found none.
   claim every group in result.groups {
     every incident in group.incidents {
@@ -368,16 +370,18 @@ fn Plan.check(self, landing: Landing? = none, judge: fn(faults.Trial) -> faults.
   claim every case in @cases {
     if trials.first_fault(case, landing, judge) is some(fault) {
       any failure: Failure {
-        failure.case == case and failure.fault == fault and result.lists(failure)
+        failure.case == case
+          and trials.is_told_as(fault, failure.fault, judge)
+          and result.lists(failure)
       }
     }
   }
 
   claim every case in @cases {
     if trials.fault_on_control_alone(case, judge) is some(fault) {
-      result.ordinary_faults.has(fault)
+      any told in result.ordinary_faults { trials.is_told_as(fault, told, judge) }
     }
   }
 
-  report.build(@rules, @cases, trials.run(@cases, landing, judge))
+  report.build(@rules, @cases, trials.confirm_gaps(trials.run(@cases, landing, judge)))
 }

@@ -67,7 +67,7 @@ pub fn judge<E: Shown>(
   }
 
   full_trial = punctuality.with_due_probes(trial, timetable)
-  answers = sampling.gather(full_trial, next_after, edges) catch fault { return :failed(fault) }
+  answers = sampling.gather(full_trial, next_after, edges) catch cut { return :failed(cut.fault) }
 
   // Each probe's occurrence has an answer of its own.
   prove every at in trial.probes {
@@ -127,8 +127,8 @@ pub fn survey<E: Shown>(
     if not case.boundary.trap.is_clock_change() { continue }
     for days in 1..landings.max_days + 1 {
       trial = landings.trial_from(rules, case.boundary, days)
-      answers = sampling.gather(trial, next_after, edges) catch fault {
-        if first_fault is none { first_fault = fault }
+      answers = sampling.gather(trial, next_after, edges) catch cut {
+        if first_fault is none { first_fault = cut.fault }
         continue
       }
 
@@ -161,8 +161,8 @@ pub fn find_fault_between<E: Shown>(
     }
 
     for trial in batch.flat_map(trials.widest) {
-      given = sampling.gather_sparsely(trial, next_after, edges, covers) catch fault {
-        return fault
+      given = sampling.gather_sparsely(trial, next_after, edges, covers) catch cut {
+        return cut.fault
       }
 
       answers.append(given)

@@ -3,12 +3,13 @@
 import ./cadences { Cadence }
 import ./cases { Case }
 import ./due { is_in_local_years, is_right_ahead, is_right_behind, is_wrong_ahead, is_wrong_behind }
-import ./faults { Fault, Outcome, Period, Trial }
+import ./faults { Fault, Period, Trial }
+import ./gaps { Seen }
 import ./punctuality
 import ./rules { Rules, tick }
 import ./sampling
 import ./timetables { Timetable }
-import ./trials
+import ./trials { Verdict }
 
 type Answer = sampling.Answer<Period>
 
@@ -16,12 +17,12 @@ pub fn judge<E: Shown>(
   trial: Trial,
   timetable: Timetable?,
   period_of: fn(Moment) -> Period fails E,
-) -> Outcome {
-  claim if result is not :failed(_) {
+) -> Verdict {
+  claim if result.outcome is not :failed(_) {
     every at in trial.probes { meets_neighbors(at, trial.window, period_of) }
   }
 
-  claim if result is not :failed(_)
+  claim if result.outcome is not :failed(_)
       and trial.window == trials.calendar
       and timetable is some(given) {
     every at: Moment {
@@ -33,30 +34,25 @@ pub fn judge<E: Shown>(
 
   claim every at in trial.probes { sampling.ask_once(at: at) called }
 
-  if find_fault(punctuality.with_due_probes(trial, timetable), timetable, period_of)
-      is some(fault) {
-    :failed(fault)
-  } else {
-    :passed
-  }
+  examine(punctuality.with_due_probes(trial, timetable), timetable, period_of)
 }
 
-fn find_fault<E: Shown>(
+fn examine<E: Shown>(
   trial: Trial,
   timetable: Timetable? = none,
   period_of: fn(Moment) -> Period fails E,
-) -> Fault? {
+) -> Verdict {
   // No gap or overlap at either end of a probe's period gets through.
-  claim if result is none {
+  claim if result.outcome is not :failed(_) {
     every at in trial.probes { meets_neighbors(at, trial.window, period_of) }
   }
 
   // Every answer is judged: it holds its instant, and it overlaps no other.
-  claim if result is none {
+  claim if result.outcome is not :failed(_) {
     every sampling.ask_once<Period>(at, _) returned a { a.start <= at < a.end }
   }
 
-  claim if result is none {
+  claim if result.outcome is not :failed(_) {
     every sampling.ask_once<Period>(_, _) returned a {
       every sampling.ask_once<Period>(_, _) returned b {
         a == b or a.end <= b.start or b.end <= a.start
@@ -67,24 +63,28 @@ fn find_fault<E: Shown>(
   claim every at in trial.probes { sampling.ask_once(at: at) called }
 
   // No start or end that's missed or not due gets through a far trial.
-  claim if result is none and trial.window == trials.calendar and timetable is some(given) {
+  claim if result.outcome is not :failed(_)
+      and trial.window == trials.calendar
+      and timetable is some(given) {
     every at in trial.probes { keeps_cadence(at, given.rules, given.cadence, period_of) }
   }
 
   // There's no false alarm.
-  claim if result is some(fault) {
+  claim if result.outcome is :failed(fault) {
     is_real(fault, period_of)
       or (timetable is some(given) and breaks_cadence(fault, given.rules, given.cadence, period_of))
   }
 
   // No time is called a gap if the trial was given a period that covers it.
-  claim if result is some(fault) and fault.problem is :gap(a, b) {
+  claim if result.outcome is :failed(fault) and fault.problem is :gap(a, b) {
     every sampling.ask_once<Period>(_, _) returned given {
       given.end <= a.end or b.start <= given.start
     }
   }
 
-  answers = sampling.gather(trial, period_of, edges) catch fault { return fault }
+  answers = sampling.gather(trial, period_of, edges) catch cut {
+    return verdict(cut.answers, cut.fault)
+  }
 
   // Each probe's period has an answer just before its start, and one at its end.
   prove every at in trial.probes {
@@ -103,8 +103,23 @@ fn find_fault<E: Shown>(
     }
   }
 
-  if tiling_fault(answers) is some(fault) { return fault }
-  cadence_fault(answers, trial, try timetable)
+  if tiling_fault(answers) is some(fault) {
+    if fault.problem is :outside(_) and first_gap(answers) is some(gap) {
+      return verdict(answers, gap, [fault])
+    }
+
+    return verdict(answers, fault)
+  }
+
+  verdict(answers, if timetable is some(due) { cadence_fault(answers, trial, due) } else { none })
+}
+
+fn verdict(answers: [Answer], fault: Fault?, take strays: List<Fault> = []) -> Verdict {
+  stretches = gaps.stretches(answers.map(answer => answer.value), has_passed: fault is none)
+  Verdict {
+    outcome: if fault is some(found) { :failed(found) } else { :passed },
+    seen: Seen { stretches, strays },
+  }
 }
 
 fn cadence_fault(answers: [Answer], trial: Trial, timetable: Timetable) -> Fault? {
@@ -139,7 +154,9 @@ pub fn find_fault_between<E: Shown>(
   cases: [Case],
   period_of: fn(Moment) -> Period fails E,
 ) -> Fault? {
-  claim if result is some(fault) { is_real(fault, period_of) }
+  claim if result is some(fault) {
+    is_real(fault, period_of) and fault.problem is not :gap(_, _)
+  }
 
   var answers = List<Answer>()
   for batch in trials.batches(cases) {
@@ -148,7 +165,9 @@ pub fn find_fault_between<E: Shown>(
     }
 
     for trial in batch.flat_map(trials.widest) {
-      given = sampling.gather_sparsely(trial, period_of, edges, covers) catch fault { return fault }
+      given = sampling.gather_sparsely(trial, period_of, edges, covers) catch cut {
+        return cut.fault
+      }
 
       answers.append(given)
     }
@@ -265,8 +284,6 @@ fn tiling_fault(answers: [Answer]) -> Fault? {
   proved require every i in 1..answers.size { answers[i - 1].at <= answers[i].at }
   claim (result is none) == is_tiling(answers)
 
-  claim if result is some(fault) and fault.problem is :gap(a, b) { shows_step(answers, a, b) }
-
   // No gap gets through: the periods on the two sides of an end meet there exactly.
   claim if result is none {
     every a in answers {
@@ -282,7 +299,9 @@ fn tiling_fault(answers: [Answer]) -> Fault? {
 
     if index > 0 and overlap(answers[index - 1].value, answer.value) is some(fault) { return fault }
 
-    if not answer.value.has(answer.at) { return stray_fault(answers, index) }
+    if not answer.value.has(answer.at) {
+      return Fault { at: answer.at, problem: :outside(answer.value) }
+    }
   }
 
   none
@@ -303,10 +322,13 @@ fn overlap(earlier: Period, later: Period) -> Fault? {
   Fault { at: start, problem: :overlap(earlier, later) }
 }
 
-// Describes an instant that isn't in its period. It's a gap if one period ends right there, the
+// The first instant that isn't in its period starts a gap if one period ends right there, the
 // function goes straight on to one that starts later, and no answer covers any time between them.
-fn stray_fault(answers: [Answer], index: Int) -> Fault {
-  (at, period) = (answers[index].at, answers[index].value)
+fn first_gap(answers: [Answer]) -> Fault? {
+  claim if result is some(fault) { fault.problem is :gap(a, b) and shows_step(answers, a, b) }
+
+  index = try answers.find_where(answer => not answer.value.has(answer.at))
+  at = answers[index].at
   if index > 0
       and answers[index - 1].value.end == at
       and successor(answers, index - 1) is some(later)
@@ -315,7 +337,7 @@ fn stray_fault(answers: [Answer], index: Int) -> Fault {
     return Fault { at, problem: :gap(answers[index - 1].value, later) }
   }
 
-  Fault { at, problem: :outside(period) }
+  none
 }
 
 // The period that the function gives next after an answer's. It's none if any instant between them

@@ -2,6 +2,10 @@ import ./helpers { NoSuchDate, instant, period, trial_at, us }
 import ./rules { Change, Rules }
 import ./traps { Span }
 
+fn find_fault<E: Shown>(trial: Trial, period_of: fn(Moment) -> Period fails E) -> Fault? {
+  examine(trial, period_of).outcome.fault()
+}
+
 fn tens(at: Moment) -> Period {
   start = at.round_down(10us)
   Period { start, end: start + 10us }

@@ -5,13 +5,16 @@ import ./rules { tick }
 
 pub data Answer<T> { at: Moment, value: T }
 
+// The function's first failure in a trial, and the answers that it did give.
+pub data Interruption<T> { fault: Fault, answers: List<Answer<T>> }
+
 // Asks about the probes, and then just before and at each instant that `edges` finds in their
 // answers. Returns the answers in order of time, or fails with the function's first failure.
 pub fn gather<T: Owned + Copy + Equal, E: Shown>(
   trial: Trial,
   ask: fn(Moment) -> T fails E,
   edges: fn(T) -> List<Moment>,
-) -> List<Answer<T>> fails Fault {
+) -> List<Answer<T>> fails Interruption<T> {
   // Every probe is asked about, whatever the function does.
   claim every at in trial.probes { ask_once(at: at) called }
 
@@ -20,12 +23,16 @@ pub fn gather<T: Owned + Copy + Equal, E: Shown>(
     every ask_once<T>(at, _) returned value { result.has(Answer { at, value }) }
   }
 
+  claim if fails cut {
+    every ask_once<T>(at, _) returned value { cut.answers.has(Answer { at, value }) }
+  }
+
   // No answer is made up, and nor is a failure.
   claim if succeeds {
     every answer in result { ask(answer.at) returns value and value == answer.value }
   }
 
-  claim if fails fault { fault.problem is :failed(_) and ask(fault.at) fails }
+  claim if fails cut { cut.fault.problem is :failed(_) and ask(cut.fault.at) fails }
 
   // There's an answer for each probe, and on both sides of each of its edges.
   claim if succeeds {
@@ -53,25 +60,30 @@ pub fn gather<T: Owned + Copy + Equal, E: Shown>(
     }
   }
 
-  answers.append(ask_all(instants, ask))
+  more = ask_all(instants, ask) catch cut {
+    fail Interruption { ..cut, answers: answers + cut.answers }
+  }
+
+  answers.append(more)
   prove every at in instants { is_answered(answers, at) }
   answers.sort_by(answer => answer.at)
   prove every at in instants { is_answered(answers, at) }
   answers
 }
 
-// Like `gather`, but skips each probe that the last answer `covers`.
+// Like `gather`, but skips each probe that the last answer `covers`. A failure keeps no earlier
+// answers.
 pub fn gather_sparsely<T: Owned + Copy + Equal, E: Shown>(
   trial: Trial,
   ask: fn(Moment) -> T fails E,
   edges: fn(T) -> List<Moment>,
   covers: fn(Answer<T>, Moment) -> Bool,
-) -> List<Answer<T>> fails Fault {
+) -> List<Answer<T>> fails Interruption<T> {
   claim if succeeds {
     every answer in result { ask(answer.at) returns value and value == answer.value }
   }
 
-  claim if fails fault { fault.problem is :failed(_) and ask(fault.at) fails }
+  claim if fails cut { cut.fault.problem is :failed(_) and ask(cut.fault.at) fails }
 
   var answers = List<Answer<T>>()
   for at in trial.probes {
@@ -129,11 +141,15 @@ pub spec fn sides(edge: Moment, window: Period) -> List<Moment> {
 fn ask_all<T: Owned + Equal, E: Shown>(
   instants: [Moment],
   ask: fn(Moment) -> T fails E,
-) -> List<Answer<T>> fails Fault {
+) -> List<Answer<T>> fails Interruption<T> {
   claim every at in instants { ask_once(at: at) called }
-  claim if fails fault { fault.problem is :failed(_) and ask(fault.at) fails }
+  claim if fails cut { cut.fault.problem is :failed(_) and ask(cut.fault.at) fails }
   claim if succeeds {
     every ask_once<T>(at, _) returned value { result.has(Answer { at, value }) }
+  }
+
+  claim if fails cut {
+    every ask_once<T>(at, _) returned value { cut.answers.has(Answer { at, value }) }
   }
 
   claim if succeeds {
@@ -152,7 +168,7 @@ fn ask_all<T: Owned + Equal, E: Shown>(
     answers.push(Answer { at, value })
   }
 
-  if first_fault is some(fault) { fail fault }
+  if first_fault is some(fault) { fail Interruption { fault, answers } }
   answers
 }
 

@@ -11,14 +11,14 @@ test "every probe is asked about, even after the function has failed" {
       at
     },
     _ => [],
-  ) fails Fault { .. }
+  ) fails cut and cut.answers == [Answer { at: us(3), value: us(3) }]
   expect asked == trial.probes
 }
 
 test "of several failures, the first is reported" {
   trial = Trial { probes: [us(1), us(2), us(3)], days: period(0, 9), window: period(0, 9) }
-  expect gather(trial, at => if at > us(1) { fail NoSuchDate {} } else { at }, _ => []) fails fault
-    and fault.at == us(2)
+  expect gather(trial, at => if at > us(1) { fail NoSuchDate {} } else { at }, _ => []) fails cut
+    and cut.fault.at == us(2)
 }
 
 test "a sparse gathering skips the probes that an answer covers" {

@@ -3,9 +3,13 @@
 import time
 import ./cases { Case, Reach }
 import ./faults { Fault, Outcome, Period, Trial }
+import ./gaps { Coverage, Seen }
 import ./landings { Landing }
 import ./rules { tick }
 import ./traps { Boundary, Trap }
+
+// What came of one trial. A trial of occurrences sees no periods.
+pub data Verdict { outcome: Outcome, seen: Seen = Seen {} }
 
 // It's missing if there's no ordinary day, if the schedule runs out there, or if no answer would
 // land there.
@@ -24,7 +28,11 @@ pub data Failure {
 }
 
 // `ordinary_faults` were found on control days, though the days around their traps were sound.
-pub data Findings { failures: List<Failure> = [], ordinary_faults: List<Fault> = [] }
+pub data Findings {
+  failures: List<Failure> = [],
+  ordinary_faults: List<Fault> = [],
+  seen: Seen = Seen {},
+}
 
 pub fn Failure.trap(self) -> Trap { @case.boundary.trap }
 
@@ -40,7 +48,7 @@ pub spec fn Failure.has_control_probe(self, at: Moment) -> Bool {
       and traps.is_probed(@case.boundary, far, at))
 }
 
-pub fn run(cases: [Case], landing: Landing? = none, judge: fn(Trial) -> Outcome) -> Findings {
+pub fn run(cases: [Case], landing: Landing? = none, judge: fn(Trial) -> Verdict) -> Findings {
   // A listed fault is the one that its case's trial found, and the same goes for its control.
   claim every failure in result.failures {
     cases.has(failure.case) and is_genuine(failure, landing, judge)
@@ -83,10 +91,12 @@ pub fn run(cases: [Case], landing: Landing? = none, judge: fn(Trial) -> Outcome)
     result.failures.any(failure => failure.case == case) or passes_far(case, judge)
   }
 
+  claim every stray in result.seen.strays { is_stray(stray, judge) }
+
   var findings = Findings {}
   for case in cases {
-    near_fault = try_case(case, :near, judge)
-    near_control = try_control(case, :near, judge)
+    near_fault = try_case(case, :near, edit findings.seen, judge)
+    near_control = try_control(case, :near, edit findings.seen, judge)
     if near_fault is some(fault) {
       findings.failures.push(Failure {
         case,
@@ -101,8 +111,8 @@ pub fn run(cases: [Case], landing: Landing? = none, judge: fn(Trial) -> Outcome)
 
     if near_control is :failed(fault) { findings.ordinary_faults.push(fault) }
 
-    landing_fault = try_landing(case, landing, judge)
-    landing_control = try_landing_control(case, landing, judge)
+    landing_fault = try_landing(case, landing, edit findings.seen, judge)
+    landing_control = try_landing_control(case, landing, edit findings.seen, judge)
     if landing_fault is some(fault) {
       findings.failures.push(Failure {
         case,
@@ -118,9 +128,9 @@ pub fn run(cases: [Case], landing: Landing? = none, judge: fn(Trial) -> Outcome)
 
     if landing_control is :failed(fault) { findings.ordinary_faults.push(fault) }
 
-    if try_case(case, :far, judge) is some(fault) {
+    if try_case(case, :far, edit findings.seen, judge) is some(fault) {
       (control, control_reach) = if near_control is :passed {
-        (try_control(case, :far, judge), Reach.far)
+        (try_control(case, :far, edit findings.seen, judge), Reach.far)
       } else {
         (near_control, Reach.near)
       }
@@ -132,36 +142,56 @@ pub fn run(cases: [Case], landing: Landing? = none, judge: fn(Trial) -> Outcome)
   findings
 }
 
-spec fn own_fault(case: Case, reach: Reach, judge: fn(Trial) -> Outcome) -> Fault? {
-  judge(trial(case.boundary, case.boundary.at, reach)).fault()
+// Reports each gap that any trial's periods put in doubt as an instant that's outside its period.
+pub fn confirm_gaps(take findings: Findings) -> Findings {
+  if findings.seen.strays.is_empty() { return findings }
+
+  coverage = Coverage.new(take findings.seen)
+  Findings {
+    failures: findings.failures.map(failure => Failure {
+      ..failure,
+      fault: coverage.confirm(failure.fault),
+      control: if failure.control is :failed(fault) {
+        :failed(coverage.confirm(fault))
+      } else {
+        failure.control
+      },
+    }),
+    ordinary_faults: findings.ordinary_faults.map(fault => coverage.confirm(fault)),
+  }
 }
 
-pub spec fn passes_far(case: Case, judge: fn(Trial) -> Outcome) -> Bool {
-  try_case(case, :far, judge) returns _ and try_case(case, :far, judge) is none
+spec fn own_fault(case: Case, reach: Reach, judge: fn(Trial) -> Verdict) -> Fault? {
+  judge(trial(case.boundary, case.boundary.at, reach)).outcome.fault()
+}
+
+pub spec fn passes_far(case: Case, judge: fn(Trial) -> Verdict) -> Bool {
+  verdict_on(trial(case.boundary, case.boundary.at, :far), judge) returns _
+    and verdict_on(trial(case.boundary, case.boundary.at, :far), judge).outcome is not :failed(_)
 }
 
 spec fn landing_outcome(
   case: Case,
   center: Moment?,
   landing: Landing?,
-  judge: fn(Trial) -> Outcome,
+  judge: fn(Trial) -> Verdict,
 ) -> Outcome? {
-  judge(try landing?.trial(case.boundary, try center))
+  judge(try landing?.trial(case.boundary, try center)).outcome
 }
 
-spec fn own_landing_fault(case: Case, landing: Landing?, judge: fn(Trial) -> Outcome) -> Fault? {
+spec fn own_landing_fault(case: Case, landing: Landing?, judge: fn(Trial) -> Verdict) -> Fault? {
   landing_outcome(case, case.boundary.at, landing, judge)?.fault()
 }
 
-pub spec fn first_fault(case: Case, landing: Landing?, judge: fn(Trial) -> Outcome) -> Fault? {
+pub spec fn first_fault(case: Case, landing: Landing?, judge: fn(Trial) -> Verdict) -> Fault? {
   own_fault(case, :near, judge)
     else own_landing_fault(case, landing, judge)
     else own_fault(case, :far, judge)
 }
 
-pub spec fn fault_on_control_alone(case: Case, judge: fn(Trial) -> Outcome) -> Fault? {
+pub spec fn fault_on_control_alone(case: Case, judge: fn(Trial) -> Verdict) -> Fault? {
   if own_fault(case, :near, judge) is none and case.near_control is some(center) {
-    judge(trial(case.boundary, center, :near)).fault()
+    judge(trial(case.boundary, center, :near)).outcome.fault()
   } else {
     none
   }
@@ -170,7 +200,7 @@ pub spec fn fault_on_control_alone(case: Case, judge: fn(Trial) -> Outcome) -> F
 spec fn fault_on_landing_control_alone(
   case: Case,
   landing: Landing?,
-  judge: fn(Trial) -> Outcome,
+  judge: fn(Trial) -> Verdict,
 ) -> Fault? {
   if own_fault(case, :near, judge) is none and own_landing_fault(case, landing, judge) is none {
     landing_outcome(case, case.near_control, landing, judge)?.fault()
@@ -180,36 +210,63 @@ spec fn fault_on_landing_control_alone(
 }
 
 // Whether an instant was probed by a control that passed.
-pub spec fn is_cleared(at: Moment, judge: fn(Trial) -> Outcome) -> Bool {
+pub spec fn is_cleared(at: Moment, judge: fn(Trial) -> Verdict) -> Bool {
   any case: Case {
     any reach: Reach {
       case.control(reach) is some(center)
         and traps.is_probed(case.boundary, center, at)
-        and try_control(case, reach, judge) returns _
-        and try_control(case, reach, judge) is :passed
+        and verdict_on(trial(case.boundary, center, reach), judge) returns _
+        and verdict_on(trial(case.boundary, center, reach), judge).outcome is :passed
     }
   }
 }
 
 // Whether a failure records just what its trial and its control's trial found.
-pub spec fn is_genuine(failure: Failure, landing: Landing?, judge: fn(Trial) -> Outcome) -> Bool {
+pub spec fn is_genuine(failure: Failure, landing: Landing?, judge: fn(Trial) -> Verdict) -> Bool {
   case = failure.case
   if failure.is_landing {
-    return own_landing_fault(case, landing, judge) == failure.fault
+    return is_told_as(own_landing_fault(case, landing, judge), failure.fault, judge)
       and failure.reach == :near
       and failure.control_reach == :near
-      and failure.control == control_from(landing_outcome(case, case.near_control, landing, judge))
+      and is_control_told_as(
+        control_from(landing_outcome(case, case.near_control, landing, judge)),
+        failure.control,
+        judge,
+      )
   }
 
   is_far_control = failure.reach == :far and control_of(case, :near, judge) is :passed
-  own_fault(case, failure.reach, judge) == failure.fault
+  is_told_as(own_fault(case, failure.reach, judge), failure.fault, judge)
     and (failure.control_reach == :far) == is_far_control
-    and failure.control == control_of(case, failure.control_reach, judge)
+    and is_control_told_as(control_of(case, failure.control_reach, judge), failure.control, judge)
 }
 
-spec fn control_of(case: Case, reach: Reach, judge: fn(Trial) -> Outcome) -> Control {
+// A fault is reported as it was found, unless it's a gap, whose stray may stand in for it.
+pub spec fn is_told_as(found: Fault?, told: Fault, judge: fn(Trial) -> Verdict) -> Bool {
+  found == told
+    or (found is some(gap)
+      and gap.problem is :gap(_, _)
+      and gap.at == told.at
+      and is_stray(told, judge))
+}
+
+spec fn is_control_told_as(found: Control, told: Control, judge: fn(Trial) -> Verdict) -> Bool {
+  if found is :failed(fault) {
+    told is :failed(shown) and is_told_as(fault, shown, judge)
+  } else {
+    told == found
+  }
+}
+
+spec fn is_stray(fault: Fault, judge: fn(Trial) -> Verdict) -> Bool {
+  any made: Trial {
+    verdict_on(made, judge) returns _ and verdict_on(made, judge).seen.strays.has(fault)
+  }
+}
+
+spec fn control_of(case: Case, reach: Reach, judge: fn(Trial) -> Verdict) -> Control {
   center = (if reach == :near { case.near_control } else { case.far_control }) else return :missing
-  control_from(judge(trial(case.boundary, center, reach)))
+  control_from(judge(trial(case.boundary, center, reach)).outcome)
 }
 
 spec fn control_from(outcome: Outcome?) -> Control {
@@ -220,23 +277,43 @@ spec fn control_from(outcome: Outcome?) -> Control {
   }
 }
 
-fn try_case(case: Case, reach: Reach, judge: fn(Trial) -> Outcome) -> Fault? {
-  judge(trial(case.boundary, case.boundary.at, reach)).fault()
+fn try_case(case: Case, reach: Reach, edit seen: Seen, judge: fn(Trial) -> Verdict) -> Fault? {
+  attempt(trial(case.boundary, case.boundary.at, reach), edit seen, judge).fault()
 }
 
-fn try_control(case: Case, reach: Reach, judge: fn(Trial) -> Outcome) -> Control {
+fn try_control(case: Case, reach: Reach, edit seen: Seen, judge: fn(Trial) -> Verdict) -> Control {
   center = case.control(reach) else return :missing
-  as_control(judge(trial(case.boundary, center, reach)))
+  as_control(attempt(trial(case.boundary, center, reach), edit seen, judge))
 }
 
-fn try_landing(case: Case, landing: Landing?, judge: fn(Trial) -> Outcome) -> Fault? {
-  judge(try landing?.trial(case.boundary, case.boundary.at)).fault()
+fn try_landing(
+  case: Case,
+  landing: Landing?,
+  edit seen: Seen,
+  judge: fn(Trial) -> Verdict,
+) -> Fault? {
+  attempt(try landing?.trial(case.boundary, case.boundary.at), edit seen, judge).fault()
 }
 
-fn try_landing_control(case: Case, landing: Landing?, judge: fn(Trial) -> Outcome) -> Control {
+fn try_landing_control(
+  case: Case,
+  landing: Landing?,
+  edit seen: Seen,
+  judge: fn(Trial) -> Verdict,
+) -> Control {
   center = case.near_control else return :missing
-  as_control(judge(landing?.trial(case.boundary, center) else return :missing))
+  aimed = landing?.trial(case.boundary, center) else return :missing
+  as_control(attempt(aimed, edit seen, judge))
 }
+
+fn attempt(made: Trial, edit seen: Seen, judge: fn(Trial) -> Verdict) -> Outcome {
+  verdict = verdict_on(made, judge)
+  seen.add(verdict.seen)
+  verdict.outcome
+}
+
+// A claim can say that this call returns, which it can't of a closure's.
+fn verdict_on(made: Trial, judge: fn(Trial) -> Verdict) -> Verdict { judge(made) }
 
 fn as_control(outcome: Outcome) -> Control {
   match outcome {

@@ -10,13 +10,15 @@ fn spring() -> Case {
 
 fn fault_at(text: Str) -> Fault { Fault { at: instant(text), problem: :no_occurrence } }
 
+const passed = Verdict { outcome: :passed }
+
 // Finds the first of these faults that's in the trial's window.
-fn planted(trial: Trial, faults: [Fault]) -> Outcome {
-  found = faults.first_where(fault => trial.window.has(fault.at)) else return :passed
-  :failed(found)
+fn planted(trial: Trial, faults: [Fault]) -> Verdict {
+  found = faults.first_where(fault => trial.window.has(fault.at)) else return passed
+  Verdict { outcome: :failed(found) }
 }
 
-test "a sound function has no findings" { expect run([spring()], _ => :passed) == Findings {} }
+test "a sound function has no findings" { expect run([spring()], _ => passed) == Findings {} }
 
 test "a failure says how its control did" {
   (fault, ordinary) = (fault_at("2024-03-31T12:00:00Z"), fault_at("2024-03-17T12:00:00Z"))
@@ -38,7 +40,7 @@ test "a far failure is compared with the far control" {
   in_spring = run([spring()], trial => if trial.probes[0] < fault.at {
     planted(trial, [fault])
   } else {
-    :passed
+    passed
   })
 
   expect in_spring.failures
@@ -48,8 +50,11 @@ test "a far failure is compared with the far control" {
 
 test "a fault on the control day alone is kept" {
   fault = fault_at("2024-03-17T01:00:00Z")
-  expect run([spring()], trial => if trial.probes.has(fault.at) { :failed(fault) } else { :passed })
-    == Findings { ordinary_faults: [fault] }
+  expect run([spring()], trial => if trial.probes.has(fault.at) {
+    Verdict { outcome: :failed(fault) }
+  } else {
+    passed
+  }) == Findings { ordinary_faults: [fault] }
 }
 
 // The claims on both checks take this limit from the code.
