@@ -76,6 +76,15 @@ test "a bystander may be blamed when a fault falls on a trap's own ordinary day"
   expect tally(report) == [(Trap.skipped_time, 1, 1), (Trap.short_month, 1, 4)]
 }
 
+test "a fault that two controls find is shown once" {
+  here = place("America/New_York")
+  report = plan(here, 2026, 2026).check_periods(at => billed_from_15th(here, at))
+  expect "{report}".cut_text("On ordinary days\n").1?.lines() == [
+    "  [2026-02-15T00:00-05:00, 2026-03-15T01:00-04:00) overlaps [2026-03-15T00:00-04:00, 2026-04-15T00:00-04:00)",
+    "  no period covers [2026-11-14T23:00-05:00, 2026-11-15T00:00-05:00)",
+  ]
+}
+
 test "moving the ordinary days off that fault clears the bystander" {
   here = place("America/New_York")
   report =
