@@ -1,4 +1,4 @@
-import caltraps { CheckFailed, Period, Plan, Report, Rules, Schedule }
+import caltraps { Change, CheckFailed, Period, Plan, Report, Rules, Schedule }
 import time
 
 // Checks a daily reminder that's lost on some days.
@@ -68,4 +68,30 @@ test "a function that gives nonsense is reported, and never crashes the check" (
     expect "{report}".starts_with(if report.passed() { "All 13" } else { "Faults were found" })
     if end <= 0s { expect not report.passed() and report.blamed().is_empty() }
   }
+}
+
+type Month = Int where 1 <= it <= 12
+
+test "each fault on ordinary days is shown or counted once, however many controls find it" (
+  lost: Set<Month>,
+  changed: Set<Month>,
+) {
+  // A change at a month's start has the same control as the month end there, on the 15th.
+  changes = changed.map(month => Change {
+    at: time.Date { year: 2024, month, day: 1 }.start_of_day(),
+    offset: 0s,
+  })
+
+  report = Plan.new(Rules.new(0s, changes), 2024, 2024).check_occurrences(at => {
+    date = time.date(at)
+    if date.year == 2024 and date.day == 15 and lost.has(date.month) { return none }
+    at.round_down(24h) + 24h
+  })
+
+  var expected = lost.keys().sorted().first_items(3).map(month => {
+    "  there's no occurrence after 2024-{month.zero_pad(2)}-15T00:00+00:00"
+  })
+
+  if lost.size > 3 { expected.push("  and {lost.size - 3} more") }
+  expect ("{report}".cut_text("On ordinary days\n").1 else "") == expected.join("\n")
 }
