@@ -36,7 +36,7 @@
 - A control in which the schedule runs out of occurrences hasn't passed. It counts as one that couldn't be found.
 - No trap is blamed for an incident in which a case failed near its boundary, and its control failed too or couldn't be found. Nor is one blamed for a far-off fault outside the span.
 - The periods that a gap shows are the ones on each side of it. An instant that's missed or not due shows none, so a month end can be blamed for it in quarters or years too.
-- A report's text shows three examples under each heading, and counts the rest.
+- A report's text shows three examples under each heading, and counts the rest. Under "On ordinary days", faults that read the same are shown and counted once, though `ordinary_faults` has one for each control that found them.
 - An answer that passes over several due instants has missed the one that it should have given, which is the nearest to the instant asked about.
 - If an end and a start are both missed or not due at one instant, the answer for the earlier instant is reported.
 - A time that the clock jumps past, but shows after it goes back, isn't a skipped time.

@@ -167,9 +167,9 @@ pub Report is Shown {
     }
 
     if not @ordinary_faults.is_empty() {
-      parts.push(section("On ordinary days", @ordinary_faults, fault => [
-        wording.fault_line(@rules, fault),
-      ]))
+      // Controls that share a day can find the same fault.
+      distinct = Set.of(@ordinary_faults.map(fault => wording.fault_line(@rules, fault))).keys()
+      parts.push(section("On ordinary days", distinct, line => [line]))
     }
 
     parts.join("\n\n")
