@@ -1,7 +1,7 @@
 # Notes
 
 ## Open questions
-1. **What if the week that I chose isn't ordinary?** In New York in 2026, a week after the end of February is the day when the clocks change, and a week before that change is the end of February. The ticket would put controls there, but rule 6 forbids it. For now, such a case has the near control that it would have with no number, so that its trap can still be blamed. That may be the very week that I wanted to avoid. Should it have the nearest ordinary week instead, or no control?
+There are none.
 
 ## Rules that must always hold
 1. Every offset change that I supply in the span is tried just before, at and just after its instant.
@@ -14,7 +14,7 @@
 8. With a cadence, if an instant is missed or not due in the days around any trap, the check fails.
 9. A function that keeps its cadence gets no false alarm, whatever the zone's rules.
 10. Without a cadence, nothing is reported as missed or not due.
-11. If I choose a number of weeks, each near control is that many weeks from its trap, on the same weekday and at the same local time, unless that would break rule 6.
+11. If I choose a number of weeks, each near control is that many weeks from its trap, on the same weekday and at the same local time, unless that would break rule 6. Then the case keeps its usual control.
 12. The number changes neither the traps that are tried nor their far controls.
 13. A reminder for 1 to 31 days or a month from now can't pass if it fails on landing in the time that a change in the span skips or repeats.
 14. A reminder that keeps its cadence up to and including its end, and then stops, gets no false alarm.
