@@ -171,14 +171,15 @@ Here, the **days around** a trap or its control are the 25 hours on each side of
 - If `check_occurrences` passes, then each of those instants has a later occurrence, and so has that occurrence if it's in the years 0 to 9999. There may be none only once the schedule has ended.
 - A case or control judges every answer that it gets. Each period must hold its instant and overlap no other in that trial, and each occurrence must be later than the instant asked about.
 - There are no false alarms. For each failed case and each ordinary fault in a report, your function really goes wrong. It fails, leaves the instant out of its period, gives periods that overlap, breaks your cadence, or gives an occurrence that's missing, isn't later or moved before it had come.
+- Each trial keeps all the time that its periods cover, and no gap in a report, even a control's, touches time that any trial kept.
 - At a reported gap, your function really goes straight from the period before it to the one after. But it may still have periods inside that gap, on days that the check didn't ask about.
 
 **The report**
 - A trap is blamed only if one of its cases found the listed fault, and that case's control passed. That doesn't prove that the trap caused the fault (see Limits).
-- At each half hour of the days around that control, your function really gives a period that holds the instant, or a later occurrence. If the case failed far off, this goes for both of its controls. That a near control also checks your cadence is only tested.
+- At each half hour of the days around that control, your function really gives a period that holds the instant, or a later occurrence. If the case failed far off, this goes for both of its controls. If it failed on landing, the control was asked from other days, and which those are is only tested. So is that a near control also checks your cadence.
 - No month end is blamed for a fault whose periods all last more than 63 times 24 hours.
 - One failure never hides another case's. A case is listed whenever the periods at its half hours don't tile or the occurrences don't advance.
-- Each case's first fault is kept for the report, and so is its near control's if the days around the trap were sound.
+- Each case's first fault is kept for the report, and so is its near control's if the days around the trap were sound. A gap may be reported as its first instant being outside its period.
 - The report passes exactly when nothing was found, and `ensure_passed` fails exactly when it doesn't pass.
 
 **Cadences.** Which dates a cadence has is only tested, and so is that `with_cadence` hands your cadence to the checks unchanged. Given those:
@@ -197,7 +198,7 @@ The proofs are about checks that return, so they say nothing if your function pa
 - That a case whose chosen week isn't ordinary has the same control as with no number, on generated rules.
 - Each clock change's kind and width, and the cases for changes within three days outside the span, on generated rules.
 - That `Rules.from_zone` gives a zone's offsets, for every zone in tzdata.
-- That no period given in a check covers a reported gap, on generated periods.
+- That no period given in a check covers a reported gap, from end to end, on generated periods and with functions that keep state.
 - That an overlap between the periods of different trials is found, on generated periods.
 - That a check fails if an occurrence moves before it has come, within a trial or between trials, on generated schedules.
 - Which dates a cadence has, for every day of the month and each choice for a missing day, and that the cadence you gave reaches the check.

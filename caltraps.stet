@@ -9,6 +9,7 @@ import ./src/cases
 import ./src/blame
 import ./src/due
 import ./src/faults
+import ./src/gaps
 import ./src/landings { Landing }
 import ./src/occurrences
 import ./src/periods
@@ -290,6 +291,7 @@ pub fn Plan.check_occurrences<E: Shown>(
     outcome: occurrences.judge(trial, schedule, timetable, next_after),
   })
 
+  prove every case in @cases { sampling.was_tried(case.boundary.at) }
   if by_trial.passed()
       and (survey.first_fault else occurrences.find_fault_between(@cases, schedule, next_after))
         is some(fault) {
@@ -370,18 +372,56 @@ fn Plan.check(self, landing: Landing? = none, judge: fn(faults.Trial) -> Verdict
   claim every case in @cases {
     if trials.first_fault(case, landing, judge) is some(fault) {
       any failure: Failure {
-        failure.case == case
-          and trials.is_told_as(fault, failure.fault, judge)
-          and result.lists(failure)
+        failure.case == case and gaps.is_told_as(fault, failure.fault) and result.lists(failure)
       }
     }
   }
 
   claim every case in @cases {
     if trials.fault_on_control_alone(case, judge) is some(fault) {
-      any told in result.ordinary_faults { trials.is_told_as(fault, told, judge) }
+      any told in result.ordinary_faults { gaps.is_told_as(fault, told) }
     }
   }
 
-  report.build(@rules, @cases, trials.confirm_gaps(trials.run(@cases, landing, judge)))
+  claim if result.passed() {
+    every case in @cases { trials.passes_far(case, judge) }
+  }
+
+  // No fault is made up.
+  claim every fault: Fault {
+    if result.shows(fault) { trials.is_found(fault, judge) }
+  }
+
+  // Time that any trial saw covered is never called a gap.
+  claim every trials.verdict_on(_, _) returned verdict {
+    every fault: Fault {
+      if result.holds(fault) {
+        every stretch in verdict.seen.stretches { gaps.is_clear_of(fault, stretch) }
+      }
+    }
+  }
+
+  found = trials.run(@cases, landing, judge)
+  findings = trials.confirm_gaps(found)
+  prove every failure in findings.failures { trials.is_genuine(failure, landing, judge) }
+  prove every failure in findings.failures { trials.is_found(failure.fault, judge) }
+  prove every fault in findings.ordinary_faults { trials.is_found(fault, judge) }
+  prove every i, failure in findings.failures {
+    every at: Moment {
+      if failure.control is :passed and failure.has_control_probe(at) {
+        found.failures[i].has_control_probe(at) and trials.is_cleared(at, judge)
+      }
+    }
+  }
+
+  prove every i, failure in found.failures {
+    findings.failures[i].case == failure.case
+      and gaps.is_told_as(failure.fault, findings.failures[i].fault)
+  }
+
+  prove every i, fault in found.ordinary_faults {
+    gaps.is_told_as(fault, findings.ordinary_faults[i])
+  }
+
+  report.build(@rules, @cases, findings)
 }

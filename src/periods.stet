@@ -4,7 +4,7 @@ import ./cadences { Cadence }
 import ./cases { Case }
 import ./due { is_in_local_years, is_right_ahead, is_right_behind, is_wrong_ahead, is_wrong_behind }
 import ./faults { Fault, Period, Trial }
-import ./gaps { Seen }
+import ./gaps { Seen, Stray }
 import ./punctuality
 import ./rules { Rules, tick }
 import ./sampling
@@ -33,6 +33,18 @@ pub fn judge<E: Shown>(
   }
 
   claim every at in trial.probes { sampling.ask_once(at: at) called }
+
+  claim every fault: Fault {
+    if result.shows(fault) {
+      is_real(fault, period_of)
+        or (timetable is some(given)
+          and breaks_cadence(fault, given.rules, given.cadence, period_of))
+    }
+  }
+
+  claim every sampling.ask_once<Period>(_, _) returned given {
+    gaps.is_within(given, result.seen.stretches)
+  }
 
   examine(punctuality.with_due_probes(trial, timetable), timetable, period_of)
 }
@@ -75,11 +87,11 @@ fn examine<E: Shown>(
       or (timetable is some(given) and breaks_cadence(fault, given.rules, given.cadence, period_of))
   }
 
-  // No time is called a gap if the trial was given a period that covers it.
-  claim if result.outcome is :failed(fault) and fault.problem is :gap(a, b) {
-    every sampling.ask_once<Period>(_, _) returned given {
-      given.end <= a.end or b.start <= given.start
-    }
+  claim every stray in result.seen.strays { is_real(stray.fault(), period_of) }
+
+  // Every period that the trial was given is kept, for its check to hold gaps against.
+  claim every sampling.ask_once<Period>(_, _) returned given {
+    gaps.is_within(given, result.seen.stretches)
   }
 
   answers = sampling.gather(trial, period_of, edges) catch cut {
@@ -104,8 +116,8 @@ fn examine<E: Shown>(
   }
 
   if tiling_fault(answers) is some(fault) {
-    if fault.problem is :outside(_) and first_gap(answers) is some(gap) {
-      return verdict(answers, gap, [fault])
+    if fault.problem is :outside(given) and first_gap(answers) is some(gap) {
+      return verdict(answers, gap, [Stray { at: fault.at, given }])
     }
 
     return verdict(answers, fault)
@@ -114,7 +126,16 @@ fn examine<E: Shown>(
   verdict(answers, if timetable is some(due) { cadence_fault(answers, trial, due) } else { none })
 }
 
-fn verdict(answers: [Answer], fault: Fault?, take strays: List<Fault> = []) -> Verdict {
+fn verdict(answers: [Answer], fault: Fault?, take strays: List<Stray> = []) -> Verdict {
+  claim if fault is some(found) {
+    result.outcome == :failed(found)
+  } else {
+    result.outcome is :passed
+  }
+
+  claim result.seen.strays == old strays
+  claim every answer in answers { gaps.is_within(answer.value, result.seen.stretches) }
+
   stretches = gaps.stretches(answers.map(answer => answer.value), has_passed: fault is none)
   Verdict {
     outcome: if fault is some(found) { :failed(found) } else { :passed },
@@ -325,7 +346,13 @@ fn overlap(earlier: Period, later: Period) -> Fault? {
 // The first instant that isn't in its period starts a gap if one period ends right there, the
 // function goes straight on to one that starts later, and no answer covers any time between them.
 fn first_gap(answers: [Answer]) -> Fault? {
-  claim if result is some(fault) { fault.problem is :gap(a, b) and shows_step(answers, a, b) }
+  claim if result is some(fault) {
+    fault.problem is :gap(a, b)
+      and a.end == fault.at
+      and fault.at < b.start
+      and shows_step(answers, a, b)
+      and any answer in answers { answer.at == fault.at and not answer.value.has(answer.at) }
+  }
 
   index = try answers.find_where(answer => not answer.value.has(answer.at))
   at = answers[index].at

@@ -3,13 +3,17 @@
 import time
 import ./cases { Case, Reach }
 import ./faults { Fault, Outcome, Period, Trial }
-import ./gaps { Coverage, Seen }
+import ./gaps { Coverage, Seen, is_told_as }
 import ./landings { Landing }
 import ./rules { tick }
 import ./traps { Boundary, Trap }
 
 // What came of one trial. A trial of occurrences sees no periods.
 pub data Verdict { outcome: Outcome, seen: Seen = Seen {} }
+
+pub spec fn Verdict.shows(self, fault: Fault) -> Bool {
+  @outcome == :failed(fault) or any stray in @seen.strays { stray.fault() == fault }
+}
 
 // It's missing if there's no ordinary day, if the schedule runs out there, or if no answer would
 // land there.
@@ -91,10 +95,31 @@ pub fn run(cases: [Case], landing: Landing? = none, judge: fn(Trial) -> Verdict)
     result.failures.any(failure => failure.case == case) or passes_far(case, judge)
   }
 
-  claim every stray in result.seen.strays { is_stray(stray, judge) }
+  // No fault is made up.
+  claim every failure in result.failures { is_found(failure.fault, judge) }
+  claim every fault in result.ordinary_faults { is_found(fault, judge) }
+  claim are_found(result.seen, judge)
+
+  // Nothing that a trial saw is forgotten.
+  claim every verdict_on(_, _) returned verdict {
+    every stretch in verdict.seen.stretches { result.seen.stretches.has(stretch) }
+  }
 
   var findings = Findings {}
-  for case in cases {
+  for index, case in cases {
+    invariant are_found(findings.seen, judge)
+    invariant every done in cases[..index] {
+      if first_fault(done, landing, judge) is some(fault) {
+        findings.failures.any(failure => failure.case == done and failure.fault == fault)
+      }
+    }
+
+    invariant every done in cases[..index] {
+      if fault_on_landing_control_alone(done, landing, judge) is some(fault) {
+        findings.ordinary_faults.has(fault)
+      }
+    }
+
     near_fault = try_case(case, :near, edit findings.seen, judge)
     near_control = try_control(case, :near, edit findings.seen, judge)
     if near_fault is some(fault) {
@@ -143,10 +168,15 @@ pub fn run(cases: [Case], landing: Landing? = none, judge: fn(Trial) -> Verdict)
 }
 
 // Reports each gap that any trial's periods put in doubt as an instant that's outside its period.
-pub fn confirm_gaps(take findings: Findings) -> Findings {
-  if findings.seen.strays.is_empty() { return findings }
+pub fn confirm_gaps(findings: Findings) -> Findings {
+  claim result.failures.size == findings.failures.size
+  claim every i, told in result.failures { is_confirmed(findings.failures[i], told, findings.seen) }
+  claim result.ordinary_faults.size == findings.ordinary_faults.size
+  claim every i, told in result.ordinary_faults {
+    gaps.is_confirmed(findings.ordinary_faults[i], told, findings.seen)
+  }
 
-  coverage = Coverage.new(take findings.seen)
+  coverage = Coverage.new(findings.seen)
   Findings {
     failures: findings.failures.map(failure => Failure {
       ..failure,
@@ -159,6 +189,16 @@ pub fn confirm_gaps(take findings: Findings) -> Findings {
     }),
     ordinary_faults: findings.ordinary_faults.map(fault => coverage.confirm(fault)),
   }
+}
+
+pub spec fn is_confirmed(found: Failure, told: Failure, seen: Seen) -> Bool {
+  told == Failure { ..found, fault: told.fault, control: told.control }
+    and gaps.is_confirmed(found.fault, told.fault, seen)
+    and if found.control is :failed(fault) {
+      told.control is :failed(shown) and gaps.is_confirmed(fault, shown, seen)
+    } else {
+      told.control == found.control
+    }
 }
 
 spec fn own_fault(case: Case, reach: Reach, judge: fn(Trial) -> Verdict) -> Fault? {
@@ -180,7 +220,13 @@ spec fn landing_outcome(
 }
 
 spec fn own_landing_fault(case: Case, landing: Landing?, judge: fn(Trial) -> Verdict) -> Fault? {
+  opaque
   landing_outcome(case, case.boundary.at, landing, judge)?.fault()
+}
+
+spec fn landing_control_of(case: Case, landing: Landing?, judge: fn(Trial) -> Verdict) -> Control {
+  opaque
+  control_from(landing_outcome(case, case.near_control, landing, judge))
 }
 
 pub spec fn first_fault(case: Case, landing: Landing?, judge: fn(Trial) -> Verdict) -> Fault? {
@@ -203,7 +249,7 @@ spec fn fault_on_landing_control_alone(
   judge: fn(Trial) -> Verdict,
 ) -> Fault? {
   if own_fault(case, :near, judge) is none and own_landing_fault(case, landing, judge) is none {
-    landing_outcome(case, case.near_control, landing, judge)?.fault()
+    if landing_control_of(case, landing, judge) is :failed(fault) { fault } else { none }
   } else {
     none
   }
@@ -225,43 +271,37 @@ pub spec fn is_cleared(at: Moment, judge: fn(Trial) -> Verdict) -> Bool {
 pub spec fn is_genuine(failure: Failure, landing: Landing?, judge: fn(Trial) -> Verdict) -> Bool {
   case = failure.case
   if failure.is_landing {
-    return is_told_as(own_landing_fault(case, landing, judge), failure.fault, judge)
+    return is_told_as(own_landing_fault(case, landing, judge), failure.fault)
       and failure.reach == :near
       and failure.control_reach == :near
-      and is_control_told_as(
-        control_from(landing_outcome(case, case.near_control, landing, judge)),
-        failure.control,
-        judge,
-      )
+      and is_control_told_as(landing_control_of(case, landing, judge), failure.control)
   }
 
   is_far_control = failure.reach == :far and control_of(case, :near, judge) is :passed
-  is_told_as(own_fault(case, failure.reach, judge), failure.fault, judge)
+  is_told_as(own_fault(case, failure.reach, judge), failure.fault)
     and (failure.control_reach == :far) == is_far_control
-    and is_control_told_as(control_of(case, failure.control_reach, judge), failure.control, judge)
+    and is_control_told_as(control_of(case, failure.control_reach, judge), failure.control)
 }
 
-// A fault is reported as it was found, unless it's a gap, whose stray may stand in for it.
-pub spec fn is_told_as(found: Fault?, told: Fault, judge: fn(Trial) -> Verdict) -> Bool {
-  found == told
-    or (found is some(gap)
-      and gap.problem is :gap(_, _)
-      and gap.at == told.at
-      and is_stray(told, judge))
-}
-
-spec fn is_control_told_as(found: Control, told: Control, judge: fn(Trial) -> Verdict) -> Bool {
+spec fn is_control_told_as(found: Control, told: Control) -> Bool {
   if found is :failed(fault) {
-    told is :failed(shown) and is_told_as(fault, shown, judge)
+    told is :failed(shown) and is_told_as(fault, shown)
   } else {
     told == found
   }
 }
 
-spec fn is_stray(fault: Fault, judge: fn(Trial) -> Verdict) -> Bool {
+// Whether some trial showed a fault.
+pub spec fn is_found(fault: Fault, judge: fn(Trial) -> Verdict) -> Bool {
+  opaque
   any made: Trial {
-    verdict_on(made, judge) returns _ and verdict_on(made, judge).seen.strays.has(fault)
+    verdict_on(made, judge) returns _ and verdict_on(made, judge).shows(fault)
   }
+}
+
+pub spec fn are_found(seen: Seen, judge: fn(Trial) -> Verdict) -> Bool {
+  opaque
+  every stray in seen.strays { is_found(stray.fault(), judge) }
 }
 
 spec fn control_of(case: Case, reach: Reach, judge: fn(Trial) -> Verdict) -> Control {
@@ -292,6 +332,8 @@ fn try_landing(
   edit seen: Seen,
   judge: fn(Trial) -> Verdict,
 ) -> Fault? {
+  claim result == own_landing_fault(case, landing, judge)
+
   attempt(try landing?.trial(case.boundary, case.boundary.at), edit seen, judge).fault()
 }
 
@@ -301,19 +343,25 @@ fn try_landing_control(
   edit seen: Seen,
   judge: fn(Trial) -> Verdict,
 ) -> Control {
+  claim result == landing_control_of(case, landing, judge)
+
   center = case.near_control else return :missing
   aimed = landing?.trial(case.boundary, center) else return :missing
   as_control(attempt(aimed, edit seen, judge))
 }
 
 fn attempt(made: Trial, edit seen: Seen, judge: fn(Trial) -> Verdict) -> Outcome {
+  claim verdict_on(made, judge) returns _ and result == verdict_on(made, judge).outcome
+  claim if result is :failed(fault) { is_found(fault, judge) }
+  claim if are_found(old seen, judge) { are_found(seen, judge) }
+
   verdict = verdict_on(made, judge)
   seen.add(verdict.seen)
   verdict.outcome
 }
 
-// A claim can say that this call returns, which it can't of a closure's.
-fn verdict_on(made: Trial, judge: fn(Trial) -> Verdict) -> Verdict { judge(made) }
+// A claim can't name the calls of a closure, so they all go through here, and claims name these.
+pub fn verdict_on(made: Trial, judge: fn(Trial) -> Verdict) -> Verdict { judge(made) }
 
 fn as_control(outcome: Outcome) -> Control {
   match outcome {
