@@ -169,6 +169,7 @@ Here, the **days around** a trap or its control are the 25 hours on each side of
 - Your function is asked just before, at and just after each case's instant, even if it fails.
 - If `check_periods` passes, then those instants, and each half hour of the days around them, are in their periods. Each of those periods is met exactly by the one before and the one after, within the years 0 to 9999.
 - If `check_occurrences` passes, then each of those instants has a later occurrence, and so has that occurrence if it's in the years 0 to 9999. There may be none only once the schedule has ended.
+- If a relative schedule passes, then for each case of a clock change and each number of days from 1 to 31, it has a later occurrence, or has ended, at some instant whose local time that many days on is one that the change skips or repeats, if there's such an instant. So it can't fail on all such landings.
 - A case or control judges every answer that it gets. Each period must hold its instant and overlap no other in that trial, and each occurrence must be later than the instant asked about.
 - There are no false alarms. For each failed case and each ordinary fault in a report, your function really goes wrong. It fails, leaves the instant out of its period, gives periods that overlap, breaks your cadence, or gives an occurrence that's missing, isn't later or moved before it had come.
 - Each trial keeps all the time that its periods cover, and no gap in a report, even a control's, touches time that any trial kept.
@@ -206,7 +207,7 @@ The proofs are about checks that return, so they say nothing if your function pa
 - That a reminder fails if it stops before an instant that's due by `ends`, on generated rules.
 - Which of several such faults a trial reports, and that a near trial or control counts just those in its days.
 - Telling a relative schedule's distance, and trying a change and its control from that far away, on familiar bugs in real zones.
-- That a reminder can't pass if it fails on landing in a change's time, on generated rules.
+- That a reminder can't pass if it fails on landing in a change's time, where it counts a month or days of 24 hours, or another change leaves only part of that time skipped or repeated, on generated rules.
 - Functions that keep state or use ports: one bad answer is reported whichever call gives it, and so is a panic in isolation.
 - Which of an incident's traps gets the blame, on familiar bugs in real zones.
 - The rule for whole days, and that one February billing bug gets the same blame as in UTC, in generated zones.

@@ -249,6 +249,15 @@ pub fn Plan.check_occurrences<E: Shown>(
     }
   }
 
+  // Nor does a relative schedule that fails on landing in a change's time, from up to 31 days away.
+  claim if result.passed() and schedule.is_relative {
+    every case in @cases {
+      every days in 1..32 {
+        occurrences.survives_landing(@rules, case.boundary, days, schedule, next_after)
+      }
+    }
+  }
+
   // There's no false alarm: the function really has each fault that's reported.
   claim every fault in result.ordinary_faults {
     occurrences.is_real(fault, schedule, next_after)

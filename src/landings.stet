@@ -35,7 +35,21 @@ pub fn Landing.trial(self, boundary: Boundary, center: Moment) -> Trial? {
 
 // Asks from the instants that are some days before a clock change, whatever the distance is.
 pub fn trial_from(rules: Rules, boundary: Boundary, days: Int) -> Trial {
+  claim every at: Moment {
+    if lands_in(rules, boundary.at, days, at) {
+      any probe in result.probes { lands_in(rules, boundary.at, days, probe) }
+    }
+  }
+
   asking_only(origins(rules, boundary, boundary.at, days), boundary.at)
+}
+
+// Whether an instant's local time, some days on, is one that a change skips or repeats.
+pub spec fn lands_in(rules: Rules, change: Moment, days: Int, at: Moment) -> Bool {
+  (before, after) = (change + rules.offset_at(change - 1us), change + rules.offset_at(change))
+  time.min_millis <= change.ms() <= time.max_millis
+    and 1 <= days <= 31
+    and min(before, after) <= at + rules.offset_at(at) + 24h * days < max(before, after)
 }
 
 // The window is empty, since the days where the answers land have trials of their own.
@@ -47,12 +61,21 @@ fn asking_only(probes: [Moment], center: Moment) -> Trial {
 // Lists instants that are some days before the local times that a change skips or repeats, or the
 // same times on its control's day. They take in both ends of those times, and each half hour.
 fn origins(rules: Rules, boundary: Boundary, center: Moment, days: Int) -> List<Moment> {
+  claim every at: Moment {
+    if center == boundary.at and lands_in(rules, center, days, at) {
+      any probe in result { lands_in(rules, center, days, probe) }
+    }
+  }
+
   jump = rules.offset_at(boundary.at) - rules.offset_at(boundary.at - tick)
   wall = center + rules.offset_at(center - tick) - 24h * days
 
   // A schedule may count days of 24 hours, and not go by the local clock.
   var found = around(center - 24h * days)
-  for (first, last) in rules.runs_showing(min(wall, wall + jump), max(wall, wall + jump)) {
+  runs = rules.runs_showing(min(wall, wall + jump), max(wall, wall + jump))
+  for index, (first, last) in runs {
+    invariant every done in runs[..index] { found.has(done.0) }
+
     found.append(around(first) + around(last))
     for step in 1..=(last - first) / probe_spacing { found.push(first + probe_spacing * step) }
   }

@@ -9,6 +9,7 @@ import ./punctuality
 import ./rules { Rules }
 import ./sampling
 import ./timetables { Timetable }
+import ./traps { Boundary }
 import ./trials
 
 // What a next-occurrence function is meant to do.
@@ -119,13 +120,34 @@ pub fn survey<E: Shown>(
   next_after: fn(Moment) -> Moment? fails E,
 ) -> Survey {
   claim if result.first_fault is some(fault) { is_real(fault, schedule, next_after) }
+  claim if result.first_fault is none and schedule.is_relative {
+    every case in cases {
+      every days in 1..32 {
+        survives_landing(rules, case.boundary, days, schedule, next_after)
+      }
+    }
+  }
 
   if not schedule.is_relative { return Survey {} }
 
   var poll = Poll.new(), first_fault: Fault? = none
-  for case in cases {
+  for index, case in cases {
+    invariant if first_fault is none {
+      every done in cases[..index] {
+        every days in 1..32 {
+          survives_landing(rules, done.boundary, days, schedule, next_after)
+        }
+      }
+    }
+
     if not case.boundary.trap.is_clock_change() { continue }
     for days in 1..landings.max_days + 1 {
+      invariant if first_fault is none {
+        every done in 1..days {
+          survives_landing(rules, case.boundary, done, schedule, next_after)
+        }
+      }
+
       trial = landings.trial_from(rules, case.boundary, days)
       answers = sampling.gather(trial, next_after, edges) catch cut {
         if first_fault is none { first_fault = cut.fault }
@@ -199,6 +221,26 @@ pub spec fn advances_twice<E>(
     and (if value is some(due) and window.start <= due < window.end {
       next_after(due) returns following and advances(Answer { at: due, value: following }, schedule)
     })
+}
+
+// If any instants are this many days before the times that a clock change skips or repeats, the
+// function has a sound answer for one of them.
+pub spec fn survives_landing<E>(
+  rules: Rules,
+  boundary: Boundary,
+  days: Int,
+  schedule: Schedule,
+  next_after: fn(Moment) -> Moment? fails E,
+) -> Bool {
+  opaque
+  if boundary.trap.is_clock_change()
+      and any at: Moment { landings.lands_in(rules, boundary.at, days, at) } {
+    any at: Moment {
+      landings.lands_in(rules, boundary.at, days, at)
+        and next_after(at) returns value
+        and advances(Answer { at, value }, schedule)
+    }
+  }
 }
 
 // The function really does what a fault says, which one that keeps to its schedule never would.

@@ -156,8 +156,28 @@ internal fn Rules.showings(self, wall: Moment) -> List<Moment> {
 // Lists the first and last instants of each run of time in which the clock keeps one offset, and
 // shows the wall times from `low` through `high`.
 internal fn Rules.runs_showing(self, low: Moment, high: Moment) -> List<(Moment, Moment)> {
+  // Any instant that shows one of them is in a run, which starts at another that does.
+  claim every at: Moment {
+    if is_mid_range(low) and is_mid_range(high) and low <= at + @offset_at(at) <= high {
+      any run in result {
+        run.0 <= at <= run.1 and low <= run.0 + @offset_at(run.0) <= at + @offset_at(at)
+      }
+    }
+  }
+
   var runs = List<(Moment, Moment)>()
   for count in @count_through(low - max_offset)..@count_through(high + max_offset) + 1 {
+    invariant every at: Moment {
+      if is_mid_range(low)
+          and is_mid_range(high)
+          and low <= at + @offset_at(at) <= high
+          and @count_through(at) < count {
+        any run in runs {
+          run.0 <= at <= run.1 and low <= run.0 + @offset_at(run.0) <= at + @offset_at(at)
+        }
+      }
+    }
+
     offset = if count == 0 { @first_offset } else { @changes[count - 1].offset }
     var first = low - offset, last = high - offset
     if count > 0 { first = max(first, @changes[count - 1].at) }
