@@ -151,6 +151,7 @@ A function's answers can't always settle the cause, so a clock change can still 
   ```stet
   plan = Plan.new(rules, 2026, 2026).with_control_weeks(-2)
   ```
+- **A failing check keeps each period that it was given,** to hold gaps against. That only matters for short periods that are all broken over thousands of years: minutes over the years 1 to 9998 take about 2 GB.
 - **A clash between trials shows only once the other faults are mended.** Just the first is listed, under ordinary days, and no trap is blamed for it.
 
 ## What's proved

@@ -410,8 +410,9 @@ fn Plan.check(self, landing: Landing? = none, judge: fn(faults.Trial) -> Verdict
     }
   }
 
-  found = trials.run(@cases, landing, judge)
-  findings = trials.confirm_gaps(found)
+  unconfirmed = trials.run(@cases, landing, judge)
+  spec found = unconfirmed
+  findings = trials.confirm_gaps(unconfirmed)
   prove every failure in findings.failures { trials.is_genuine(failure, landing, judge) }
   prove every failure in findings.failures { trials.is_found(failure.fault, judge) }
   prove every fault in findings.ordinary_faults { trials.is_found(fault, judge) }

@@ -67,22 +67,24 @@ pub spec fn Coverage.is_of(self, seen: Seen) -> Bool {
     and every at, given in @strays { seen.strays.has(Stray { at, given }) }
 }
 
-pub fn Coverage.new(seen: Seen) -> Coverage {
-  claim result.is_of(seen)
+pub fn Coverage.new(take seen: Seen) -> Coverage {
+  claim result.is_of(old seen)
 
-  by_start = seen.stretches.sorted_by(stretch => stretch.start)
-  var ordered = List<Period>()
-  for index, stretch in by_start {
-    invariant ordered.size == index
+  // It works in place, since a long span of short, broken periods leaves millions of stretches.
+  var ordered = take seen.stretches
+  ordered.sort_by(stretch => stretch.start)
+  spec by_start = ordered
+  for index in 1..ordered.size {
+    invariant ordered.size == by_start.size
     invariant every i, kept in ordered {
       kept.start == by_start[i].start and kept.end >= by_start[i].end
     }
 
-    invariant every j in 0..ordered.size {
+    invariant every j in 0..min(index, ordered.size) {
       every i in 0..j { ordered[i].end <= ordered[j].end }
     }
 
-    ordered.push(Period { ..stretch, end: max(stretch.end, ordered.last()?.end else stretch.end) })
+    ordered[index].end = max(ordered[index].end, ordered[index - 1].end)
   }
 
   Coverage { stretches: ordered, strays: Map.of(seen.strays, stray => (stray.at, stray.given)) }

@@ -108,6 +108,10 @@ pub fn run(cases: [Case], landing: Landing? = none, judge: fn(Trial) -> Verdict)
   var findings = Findings {}
   for index, case in cases {
     invariant are_found(findings.seen, judge)
+    invariant every verdict_on(_, _) returned verdict {
+      every stretch in verdict.seen.stretches { findings.seen.stretches.has(stretch) }
+    }
+
     invariant every done in cases[..index] {
       if first_fault(done, landing, judge) is some(fault) {
         findings.failures.any(failure => failure.case == done and failure.fault == fault)
@@ -168,15 +172,16 @@ pub fn run(cases: [Case], landing: Landing? = none, judge: fn(Trial) -> Verdict)
 }
 
 // Reports each gap that any trial's periods put in doubt as an instant that's outside its period.
-pub fn confirm_gaps(findings: Findings) -> Findings {
-  claim result.failures.size == findings.failures.size
-  claim every i, told in result.failures { is_confirmed(findings.failures[i], told, findings.seen) }
-  claim result.ordinary_faults.size == findings.ordinary_faults.size
+pub fn confirm_gaps(take findings: Findings) -> Findings {
+  spec found = old findings
+  claim result.failures.size == found.failures.size
+  claim every i, told in result.failures { is_confirmed(found.failures[i], told, found.seen) }
+  claim result.ordinary_faults.size == found.ordinary_faults.size
   claim every i, told in result.ordinary_faults {
-    gaps.is_confirmed(findings.ordinary_faults[i], told, findings.seen)
+    gaps.is_confirmed(found.ordinary_faults[i], told, found.seen)
   }
 
-  coverage = Coverage.new(findings.seen)
+  coverage = Coverage.new(take findings.seen)
   Findings {
     failures: findings.failures.map(failure => Failure {
       ..failure,
