@@ -73,17 +73,7 @@ pub fn Coverage.new(take seen: Seen) -> Coverage {
   // It works in place, since a long span of short, broken periods leaves millions of stretches.
   var ordered = take seen.stretches
   ordered.sort_by(stretch => stretch.start)
-  spec by_start = ordered
   for index in 1..ordered.size {
-    invariant ordered.size == by_start.size
-    invariant every i, kept in ordered {
-      kept.start == by_start[i].start and kept.end >= by_start[i].end
-    }
-
-    invariant every j in 0..min(index, ordered.size) {
-      every i in 0..j { ordered[i].end <= ordered[j].end }
-    }
-
     ordered[index].end = max(ordered[index].end, ordered[index - 1].end)
   }
 

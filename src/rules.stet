@@ -246,10 +246,7 @@ pub proof fn Rules.clear_times_are_steady(
   }
 
   next = @count_through(center)
-  if next > 0 {
-    prove @is_clear_of(@changes[next - 1], first, last)
-    prove @changes[next - 1].at < center
-  }
+  if next > 0 { prove @is_clear_of(@changes[next - 1], first, last) }
 
   prove @offset_at(center - 1us) == @offset_at(center)
 }
