@@ -55,7 +55,7 @@ In a test, call `report.ensure_passed()`, which fails with the report's text. `s
 | `plan.with_control_weeks(weeks)` | Gives a plan whose ordinary cases are 1, 2 or 3 weeks after their traps, or with -1, -2 or -3, before them. Any other number fails with `InvalidControlWeeks`. Call it before `with_cadence`. See Limits. |
 | `plan.with_cadence(cadence)` | Gives a plan whose two checks also hold your function to a cadence. See below. |
 | `report.passed()`, `report.blamed()` | Say whether all was well, and which traps are blamed. A function can fail with none blamed. |
-| `report.groups`, `.unexplained`, `.ordinary_faults` | Hold the failures by trap, those with no culprit, and those on control days alone, between trials or on landing at an unknown distance. |
+| `report.groups`, `.unexplained`, `.ordinary_faults` | Hold the failures by trap, those with no culprit, and those on control days alone or outside any trial. |
 
 If your function fails, that's reported as a fault. If it may panic, pass `at => tasks.isolated(() => yours(at))`, and in a test call `sim.allow_panics` first.
 
@@ -128,7 +128,7 @@ An instant is **missed** if an answer passes over it, and the fault lies at that
 
 **The near control** is usually two weeks after its trap. After `plan.with_control_weeks(weeks)`, it's that many weeks away, in the trap's month or not. But if a day that it would probe is the first or last of a month, or has a clock change, that week isn't ordinary, and the case keeps its usual control. `plan.cases` and the report's text show the one that's used.
 
-**Landings.** A clock change breaks a relative schedule where its answer lands. So it's also asked from each of the 31 days before each change, at both ends of the local times that the change skips or repeats, and each half hour of them. If over half of those answers are the same 1 to 31 days ahead, or a month ahead, that's its distance. The change and its near control are then each tried from the instants whose answers would land on them, and such a failure has `is_landing` set.
+**Landings.** A clock change breaks a relative schedule where its answer lands. So it's also asked from each of the 31 days before each change, at both ends of the local times that the change skips or repeats, and each half hour of them. If over half of those answers are the same 1 to 31 days ahead, or a month ahead, that's its distance. The change and its near control are then each tried from the instants whose answers would land on them, and such a failure has `is_landing` set. If the cases and controls all pass, the first fault from any of the 31 days is listed under ordinary days, with no trap blamed.
 
 **Gaps.** Time is called a gap only if no period given in that check, to a case or a control, covers any of it. Where that's in doubt, its first instant is reported as outside its period.
 
@@ -142,10 +142,10 @@ An instant is **missed** if an answer passes over it, and the fault lies at that
 A function's answers can't always settle the cause, so a clock change can still be blamed for a calendar bug beside it, or the reverse. Checking the function in UTC helps to tell them apart, since no clocks change there. Have the function work in UTC too, and give the plan `Rules.new(0s, [])`.
 
 - **It samples time,** and without a cadence it doesn't know what your function is for. Periods that tile at the wrong hour then pass, and so does a reminder that consistently fires twice in a repeated hour or leaves out a day.
-- **Landings are only aimed from 1 to 31 days or one month away.** A relative schedule of any other distance, such as six weeks or a year, may pass though every clock change breaks it. If the distance is up to 31 days but varies, a fault on landing shows once the others are mended, under ordinary days, with no trap blamed. And in a single year, a month end can take the blame if the reminder is asked on it: "a week from now" in New York in 2026 fails on 1 March, and blames February.
+- **Landings are only aimed from 1 to 31 days or one month away.** A relative schedule of any other distance, such as six weeks or a year, may pass though every clock change breaks it. One whose distance varies within 31 days fails, but the change may not be blamed. And in a single year, a month end can take the blame if the reminder is asked on it: "a week from now" in New York in 2026 fails on 1 March, and blames February.
 - **Ordinary days aren't searched as far as traps are.** A week that ends an hour early in the middle of July passes, since its end isn't among the days that are tried.
 - **The trap that fails most regularly is blamed, even if the fault lies at another.** Monthly periods that give October 30 days are blamed on the end of a 30-day month (UTC, 2025), since the ends of September and November both run into the fault.
-- **Quarters and years hold too many traps to tell apart.** Where a month end of any kind would be blamed for a fault that shows periods, and each lasts more than 63 times 24 hours, no trap is blamed. The incident is in `report.unexplained`, with that failure as its `too_long`, and its text says why. Try the function in UTC: if it passes there, the clocks are the cause, and otherwise the calendar.
+- **Quarters and years hold too many traps to tell apart.** Where a month end of any kind would be blamed for a fault that shows periods, and each lasts more than 63 times 24 hours, no trap is blamed. The incident is in `report.unexplained`, with that failure as its `too_long`, and its text says why. Try the function in UTC: if it passes there, suspect the clock changes, and otherwise the calendar.
 - **A control needn't hold a period's end or an occurrence,** so it can pass though all of them are wrong. Ten-day periods that all end a second early are blamed on six kinds of trap (New York, 2016 to 2028).
 - **When a fault falls on a trap's own ordinary day, a bystander may be blamed.** Billing from the 15th in 24-hour days (New York, 2026) blames a 30-day month for the gap that the autumn clock change causes, since that change is compared with 15 November. If you know where your periods turn, move the comparison. With -2, only skipped and repeated local time are blamed here. Another number may give another blame.
   ```stet
@@ -170,7 +170,7 @@ Here, the **days around** a trap or its control are the 25 hours on each side of
 - Your function is asked just before, at and just after each case's instant, even if it fails.
 - If `check_periods` passes, then those instants, and each half hour of the days around them, are in their periods. Each of those periods is met exactly by the one before and the one after, within the years 0 to 9999.
 - If `check_occurrences` passes, then each of those instants has a later occurrence, and so has that occurrence if it's in the years 0 to 9999. There may be none only once the schedule has ended.
-- If a relative schedule passes, then for each case of a clock change and each number of days from 1 to 31, it has a later occurrence, or has ended, at some instant whose local time that many days on is one that the change skips or repeats, if there's such an instant. So it can't fail on all such landings.
+- Take a clock change's case, and the instants whose local time, some number of days from 1 to 31 later, is one that the change skips or repeats. A relative schedule can't pass if there are such instants and it goes wrong at them all.
 - A case or control judges every answer that it gets. Each period must hold its instant and overlap no other in that trial, and each occurrence must be later than the instant asked about.
 - There are no false alarms. For each failed case and each ordinary fault in a report, your function really goes wrong. It fails, leaves the instant out of its period, gives periods that overlap, breaks your cadence, or gives an occurrence that's missing, isn't later or moved before it had come.
 - Each trial keeps all the time that its periods cover, and no gap in a report, even a control's, touches time that any trial kept.
@@ -208,7 +208,7 @@ The proofs are about checks that return, so they say nothing if your function pa
 - That a reminder fails if it stops before an instant that's due by `ends`, on generated rules.
 - Which of several such faults a trial reports, and that a near trial or control counts just those in its days.
 - Telling a relative schedule's distance, and trying a change and its control from that far away, on familiar bugs in real zones.
-- That a reminder can't pass if it fails on landing in a change's time, where it counts a month or days of 24 hours, or another change leaves only part of that time skipped or repeated, on generated rules.
+- That a reminder also fails on landing if it counts a month or days of 24 hours, or if another change leaves only part of the time skipped or repeated, on generated rules.
 - Functions that keep state or use ports: one bad answer is reported whichever call gives it, and so is a panic in isolation.
 - Which of an incident's traps gets the blame, on familiar bugs in real zones.
 - The rule for whole days, and that one February billing bug gets the same blame as in UTC, in generated zones.

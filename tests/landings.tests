@@ -99,6 +99,13 @@ test "with enough years, the clocks alone are blamed at every distance" {
     == [:skipped_time, :repeated_time]
 }
 
+// README.md gives this limit.
+test "in a single year, a month end that the reminder is asked on can take the blame" {
+  here = place("America/New_York")
+  expect check_strict(plan(here, 2026, 2026), here, :days(7)).blamed()
+    == [:repeated_time, :short_february]
+}
+
 // Fails where it would land on the days that `is_lost` picks.
 fn check_lost(cases: Plan, here: Zone, delay: Delay, is_lost: fn(Date) -> Bool) -> Report {
   cases.check_occurrences(relative, at => {
