@@ -1,31 +1,19 @@
 # Notes
 
-## Open questions
-There are none.
-
 ## Rules that must always hold
-1. Every offset change that I supply in the span is tried just before, at and just after its instant.
-2. Every month end in the span is tried, with its leap days, short months and year ends.
-3. If the periods that my function gave have a gap or an overlap, I'm told. If they tile, and keep any cadence that I gave, I get no false alarm.
-4. If my next occurrence isn't later than the instant that was asked about, I'm told.
-5. A trap is blamed only when its matching ordinary case passed.
-6. An ordinary day really is ordinary: it has no clock change, month end or leap day.
-7. No failure is left out of the report, even when no trap can be blamed for it.
-8. With a cadence, if an instant is missed or not due in the days around any trap, the check fails.
-9. A function that keeps its cadence gets no false alarm, whatever the zone's rules.
-10. Without a cadence, nothing is reported as missed or not due.
-11. If I choose a number of weeks, each near control is that many weeks from its trap, on the same weekday and at the same local time, unless that would break rule 6. Then the case keeps its usual control.
-12. The number changes neither the traps that are tried nor their far controls.
-13. A reminder for 1 to 31 days or a month from now can't pass if it fails on landing in the time that a change in the span skips or repeats.
-14. A reminder that keeps its cadence up to and including its end, and then stops, gets no false alarm.
-15. Time that the check saw covered is never called a gap.
+1. Every offset change that I supply in the span is tried just before, at and just after its instant. So is every month end in the span, with its leap days, short months and year ends.
+2. I'm told if the periods that my function gave have a gap or an overlap, or if its next occurrence isn't later than the instant that was asked about. No failure is left out of the report, even when no trap can be blamed for it.
+3. With a cadence, if an instant is missed or not due in the days around any trap, the check fails.
+4. A reminder for 1 to 31 days or a month from now can't pass if it fails on landing in the time that a change in the span skips or repeats.
+5. I get no false alarm, whatever the zone's rules. Periods that tile and occurrences that advance and stay put pass, if they keep any cadence that I gave. So does a reminder that keeps its cadence up to and including its end, and then stops.
+6. Time that the check saw covered is never called a gap.
+7. A trap is blamed only when its matching ordinary case passed.
+8. An ordinary day really is ordinary: it has no clock change, month end or leap day.
+9. If I choose a number of weeks, it moves just the near controls. Each is then that many weeks from its trap, on the same weekday and at the same local time, unless that would break rule 8. Then the case keeps its usual control.
 
 ## Other rules
-- A period is a start and an exclusive end, and not a label, since labels such as "2024-W01" can't show a gap.
 - Month ends go by the local clock's years. A clock change is tried if it's within three days of the span in UTC, so that none is left out by either local or UTC years.
-- Without a cadence, it's no fault for a reminder to fire twice in a repeated hour, or not at all in a skipped one. Both advance, and both are right for an hourly job.
 - A span lies within the years 1 to 9998, since cases and controls look past its ends.
-- The year end that opens the span is tried, as well as the one that closes it.
 - A function is also asked about instants outside the span. A control may fall up to a month before it or a year after it, a relative schedule is asked from up to 31 days before that, and a period's ends are followed anywhere in the years 0 to 9999.
 - An offset more than 26 hours from UTC is refused, and so are two different offsets for one instant. The same change given twice counts once.
 - Time is called a gap only if the function was seen to go straight from the period before it to the one after, and no period given in that check covers any of it, even one that was given to an instant that it doesn't hold. Otherwise its first instant is reported as outside its period. The same goes for time between the periods of a trial that passed, which is in doubt.
