@@ -3,7 +3,7 @@
 import caltraps { Cadence, Report, Schedule, Trap }
 import time { Date, TimeOfDay }
 import zone { LocalTime, Zone }
-import ./samples { date, place, plan, plus_days, tally, today }
+import ./samples { date, next_nine, nine_until, place, plan, plus_days, tally, today }
 
 // The next of the instants that `firings` gives for each date.
 fn next_firing(here: Zone, at: Moment, firings: fn(Date) -> List<Moment>) -> Moment? {
@@ -141,8 +141,6 @@ test "a skipped day's time shifts onto the next day's, and counts once" {
   )
 }
 
-fn next_nine(at: Moment) -> Moment { (at - 9h).round_down(24h) + 33h }
-
 fn july() -> Moment { date(2025, 7, 1).start_of_day() }
 
 test "a reminder may give none once nothing more is due by its end" {
@@ -167,10 +165,6 @@ test "an occurrence that was promised has to be given, though it's due after the
     .with_cadence(Cadence.daily(9h))
     .check_occurrences(july(), at => nine_until(july(), at))
   expect "{report}".contains("there's no occurrence after 2025-07-01T00:00+00:00")
-}
-
-fn nine_until(ends: Moment, at: Moment) -> Moment? {
-  if at >= ends { none } else { next_nine(at) }
 }
 
 test "an occurrence that's given after the end still has to be due" {

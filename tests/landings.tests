@@ -106,6 +106,26 @@ test "in a single year, a month end that the reminder is asked on can take the b
     == [:repeated_time, :short_february]
 }
 
+// README.md gives this limit.
+test "two weeks from now fails on the very days whose ordinary cases passed" {
+  here = place("Europe/Berlin")
+  report = check_strict(plan(here, 2025, 2025), here, :days(14))
+  expect tally(report) == [(Trap.skipped_time, 1, 1), (Trap.repeated_time, 1, 1)]
+  expect report.groups.all(group => group.incidents[0].cause?.is_landing == true)
+  expect "{report}".cut_text("On ordinary days\n").1?.lines() == [
+    "  the function failed at 2025-03-16T02:00+01:00: NoSuchDate",
+    "  the function failed at 2025-10-12T02:00+02:00: NoSuchDate",
+  ]
+
+  expect "{report}".contains("the ordinary case at 2025-03-16T02:00+01:00 passed")
+}
+
+// README.md gives this limit.
+test "the bug can pass at a distance of over a month" {
+  here = place(each("Europe/Berlin", "America/New_York"))
+  expect "{check_strict(plan(here, 2025, 2025), here, :days(35))}" == "All 15 cases passed."
+}
+
 // Fails where it would land on the days that `is_lost` picks.
 fn check_lost(cases: Plan, here: Zone, delay: Delay, is_lost: fn(Date) -> Bool) -> Report {
   cases.check_occurrences(relative, at => {

@@ -27,6 +27,18 @@ test "fiscal years that always last 365 days have no trap blamed" {
   expect not "{report}".contains("outside the span")
 }
 
+test "an incident whose periods are too long keeps the failure that would be blamed" {
+  here = place("UTC")
+  report =
+    plan(here, 2023, 2025).check_periods(at => days_from(here, year_start(1, today(here, at)), 365))
+  expect_no_guess(report)
+  expect report.unexplained is [incident]
+    and incident.too_long is some(failure)
+    and failure.trap() == :year_end
+    and failure.case.boundary.at == date(2025, 1, 1).start_of_day()
+  expect "{report}".contains("no period covers [2024-12-31T00:00+00:00, 2025-01-01T00:00+00:00)")
+}
+
 test "quarters that leave out the leap day have no trap blamed" {
   here = place("UTC")
   expect_no_guess(plan(here, 2016, 2028).check_periods(at => {

@@ -32,6 +32,12 @@ pub fn month(here: Zone, at: Moment) -> Period {
   days_from(here, first, time.days_in_month(first.year, first.month))
 }
 
+pub fn next_nine(at: Moment) -> Moment { (at - 9h).round_down(24h) + 33h }
+
+pub fn nine_until(ends: Moment, at: Moment) -> Moment? {
+  if at >= ends { none } else { next_nine(at) }
+}
+
 // Lists each trap that's blamed, with its incidents and its cases.
 pub fn tally(report: Report) -> List<(Trap, Int, Int)> {
   report.groups.map(group => (group.trap, group.incidents.size, group.tried))
