@@ -1,7 +1,7 @@
 // Gives answers that are sound around each trap and each control, but clash from one to another.
 
-import caltraps { Change, Fault, Period, Plan, Rules, Schedule }
-import ./samples { day, month, place, plan, today }
+import caltraps { Fault, Period, Schedule }
+import ./samples { block, day, month, nth_day, place, plan, today, utc_1970 }
 
 test "days inside a monthly period are an overlap, though no one trial sees both" {
   here = place("America/New_York")
@@ -23,7 +23,7 @@ test "a period that reaches far back overlaps those that earlier trials were giv
 
   // Its first instant is given it too, or its own trial would find the overlap there.
   report = utc_1970().check_periods(at => {
-    if at == start or switch <= at < end { Period { start, end } } else { block(at, 1) }
+    if at == start or switch <= at < end { Period { start, end } } else { block(at, 24h) }
   })
 
   expect report.ordinary_faults is [Fault { problem: :overlap(_, _), .. }]
@@ -44,16 +44,8 @@ test "daily reminders inside a monthly one are a move, though no one trial sees 
     """
 }
 
-fn utc_1970() -> Plan { Plan.new(Rules.new(0s, []), 1970, 1970) }
-fn nth_day(number: Int) -> Moment { Moment.epoch() + 24h * number }
-
 type Days = Int where 1 <= it <= 200
 type DayOfYear = Int where 0 <= it <= 365
-
-fn block(at: Moment, days: Days) -> Period {
-  start = at.round_down(24h * days)
-  Period { start, end: start + 24h * days }
-}
 
 test "a check passes exactly when no two of the periods that it was given overlap" (
   usual: Days,
@@ -64,7 +56,7 @@ test "a check passes exactly when no two of the periods that it was given overla
   odd = each(1, 2, 7)
   var given = Set<Period>()
   report = utc_1970().check_periods(at => {
-    period = block(at, if odd_days.has(at) { odd } else { usual })
+    period = block(at, 24h * if odd_days.has(at) { odd } else { usual })
     given.add(period)
     period
   })
@@ -84,7 +76,7 @@ test "a check passes exactly when no occurrence that it was given moved or was d
   var given = Map<Moment, Moment?>(), first_promised = Map<Moment, Moment>()
   report = utc_1970().check_occurrences(schedule, at => {
     days: Days? = if odd_days.has(at) { odd } else { usual }
-    next = days.map(count => block(at, count).end)
+    next = days.map(count => block(at, 24h * count).end)
     given[at] = next
     if next is some(due) {
       first_promised[due] = min(at, first_promised.get(due) else at)
@@ -97,11 +89,4 @@ test "a check passes exactly when no occurrence that it was given moved or was d
     (due, since) => given.all((at, next) => not (since <= at < due) or next == due)
   )
   expect report.passed() == (schedule.is_relative or is_kept)
-}
-
-// This runs out of time if each case is compared with all the others in its month, one by one.
-test "a month with 5,000 changes is checked in good time" {
-  changes = List.filled_by(5_000, n => Change { at: nth_day(100) + 61s * n, offset: 1h * (n % 2) })
-  crowded = Plan.new(Rules.new(0s, changes), 1970, 1970)
-  expect crowded.check_periods(at => Period { start: at, end: at + 1us }).passed()
 }

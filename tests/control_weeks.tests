@@ -1,13 +1,11 @@
 // Chooses how many weeks from their traps the near controls are.
 
 import caltraps { Cadence, Case, InvalidControlWeeks, Period, Plan, Report, Trap }
-import time
 import tzdata
-import ./samples { NoSuchDate, date, day, place, plan, tally, today }
+import ../src/helpers { NoSuchDate, instant }
+import ./samples { date, day, place, plan, tally, today }
 
 const numbers = [1, 2, 3, -1, -2, -3]
-
-fn instant(text: Str) -> Moment { time.parse(text) else panic("{text} isn't a timestamp") }
 
 fn near_control(cases: Plan, trap_at: Str) -> Moment? {
   case = cases.cases.first_where(case => case.boundary.at == instant(trap_at))

@@ -3,7 +3,8 @@
 import caltraps { Period, Schedule, Trap }
 import time
 import zone { Zone }
-import ./samples { NoSuchDate, date, place, plan, plus_days, tally, today, week }
+import ../src/helpers { NoSuchDate }
+import ./samples { date, place, plan, plus_days, tally, today, week }
 
 test "a month end isn't blamed for a far fault when its ordinary day nearby fails too" {
   here = place("UTC")

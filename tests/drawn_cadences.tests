@@ -3,6 +3,7 @@
 import caltraps { Cadence, Change, Period, Plan, RepeatedTime, Report, Rules, SkippedTime }
 import sim
 import ../src/timetables { Timetable }
+import ./samples { failures }
 
 type Minutes = Int where -26 * 60 <= it <= 26 * 60
 type MinuteOfDay = Int where 0 <= it < 24 * 60
@@ -53,9 +54,8 @@ fn Drawn.expect_found(self, stray: Moment) {
   is_due = due.has(stray)
   instants = if is_due { due.filter(at => at != stray) } else { (due + [stray]).sorted() }
   for report in @check(instants) {
-    incidents = report.groups.flat_map(group => group.incidents) + report.unexplained
-    expect not incidents.is_empty()
-    for failure in incidents.flat_map(incident => incident.failures) {
+    expect not failures(report).is_empty()
+    for failure in failures(report) {
       expect failure.fault.at == stray
       expect if is_due {
         failure.fault.problem is :missed(_)

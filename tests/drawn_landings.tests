@@ -4,7 +4,9 @@
 import caltraps { Change, Plan, Rules, Schedule }
 import sim
 import time
-import ./samples { NoSuchDate }
+import ../src/helpers { NoSuchDate }
+import ./clocks { Clocks }
+import ./samples { plus_months }
 
 type Minutes = Int where -26 * 60 <= it <= 26 * 60
 type Offsets = Map<Minutes, Minutes> where it.size <= 4
@@ -20,8 +22,6 @@ data Drawn {
   at_origin: Offsets,
 }
 
-data Clocks { first_offset: Duration, changes: List<Change> }
-
 fn Drawn.landing(self) -> Moment { Moment.epoch() + 24h * @day }
 
 fn Drawn.clocks(self) -> Clocks {
@@ -31,12 +31,7 @@ fn Drawn.clocks(self) -> Clocks {
   }
 
   for at, offset in @at_landing { offsets[@landing() + 1m * at] = 1m * offset }
-  changes = offsets.map((at, offset) => Change { at, offset }).sorted_by(change => change.at)
-  Clocks { first_offset: 1m * @first, changes }
-}
-
-fn Clocks.wall(self, at: Moment) -> Moment {
-  at + (@changes.last_where(change => change.at <= at)?.offset else @first_offset)
+  Clocks.new(1m * @first, offsets)
 }
 
 fn Clocks.showings(self, wall: Moment) -> List<Moment> {
@@ -53,8 +48,7 @@ fn Clocks.spoils(self, change: Change, wall: Moment) -> Bool {
 fn later(wall: Moment, days: Days?) -> Moment {
   if days is some(count) { return wall + 24h * count }
   today = time.date(wall)
-  next = today.plus_months(1) else panic("the calendar goes on after 1970")
-  next.start_of_day() + (wall - today.start_of_day())
+  plus_months(today, 1).start_of_day() + (wall - today.start_of_day())
 }
 
 test "a reminder passes exactly when it never fails on landing in a change's time" (drawn: Drawn) {
@@ -63,12 +57,11 @@ test "a reminder passes exactly when it never fails on landing in a change's tim
   if changes.is_empty() { return }
   change = changes[Sim.below(changes.size)]
 
-  report = Plan.new(Rules.new(clocks.first_offset, clocks.changes), 1970, 1970)
-    .check_occurrences(Schedule { is_relative: true }, at => {
-      wall = later(clocks.wall(at), drawn.days)
-      if clocks.spoils(change, wall) { fail NoSuchDate {} }
-      clocks.showings(wall).first_where(next => next > at) else at + 24h
-    })
+  report = clocks.plan(1970).check_occurrences(Schedule { is_relative: true }, at => {
+    wall = later(clocks.wall(at), drawn.days)
+    if clocks.spoils(change, wall) { fail NoSuchDate {} }
+    clocks.showings(wall).first_where(next => next > at) else at + 24h
+  })
 
   // All that's drawn is in whole minutes.
   origin = change.at - 24h * (drawn.days else 30)

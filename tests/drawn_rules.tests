@@ -1,8 +1,9 @@
 // Tries a plan's cases on generated zones. The judge reads the changes as they were supplied, and
 // shares no code with the package.
 
-import caltraps { Boundary, Change, Plan, Rules, Trap }
+import caltraps { Boundary, Change, Trap }
 import time
+import ./clocks { Clocks }
 
 type Year = Int where 1 <= it <= 9998
 type Month = Int where 0 <= it <= 24
@@ -12,8 +13,6 @@ type Repeats = Int where 1 <= it <= 100
 
 // The clocks change near the start of a month, and then back and forth every few days.
 data Burst { month: Month, shift: Minutes, offset: Minutes, spacing: Days, repeats: Repeats }
-
-data Clocks { first_offset: Duration, changes: List<Change> }
 
 fn draw(year: Year, usual: Minutes, bursts: [Burst]) -> Clocks {
   var offsets = Map<Moment, Duration>()
@@ -27,21 +26,13 @@ fn draw(year: Year, usual: Minutes, bursts: [Burst]) -> Clocks {
     }
   }
 
-  Clocks { first_offset: 1m * usual, changes: offsets.map((at, offset) => Change { at, offset }) }
+  Clocks.new(1m * usual, offsets)
 }
 
-fn Clocks.plan(self, year: Year) -> Plan {
-  Plan.new(Rules.new(@first_offset, @changes), year, year)
-}
-
-fn Clocks.offset(self, at: Moment) -> Duration {
-  @changes.filter(change => change.at <= at).max_by(change => change.at)?.offset else @first_offset
-}
-
-fn Clocks.date(self, at: Moment) -> time.Date { time.date(at + @offset(at)) }
+fn Clocks.date(self, at: Moment) -> time.Date { time.date(@wall(at)) }
 
 fn Clocks.time_of_week(self, at: Moment) -> (Int, time.TimeOfDay) {
-  (@date(at).weekday(), time.time_of_day(at + @offset(at)))
+  (@date(at).weekday(), time.time_of_day(@wall(at)))
 }
 
 // Whether the days that would be tried around `center` are `margin` clear of every trap.

@@ -3,7 +3,7 @@
 import caltraps { Cadence, Fault, Period, Plan, Report, Rules, Trap }
 import time { Date }
 import zone { Zone }
-import ./samples { date, day, place, plan, plus_days, tally, today, week }
+import ./samples { case_faults, date, day, place, plan, plus_days, tally, today, week }
 
 // Runs from local midnight on one of the chosen dates to the next.
 fn between(here: Zone, at: Moment, is_start: fn(Date) -> Bool) -> Period {
@@ -79,10 +79,7 @@ fn check_years(year: Int, offset: Duration, cut: fn(Moment) -> Moment) -> Report
     })
 }
 
-fn faults_in(report: Report) -> Set<Fault> {
-  incidents = report.groups.flat_map(group => group.incidents) + report.unexplained
-  Set.of(incidents.flat_map(incident => incident.failures.map(failure => failure.fault)))
-}
+fn faults_in(report: Report) -> Set<Fault> { Set.of(case_faults(report)) }
 
 test "a fault is counted to the end of the local year 9999, and no further" {
   last = date(9999, 12, 31).start_of_day() + 24h + 5h

@@ -1,15 +1,10 @@
 // Checks that the time which a report calls a gap really has no period.
 
-import caltraps { Fault, Period, Plan, Report, Rules }
+import caltraps { Fault, Period, Report }
 import sim
-import ./samples { NoSuchDate, date, days_from, place, plan, today }
-
-fn utc_1970() -> Plan { Plan.new(Rules.new(0s, []), 1970, 1970) }
-
-// Periods that start every `length`, and end `shortfall` too soon.
-fn block(at: Moment, length: Duration, shortfall: Duration = 0s) -> Period {
-  start = at.round_down(length)
-  Period { start, end: start + length - shortfall }
+import ../src/helpers { NoSuchDate }
+import ./samples {
+  block, case_faults, date, days_from, failures, nth_day, place, plan, today, utc_1970,
 }
 
 test "the minutes between two probes aren't called a gap" {
@@ -21,7 +16,7 @@ test "the minutes between two probes aren't called a gap" {
 test "a day isn't called a gap because its first instant was given the next one" {
   march = Moment.epoch() + 24h * 59
   report = utc_1970().check_periods(at => block(if at == march { at + 24h } else { at }, 24h))
-  expect faults(report) == [Fault { at: march, problem: :outside(block(march + 24h, 24h)) }]
+  expect case_faults(report) == [Fault { at: march, problem: :outside(block(march + 24h, 24h)) }]
 }
 
 test "days whose day and month are swapped aren't called a gap" {
@@ -44,11 +39,6 @@ test "a day that's in no month is still called a gap" {
   expect "{report}".contains("no period covers [2025-01-31T00:00+00:00, 2025-02-01T00:00+00:00)")
 }
 
-fn faults(report: Report) -> List<Fault> {
-  incidents = report.groups.flat_map(group => group.incidents) + report.unexplained
-  incidents.flat_map(incident => incident.failures.map(failure => failure.fault))
-}
-
 type Minutes = Int where 1 <= it <= 24 * 60
 type Seconds = Int where 1 <= it < 60
 
@@ -56,7 +46,7 @@ test "a gap is just the time between one period and the next" (
   length: Minutes,
   shortfall: Seconds,
 ) {
-  found = faults(utc_1970().check_periods(at => block(at, 1m * length, 1s * shortfall)))
+  found = case_faults(utc_1970().check_periods(at => block(at, 1m * length, 1s * shortfall)))
   expect found.size == 13
   for fault in found {
     given = block(fault.at, 1m * length, 1s * shortfall)
@@ -69,12 +59,11 @@ test "a gap is just the time between one period and the next" (
 
 // Takes in the controls' faults, and those on ordinary days.
 fn all_faults(report: Report) -> List<Fault> {
-  incidents = report.groups.flat_map(group => group.incidents) + report.unexplained
-  on_controls = incidents.flat_map(incident => incident.failures).filter_map(failure => {
+  on_controls = failures(report).filter_map(failure => {
     if failure.control is :failed(fault) { fault } else { none }
   })
 
-  faults(report) + on_controls + report.ordinary_faults
+  case_faults(report) + on_controls + report.ordinary_faults
 }
 
 // Days are counted from 1 January 1970. The first three months hold traps and controls.
@@ -85,8 +74,6 @@ type Length = Int where 1 <= it <= 20
 data Detour { first: Day, length: Length, to: Day? }
 
 type Detours = List<Detour> where it.size <= 4
-
-fn nth_day(number: Int) -> Moment { Moment.epoch() + 24h * number }
 
 fn day_by(detours: [Detour], at: Moment) -> Period {
   detour = detours.first_where(one => nth_day(one.first) <= at < nth_day(one.first + one.length))
@@ -123,17 +110,21 @@ test "no time is called a gap if the check was given a period for it" (
   expect_true_gaps(at => day_by([leap] + detours, at))
 }
 
+fn count_calls(period_of: fn(Moment) -> Period fails NoSuchDate) -> Int {
+  var calls = 0
+  _ = utc_1970().check_periods(at => {
+    calls += 1
+    period_of(at)
+  })
+
+  calls
+}
+
 test "a period counts against a gap whichever call gives it, even in a trial that fails" (
   fails_next: Bool,
 ) {
   skips_the_31st: List<Detour> = [Detour { first: 30, length: 1, to: 31 }]
-  var total = 0
-  _ = utc_1970().check_periods(at => {
-    total += 1
-    day_by(skips_the_31st, at)
-  })
-
-  odd_call = Sim.below(total)
+  odd_call = Sim.below(count_calls(at => day_by(skips_the_31st, at)))
   var calls = -1
   expect_true_gaps(at => {
     calls += 1
@@ -143,14 +134,8 @@ test "a period counts against a gap whichever call gives it, even in a trial tha
 }
 
 test "a period that's given later isn't called a gap when trials are compared" {
-  var total = 0
-  _ = utc_1970().check_periods(at => {
-    total += 1
-    block(at, 24h)
-  })
-
   // Trials are compared last. From some call on, the function goes from the 30th to the 1st.
-  first_bad_call = total - each(100, 300, 400)
+  first_bad_call = count_calls(at => block(at, 24h)) - each(100, 300, 400)
   var calls = 0
   expect_true_gaps(at => {
     calls += 1

@@ -3,7 +3,8 @@
 import caltraps { Plan, Report, Schedule, Trap }
 import time { Date }
 import zone { LocalTime, Offset, Zone }
-import ./samples { NoSuchDate, date, place, plan, plus_days, tally }
+import ../src/helpers { NoSuchDate }
+import ./samples { date, place, plan, plus_days, plus_months, tally }
 
 const relative = Schedule { is_relative: true }
 
@@ -15,7 +16,7 @@ const delays = List.filled_by(31, n => Delay.days(n + 1)) + [Delay.month]
 fn Delay.after(self, start: Date) -> Date {
   match self {
     :days(count) => plus_days(start, count)
-    :month => start.plus_months(1) else fail NoSuchDate {}
+    :month => plus_months(start, 1)
   }
 }
 
@@ -80,13 +81,13 @@ test "a report shows where the reminder was asked, and the ordinary day where it
 
     Blamed: skipped local time (1 of 1)
       skipped local time at 2025-03-30T03:00+02:00
-        the function failed at 2025-03-23T02:00+01:00: NoSuchDate
+        the function failed at 2025-03-23T02:00+01:00: no such date
         the ordinary case at 2025-03-16T02:00+01:00 passed
         both were tried from the instants whose answers would land there
 
     Blamed: repeated local time (1 of 1)
       repeated local time at 2025-10-26T02:00+01:00
-        the function failed at 2025-10-19T02:00+02:00: NoSuchDate
+        the function failed at 2025-10-19T02:00+02:00: no such date
         the ordinary case at 2025-10-12T03:00+02:00 passed
         both were tried from the instants whose answers would land there
     """
@@ -113,8 +114,8 @@ test "two weeks from now fails on the very days whose ordinary cases passed" {
   expect tally(report) == [(Trap.skipped_time, 1, 1), (Trap.repeated_time, 1, 1)]
   expect report.groups.all(group => group.incidents[0].cause?.is_landing == true)
   expect "{report}".cut_text("On ordinary days\n").1?.lines() == [
-    "  the function failed at 2025-03-16T02:00+01:00: NoSuchDate",
-    "  the function failed at 2025-10-12T02:00+02:00: NoSuchDate",
+    "  the function failed at 2025-03-16T02:00+01:00: no such date",
+    "  the function failed at 2025-10-12T02:00+02:00: no such date",
   ]
 
   expect "{report}".contains("the ordinary case at 2025-03-16T02:00+01:00 passed")

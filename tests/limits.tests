@@ -4,8 +4,9 @@
 import caltraps { Cadence, Change, Plan, Rules, Schedule, Trap }
 import time { Date }
 import ../src/helpers { instant }
-import ./samples { day, next_nine, nine_until, place, plan, tally, today }
+import ./samples { day, next_nine, nine_until, place, plan, plus_months, tally, today }
 
+// Unlike NoSuchDate, this has no text of its own, so a report shows its name.
 data NotInTable {}
 
 test "true days fail if the function has no answer outside the span" {
@@ -34,8 +35,7 @@ test "true days fail if the function has no answer outside the span" {
 fn next_first(at: Moment, months_apart: Int, firing_on: fn(Date) -> Moment) -> Moment? {
   january = Date { year: time.date(at).year, month: 1, day: 1 }
   List
-    .filled_by(12 / months_apart + 1, n => n * months_apart)
-    .filter_map(months => firing_on(try january.plus_months(months)))
+    .filled_by(12 / months_apart + 1, n => firing_on(plus_months(january, n * months_apart)))
     .first_where(firing => firing > at)
 }
 

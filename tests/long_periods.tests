@@ -2,7 +2,7 @@
 
 import caltraps { Period, Report, Trap }
 import time { Date }
-import ./samples { date, days_from, month, place, plan, tally, today }
+import ./samples { date, days_from, month, place, plan, plus_months, tally, today }
 
 const too_long = "the periods are too long to tell the traps apart"
 
@@ -55,8 +55,6 @@ test "quarters of 24-hour days have no trap blamed" {
     Period { start, end: start + 24h * time.days_between(first, plus_months(first, 3)) }
   }))
 }
-
-fn plus_months(day: Date, count: Int) -> Date { day.plus_months(count) else panic("it's in range") }
 
 test "a December of 396 days is blamed on the year end, since January is short" {
   here = place("UTC")

@@ -3,7 +3,8 @@
 
 import caltraps { Change, Period, Plan, Report, Rules, Schedule }
 import sim
-import ./samples { NoSuchDate }
+import ../src/helpers { NoSuchDate }
+import ./samples { failures }
 
 fn plan() -> Plan {
   Plan.new(Rules.new(0s, [Change { at: Moment.epoch() + 24h * 100, offset: 1h }]), 1970, 1970)
@@ -45,10 +46,7 @@ fn check_reminders(slip: Slip, bad_call: Int?, schedule: Schedule = Schedule {})
   (report, calls)
 }
 
-fn fault_count(report: Report) -> Int {
-  incidents = report.groups.flat_map(group => group.incidents) + report.unexplained
-  incidents.sum(incident => incident.failures.size) + report.ordinary_faults.size
-}
+fn fault_count(report: Report) -> Int { failures(report).size + report.ordinary_faults.size }
 
 test "one bad period is reported once, whichever call gives it" (slip: Slip) {
   (sound, calls) = check_days(slip, none)

@@ -1,6 +1,7 @@
 import caltraps { Change, Period, Plan, Rules, Schedule }
 import zone
-import ./samples { NoSuchDate, day, month, place, plan, today, week }
+import ../src/helpers { NoSuchDate }
+import ./samples { day, month, place, plan, today, week }
 
 // Sao Paulo changed at midnight, Lord Howe changes by half an hour, and Apia skipped 2011-12-30.
 const zones = [

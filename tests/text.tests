@@ -1,5 +1,6 @@
 import caltraps { Change, CheckFailed, Period, Plan, Report, Rules, Schedule }
 import time
+import ../src/helpers { instant }
 
 // Checks a daily reminder that's lost on some days.
 fn lost_on(is_lost: fn(time.Date) -> Bool) -> Report {
@@ -44,7 +45,7 @@ test "a long list is cut short, and the rest are counted" {
 }
 
 test "a report says when a fault is outside the span" {
-  last_noon = time.parse("2024-12-31T12:00:00Z") else panic("that's a timestamp")
+  last_noon = instant("2024-12-31T12:00:00Z")
   month = 24h * 30
   report = Plan.new(Rules.new(0s, []), 2024, 2024)
     .check_occurrences(Schedule { is_relative: true }, at => if at == last_noon + month {

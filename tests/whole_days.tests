@@ -3,9 +3,7 @@
 import caltraps { Period, Report, Trap }
 import time { Date }
 import zone { Offset, Zone }
-import ./samples { NoSuchDate, date, month, place, plan, plus_days, tally, today, week }
-
-fn plus_months(start: Date, count: Int) -> Date { start.plus_months(count) else fail NoSuchDate {} }
+import ./samples { date, month, place, plan, plus_days, plus_months, tally, today, week }
 
 // Periods start on `billing_day`, or on a shorter month's last day. The bug is that each ends a
 // month after its own start, so one that started early ends early too.
