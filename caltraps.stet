@@ -144,7 +144,7 @@ pub fn Plan.check_periods<E: Shown>(self, period_of: fn(Moment) -> Period fails 
     every case in @cases {
       every at: Moment {
         if traps.is_probed(case.boundary, case.boundary.at, at) {
-          periods.meets_neighbors(at, trials.calendar, period_of)
+          periods.meets_neighbors(at, faults.calendar, period_of)
         }
       }
     }
@@ -192,7 +192,7 @@ pub fn Plan.check_periods<E: Shown>(self, period_of: fn(Moment) -> Period fails 
   claim every case in @cases {
     result.lists_case(case) or every at: Moment {
       if traps.is_probed(case.boundary, case.boundary.at, at) {
-        periods.meets_neighbors(at, trials.calendar, period_of)
+        periods.meets_neighbors(at, faults.calendar, period_of)
       }
     }
   }
@@ -232,7 +232,7 @@ pub fn Plan.check_occurrences<E: Shown>(
     every case in @cases {
       every at: Moment {
         if traps.is_probed(case.boundary, case.boundary.at, at) {
-          occurrences.advances_twice(at, trials.calendar, schedule, next_after)
+          occurrences.advances_twice(at, faults.calendar, schedule, next_after)
         }
       }
     }
@@ -289,7 +289,7 @@ pub fn Plan.check_occurrences<E: Shown>(
   claim every case in @cases {
     result.lists_case(case) or every at: Moment {
       if traps.is_probed(case.boundary, case.boundary.at, at) {
-        occurrences.advances_twice(at, trials.calendar, schedule, next_after)
+        occurrences.advances_twice(at, faults.calendar, schedule, next_after)
       }
     }
   }
@@ -354,7 +354,7 @@ fn Plan.timetable(self) -> Timetable? {
     identical(made.rules, @rules) and @cadence is some(given) and identical(made.cadence, given)
   }
 
-  Timetable.new(@rules, try @cadence, trials.extent(@cases))
+  Timetable.new(@rules, try @cadence, cases.extent(@cases))
 }
 
 fn Plan.check(self, landing: Landing? = none, judge: fn(faults.Trial) -> Verdict) -> Report {

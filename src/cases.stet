@@ -1,6 +1,7 @@
-// Matches each boundary with ordinary days, which are its controls.
+// Matches each boundary with ordinary days, which are its controls, and lays out their trials.
 
 import time
+import ./faults { Period, Trial, calendar }
 import ./rules { Rules, tick }
 import ./traps { Boundary, Span }
 
@@ -56,6 +57,46 @@ internal fn Case.control(self, reach: Reach) -> Moment? {
   match reach {
     :near => @near_control
     :far => @far_control
+  }
+}
+
+// `center` is the instant of the case's own boundary, or of one of its controls.
+internal fn Case.trial(self, center: Moment, reach: Reach) -> Trial {
+  claim result.probes.has(center - 1us)
+    and result.probes.has(center)
+    and result.probes.has(center + 1us)
+  claim every at: Moment {
+    if traps.is_probed(@boundary, center, at) { result.probes.has(at) }
+  }
+
+  claim result.days.start == center - (25h + @boundary.width)
+  claim result.days.end == center + (25h + @boundary.width) + 1us
+  claim if reach == :far { result.window == calendar }
+  claim if reach == :near {
+    result.window.start >= center - (25h + @boundary.width)
+      and result.window.end <= center + (25h + @boundary.width) + 1us
+  }
+
+  days = Period { start: center - @boundary.radius(), end: center + @boundary.radius() + tick }
+  window = match reach {
+    :near => days
+    :far => calendar
+  }
+
+  Trial { probes: @boundary.probes(center), days, window }
+}
+
+// No trial of a case probes further back from its boundary than this.
+pub const max_look_back = 24h * 31
+
+// Nor does one probe further ahead than this.
+const max_look_ahead = 24h * 365
+
+// Takes in all that the cases and their controls probe. They have to be in order of time.
+pub fn extent(cases: [Case]) -> Period {
+  Period {
+    start: cases[0].boundary.at - max_look_back,
+    end: cases[cases.size - 1].boundary.at + max_look_ahead,
   }
 }
 

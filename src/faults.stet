@@ -1,10 +1,18 @@
 // What a trial asks of a function, and what it can find wrong.
 
+import time
+
 // A period includes its start and leaves out its end.
 pub data Period { start: Moment, end: Moment }
 
 pub fn Period.has(self, at: Moment) -> Bool { @start <= at < @end }
 internal fn Period.length(self) -> Duration { @end - @start }
+
+// A period that runs off either end of the calendar has no neighbor there.
+pub const calendar = Period {
+  start: Moment.from_ms(time.min_millis),
+  end: Moment.from_ms(time.max_millis + 1),
+}
 
 // A function is asked about every probe, and then about the instants that its answers point to, if
 // those are in the window. The probes are spread over `days`, which a far trial's window goes

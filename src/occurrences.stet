@@ -2,15 +2,15 @@
 
 import ./cadences { Cadence }
 import ./cases { Case }
+import ./comparison
 import ./due { is_due, is_right_ahead, is_wrong_ahead }
-import ./faults { Fault, Outcome, Period, Problem, Trial }
+import ./faults { Fault, Outcome, Period, Problem, Trial, calendar }
 import ./landings { Landing, Poll }
 import ./punctuality
 import ./rules { Rules }
 import ./sampling
 import ./timetables { Timetable }
 import ./traps { Boundary }
-import ./trials
 
 // What a next-occurrence function is meant to do.
 pub data Schedule {
@@ -50,9 +50,7 @@ pub fn judge<E: Shown>(
   claim every at in trial.probes { sampling.ask_once(at: at) called }
 
   // No occurrence that's missed or not due gets through a far trial.
-  claim if result is not :failed(_)
-      and trial.window == trials.calendar
-      and timetable is some(given) {
+  claim if result is not :failed(_) and trial.window == calendar and timetable is some(given) {
     every at: Moment {
       if punctuality.is_asked(trial, given, at) {
         keeps_cadence(at, given.rules, given.cadence, next_after)
@@ -93,7 +91,7 @@ fn cadence_fault(answers: [Answer], trial: Trial, timetable: Timetable) -> Fault
     }
   }
 
-  claim if result is none and trial.window == trials.calendar {
+  claim if result is none and trial.window == calendar {
     every answer in answers {
       if answer.value is some(next) {
         is_right_ahead(timetable.rules, timetable.cadence, answer.at, next)
@@ -165,8 +163,6 @@ pub fn survey<E: Shown>(
 }
 
 // Trials that each passed may still have been told of different occurrences for the same time.
-// Those are asked for again, and now one probe stands for the others until its occurrence comes.
-// The cases have to be in order of time.
 pub fn find_fault_between<E: Shown>(
   cases: [Case],
   schedule: Schedule,
@@ -176,30 +172,18 @@ pub fn find_fault_between<E: Shown>(
 
   if schedule.is_relative { return none }
 
-  var answers = List<Answer>()
-  for batch in trials.batches(cases) {
-    invariant every answer in answers {
-      next_after(answer.at) returns value and value == answer.value
-    }
-
-    for trial in batch.flat_map(trials.widest) {
-      given = sampling.gather_sparsely(trial, next_after, edges, covers) catch cut {
-        return cut.fault
-      }
-
-      answers.append(given)
-    }
-
-    answers.sort_by(answer => answer.at)
-    if advance_fault(answers, schedule) is some(fault) { return fault }
-    forget_before(edit answers, batch[0].boundary.at - trials.max_look_back)
-  }
-
-  none
+  comparison.first_fault(
+    cases,
+    next_after,
+    edges,
+    covers,
+    answers => advance_fault(answers, schedule),
+    forget_before,
+  )
 }
 
-// Keeps the memory that a long span takes small. The answers agree, so the last one before the
-// horizon holds the only promise that can still be pending there.
+// The answers agree, so the last one before the horizon holds the only promise that can still be
+// pending there.
 fn forget_before(edit answers: List<Answer>, horizon: Moment) {
   claim every answer in answers { (old answers).has(answer) }
 

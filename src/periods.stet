@@ -2,8 +2,9 @@
 
 import ./cadences { Cadence }
 import ./cases { Case }
+import ./comparison
 import ./due { is_in_local_years, is_right_ahead, is_right_behind, is_wrong_ahead, is_wrong_behind }
-import ./faults { Fault, Period, Trial }
+import ./faults { Fault, Period, Trial, calendar }
 import ./gaps { Seen, Stray }
 import ./punctuality
 import ./rules { Rules, tick }
@@ -23,7 +24,7 @@ pub fn judge<E: Shown>(
   }
 
   claim if result.outcome is not :failed(_)
-      and trial.window == trials.calendar
+      and trial.window == calendar
       and timetable is some(given) {
     every at: Moment {
       if punctuality.is_asked(trial, given, at) {
@@ -76,7 +77,7 @@ fn examine<E: Shown>(
 
   // No start or end that's missed or not due gets through a far trial.
   claim if result.outcome is not :failed(_)
-      and trial.window == trials.calendar
+      and trial.window == calendar
       and timetable is some(given) {
     every at in trial.probes { keeps_cadence(at, given.rules, given.cadence, period_of) }
   }
@@ -148,7 +149,7 @@ fn cadence_fault(answers: [Answer], trial: Trial, timetable: Timetable) -> Fault
     any answer in answers { is_wrong(answer, timetable.rules, timetable.cadence, fault) }
   }
 
-  claim if result is none and trial.window == trials.calendar {
+  claim if result is none and trial.window == calendar {
     every answer in answers { is_right(answer, timetable.rules, timetable.cadence) }
   }
 
@@ -168,9 +169,7 @@ fn cadence_fault(answers: [Answer], trial: Trial, timetable: Timetable) -> Fault
   punctuality.earliest(timetable.rules, trial, found)
 }
 
-// Trials that each passed may still have been given periods that overlap one another's. Those are
-// asked for again, and now one probe stands for all the others in its period. The cases have to be
-// in order of time.
+// Trials that each passed may still have been given periods that overlap one another's.
 pub fn find_fault_between<E: Shown>(
   cases: [Case],
   period_of: fn(Moment) -> Period fails E,
@@ -179,30 +178,11 @@ pub fn find_fault_between<E: Shown>(
     is_real(fault, period_of) and fault.problem is not :gap(_, _)
   }
 
-  var answers = List<Answer>()
-  for batch in trials.batches(cases) {
-    invariant every answer in answers {
-      period_of(answer.at) returns value and value == answer.value
-    }
-
-    for trial in batch.flat_map(trials.widest) {
-      given = sampling.gather_sparsely(trial, period_of, edges, covers) catch cut {
-        return cut.fault
-      }
-
-      answers.append(given)
-    }
-
-    answers.sort_by(answer => answer.at)
-    if tiling_fault(answers) is some(fault) { return fault }
-    forget_before(edit answers, batch[0].boundary.at - trials.max_look_back)
-  }
-
-  none
+  comparison.first_fault(cases, period_of, edges, covers, tiling_fault, forget_before)
 }
 
-// Keeps the memory that a long span takes small. Three periods before the horizon are enough: for a
-// later probe's period and its neighbor to reach past all three, they would have to overlap one.
+// Three periods before the horizon are enough: for a later probe's period and its neighbor to reach
+// past all three, they would have to overlap one.
 fn forget_before(edit answers: List<Answer>, horizon: Moment) {
   claim every answer in answers { (old answers).has(answer) }
 

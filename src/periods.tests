@@ -1,6 +1,4 @@
-import ./helpers { NoSuchDate, instant, period, trial_at, us }
-import ./rules { Change, Rules }
-import ./traps { Span }
+import ./helpers { NoSuchDate, period, trial_at, us }
 
 fn find_fault<E: Shown>(trial: Trial, period_of: fn(Moment) -> Period fails E) -> Fault? {
   examine(trial, period_of).outcome.fault()
@@ -75,17 +73,4 @@ test "three different periods are kept from before the horizon, and all from aft
   var answers = List.filled_by(16, n => Answer { at: us(n * 5), value: tens(us(n * 5)) })
   forget_before(edit answers, us(60))
   expect answers.map(answer => answer.value.start) == [us(30), us(40), us(50), us(60), us(70)]
-}
-
-test "the horizon takes in a control that's three weeks before its trap" {
-  clocks = Rules.new(0s, [
-    Change { at: instant("2024-03-16T00:00:00Z"), offset: -26h },
-    Change { at: instant("2024-03-30T00:00:00Z"), offset: 26h },
-  ])
-
-  case = cases.build(clocks, Span { first: 2024, last: 2024 })[4]
-  expect case.near_control == instant("2024-03-07T22:00:00Z")
-  for trial in trials.widest(case) {
-    expect trial.probes.all(at => at >= case.boundary.at - trials.max_look_back)
-  }
 }

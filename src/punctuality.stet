@@ -1,10 +1,9 @@
 // Compares the instants that a function gave with those that were due.
 
 import ./due { is_due, is_in_local_years }
-import ./faults { Fault, Trial }
+import ./faults { Fault, Trial, calendar }
 import ./rules { Rules, tick }
 import ./timetables { Timetable }
-import ./trials { calendar }
 
 // Adds what a trial has to ask for its answers to account for all of its days. Half hours aren't
 // enough, since several instants can be due in one. And only an earlier instant can show that

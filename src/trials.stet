@@ -1,12 +1,10 @@
 // Runs each case beside its control.
 
-import time
 import ./cases { Case, Reach }
-import ./faults { Fault, Outcome, Period, Trial }
+import ./faults { Fault, Outcome, Trial }
 import ./gaps { Coverage, Seen, is_told_as }
 import ./landings { Landing }
-import ./rules { tick }
-import ./traps { Boundary, Trap }
+import ./traps { Trap }
 
 // What came of one trial. A trial of occurrences sees no periods.
 pub data Verdict { outcome: Outcome, seen: Seen = Seen {} }
@@ -207,12 +205,12 @@ pub spec fn is_confirmed(found: Failure, told: Failure, seen: Seen) -> Bool {
 }
 
 spec fn own_fault(case: Case, reach: Reach, judge: fn(Trial) -> Verdict) -> Fault? {
-  judge(trial(case.boundary, case.boundary.at, reach)).outcome.fault()
+  judge(case.trial(case.boundary.at, reach)).outcome.fault()
 }
 
 pub spec fn passes_far(case: Case, judge: fn(Trial) -> Verdict) -> Bool {
-  verdict_on(trial(case.boundary, case.boundary.at, :far), judge) returns _
-    and verdict_on(trial(case.boundary, case.boundary.at, :far), judge).outcome is not :failed(_)
+  verdict_on(case.trial(case.boundary.at, :far), judge) returns _
+    and verdict_on(case.trial(case.boundary.at, :far), judge).outcome is not :failed(_)
 }
 
 spec fn landing_outcome(
@@ -242,7 +240,7 @@ pub spec fn first_fault(case: Case, landing: Landing?, judge: fn(Trial) -> Verdi
 
 pub spec fn fault_on_control_alone(case: Case, judge: fn(Trial) -> Verdict) -> Fault? {
   if own_fault(case, :near, judge) is none and case.near_control is some(center) {
-    judge(trial(case.boundary, center, :near)).outcome.fault()
+    judge(case.trial(center, :near)).outcome.fault()
   } else {
     none
   }
@@ -266,8 +264,8 @@ pub spec fn is_cleared(at: Moment, judge: fn(Trial) -> Verdict) -> Bool {
     any reach: Reach {
       case.control(reach) is some(center)
         and traps.is_probed(case.boundary, center, at)
-        and verdict_on(trial(case.boundary, center, reach), judge) returns _
-        and verdict_on(trial(case.boundary, center, reach), judge).outcome is :passed
+        and verdict_on(case.trial(center, reach), judge) returns _
+        and verdict_on(case.trial(center, reach), judge).outcome is :passed
     }
   }
 }
@@ -311,7 +309,7 @@ pub spec fn are_found(seen: Seen, judge: fn(Trial) -> Verdict) -> Bool {
 
 spec fn control_of(case: Case, reach: Reach, judge: fn(Trial) -> Verdict) -> Control {
   center = (if reach == :near { case.near_control } else { case.far_control }) else return :missing
-  control_from(judge(trial(case.boundary, center, reach)).outcome)
+  control_from(judge(case.trial(center, reach)).outcome)
 }
 
 spec fn control_from(outcome: Outcome?) -> Control {
@@ -323,12 +321,12 @@ spec fn control_from(outcome: Outcome?) -> Control {
 }
 
 fn try_case(case: Case, reach: Reach, edit seen: Seen, judge: fn(Trial) -> Verdict) -> Fault? {
-  attempt(trial(case.boundary, case.boundary.at, reach), edit seen, judge).fault()
+  attempt(case.trial(case.boundary.at, reach), edit seen, judge).fault()
 }
 
 fn try_control(case: Case, reach: Reach, edit seen: Seen, judge: fn(Trial) -> Verdict) -> Control {
   center = case.control(reach) else return :missing
-  as_control(attempt(trial(case.boundary, center, reach), edit seen, judge))
+  as_control(attempt(case.trial(center, reach), edit seen, judge))
 }
 
 fn try_landing(
@@ -374,62 +372,4 @@ fn as_control(outcome: Outcome) -> Control {
     :failed(fault) => :failed(fault)
     :ran_out => :missing
   }
-}
-
-// These ask all that was asked for a case that passed, since a far trial takes in the near one.
-pub fn widest(case: Case) -> List<Trial> {
-  var found: List<Trial> = [trial(case.boundary, case.boundary.at, :far)]
-  if case.near_control is some(center) { found.push(trial(case.boundary, center, :near)) }
-  found
-}
-
-// No trial of a case probes further back from its boundary than this.
-pub const max_look_back = 24h * 31
-
-// Nor does one probe further ahead than this.
-const max_look_ahead = 24h * 365
-
-// Takes in all that the cases and their controls probe. They have to be in order of time.
-pub fn extent(cases: [Case]) -> Period {
-  Period {
-    start: cases[0].boundary.at - max_look_back,
-    end: cases[cases.size - 1].boundary.at + max_look_ahead,
-  }
-}
-
-// Trials are compared with one another a month's cases at a time. Doing it after each case would
-// take quadratic time in a month that has many.
-pub fn batches(cases: [Case]) -> List<[Case]> {
-  cases.chunks_by(case => time.date(case.boundary.at).year_month())
-}
-
-// A period that runs off either end of the calendar has no neighbor there.
-pub const calendar = Period {
-  start: Moment.from_ms(time.min_millis),
-  end: Moment.from_ms(time.max_millis + 1),
-}
-
-fn trial(boundary: Boundary, center: Moment, reach: Reach) -> Trial {
-  claim result.probes.has(center - 1us)
-    and result.probes.has(center)
-    and result.probes.has(center + 1us)
-  claim every at: Moment {
-    if traps.is_probed(boundary, center, at) { result.probes.has(at) }
-  }
-
-  claim result.days.start == center - (25h + boundary.width)
-  claim result.days.end == center + (25h + boundary.width) + 1us
-  claim if reach == :far { result.window == calendar }
-  claim if reach == :near {
-    result.window.start >= center - (25h + boundary.width)
-      and result.window.end <= center + (25h + boundary.width) + 1us
-  }
-
-  days = Period { start: center - boundary.radius(), end: center + boundary.radius() + tick }
-  window = match reach {
-    :near => days
-    :far => calendar
-  }
-
-  Trial { probes: boundary.probes(center), days, window }
 }
