@@ -387,8 +387,10 @@ fn Plan.check(self, landing: Landing? = none, judge: fn(faults.Trial) -> Verdict
   }
 
   claim every case in @cases {
-    if trials.fault_on_control_alone(case, judge) is some(fault) {
-      any told in result.ordinary_faults { gaps.is_told_as(fault, told) }
+    every fault: Fault {
+      if trials.is_on_control_alone(fault, case, landing, judge) {
+        any told in result.ordinary_faults { gaps.is_told_as(fault, told) }
+      }
     }
   }
 

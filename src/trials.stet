@@ -50,6 +50,14 @@ pub spec fn Failure.has_control_probe(self, at: Moment) -> Bool {
       and traps.is_probed(@case.boundary, far, at))
 }
 
+// A case is tried in these stages, in this order, until one finds a fault. Only a clock change has
+// a landing, and only for a relative schedule whose distance is known.
+table Stage | reach: Reach {
+  near      | :near
+  landing   | :near
+  far       | :far
+}
+
 pub fn run(cases: [Case], landing: Landing? = none, judge: fn(Trial) -> Verdict) -> Findings {
   // A listed fault is the one that its case's trial found, and the same goes for its control.
   claim every failure in result.failures {
@@ -72,20 +80,13 @@ pub fn run(cases: [Case], landing: Landing? = none, judge: fn(Trial) -> Verdict)
 
   // The ordinary faults are exactly those that are on a control day alone.
   claim every case in cases {
-    if fault_on_control_alone(case, judge) is some(fault) { result.ordinary_faults.has(fault) }
-  }
-
-  claim every case in cases {
-    if fault_on_landing_control_alone(case, landing, judge) is some(fault) {
-      result.ordinary_faults.has(fault)
+    every fault: Fault {
+      if is_on_control_alone(fault, case, landing, judge) { result.ordinary_faults.has(fault) }
     }
   }
 
   claim every fault in result.ordinary_faults {
-    any case in cases {
-      fault_on_control_alone(case, judge) == fault
-        or fault_on_landing_control_alone(case, landing, judge) == fault
-    }
+    any case in cases { is_on_control_alone(fault, case, landing, judge) }
   }
 
   // Each case that isn't listed was followed as far as its answers led.
@@ -117,56 +118,102 @@ pub fn run(cases: [Case], landing: Landing? = none, judge: fn(Trial) -> Verdict)
     }
 
     invariant every done in cases[..index] {
-      if fault_on_landing_control_alone(done, landing, judge) is some(fault) {
-        findings.ordinary_faults.has(fault)
+      every fault: Fault {
+        if is_on_control_alone(fault, done, landing, judge) { findings.ordinary_faults.has(fault) }
       }
     }
 
-    near_fault = try_case(case, :near, edit findings.seen, judge)
-    near_control = try_control(case, :near, edit findings.seen, judge)
-    if near_fault is some(fault) {
-      findings.failures.push(Failure {
-        case,
-        reach: :near,
-        fault,
-        control: near_control,
-        control_reach: :near,
-      })
-
-      continue
-    }
-
-    if near_control is :failed(fault) { findings.ordinary_faults.push(fault) }
-
-    landing_fault = try_landing(case, landing, edit findings.seen, judge)
-    landing_control = try_landing_control(case, landing, edit findings.seen, judge)
-    if landing_fault is some(fault) {
-      findings.failures.push(Failure {
-        case,
-        reach: :near,
-        fault,
-        control: landing_control,
-        control_reach: :near,
-        is_landing: true,
-      })
-
-      continue
-    }
-
-    if landing_control is :failed(fault) { findings.ordinary_faults.push(fault) }
-
-    if try_case(case, :far, edit findings.seen, judge) is some(fault) {
-      (control, control_reach) = if near_control is :passed {
-        (try_control(case, :far, edit findings.seen, judge), Reach.far)
-      } else {
-        (near_control, Reach.near)
-      }
-
-      findings.failures.push(Failure { case, reach: :far, fault, control, control_reach })
-    }
+    found = try_case(case, landing, edit findings.ordinary_faults, edit findings.seen, judge)
+    if found is some(failure) { findings.failures.push(failure) }
   }
 
   findings
+}
+
+fn try_case(
+  case: Case,
+  landing: Landing?,
+  edit ordinary_faults: List<Fault>,
+  edit seen: Seen,
+  judge: fn(Trial) -> Verdict,
+) -> Failure? {
+  claim result?.fault == first_fault(case, landing, judge)
+  claim if result is none { passes_far(case, judge) }
+  claim if result is some(failure) {
+    failure.case == case and is_genuine(failure, landing, judge) and is_found(failure.fault, judge)
+  }
+
+  claim if result is some(failure) and failure.control is :passed {
+    every at: Moment {
+      if failure.has_control_probe(at) { is_cleared(at, judge) }
+    }
+  }
+
+  claim every fault: Fault {
+    ordinary_faults.has(fault)
+      == ((old ordinary_faults).has(fault) or is_on_control_alone(fault, case, landing, judge))
+  }
+
+  claim every fault in ordinary_faults {
+    (old ordinary_faults).has(fault) or is_found(fault, judge)
+  }
+
+  claim if are_found(old seen, judge) { are_found(seen, judge) }
+
+  var near_control = Control.missing
+  for stage in Stage.all {
+    reach = stage.reach
+    found = attempt(stage.trial(case, case.boundary.at, landing), edit seen, judge)?.fault()
+
+    // The far control is tried only if it could get the trap blamed.
+    if stage == :far and (found is none or near_control is not :passed) {
+      return Failure { case, reach, fault: try found, control: near_control, control_reach: :near }
+    }
+
+    control = as_control(attempt(stage.trial(case, case.control(reach), landing), edit seen, judge))
+    if found is some(fault) {
+      is_landing = stage == :landing
+      return Failure { case, reach, fault, control, control_reach: reach, is_landing }
+    }
+
+    if control is :failed(fault) { ordinary_faults.push(fault) }
+    if stage == :near { near_control = control }
+  }
+
+  none
+}
+
+fn Stage.trial(self, case: Case, center: Moment?, landing: Landing?) -> Trial? {
+  match self {
+    :near | :far => case.trial(try center, @reach)
+    :landing => landing?.trial(case.boundary, try center)
+  }
+}
+
+fn attempt(trial: Trial?, edit seen: Seen, judge: fn(Trial) -> Verdict) -> Outcome? {
+  claim if trial is some(made) {
+    verdict_on(made, judge) returns _ and result == verdict_on(made, judge).outcome
+  } else {
+    result is none
+  }
+
+  claim if result is some(:failed(fault)) { is_found(fault, judge) }
+  claim if are_found(old seen, judge) { are_found(seen, judge) }
+
+  verdict = verdict_on(try trial, judge)
+  seen.add(verdict.seen)
+  verdict.outcome
+}
+
+// A claim can't name the calls of a closure, so they all go through here, and claims name these.
+pub fn verdict_on(made: Trial, judge: fn(Trial) -> Verdict) -> Verdict { judge(made) }
+
+fn as_control(outcome: Outcome?) -> Control {
+  match outcome {
+    some(:passed) => :passed
+    some(:failed(fault)) => :failed(fault)
+    some(:ran_out) | none => :missing
+  }
 }
 
 // Reports each gap that any trial's periods put in doubt as an instant that's outside its period.
@@ -204,8 +251,45 @@ pub spec fn is_confirmed(found: Failure, told: Failure, seen: Seen) -> Bool {
     }
 }
 
-spec fn own_fault(case: Case, reach: Reach, judge: fn(Trial) -> Verdict) -> Fault? {
-  judge(case.trial(case.boundary.at, reach)).outcome.fault()
+// The rest of this file defines words for the claims, apart from the code that they check.
+
+spec fn outcome_of(
+  case: Case,
+  center: Moment,
+  stage: Stage,
+  landing: Landing?,
+  judge: fn(Trial) -> Verdict,
+) -> Outcome? {
+  match stage {
+    :near => judge(case.trial(center, :near)).outcome
+    :landing => judge(try landing?.trial(case.boundary, center)).outcome
+    :far => judge(case.trial(center, :far)).outcome
+  }
+}
+
+spec fn own_fault(
+  case: Case,
+  stage: Stage,
+  landing: Landing?,
+  judge: fn(Trial) -> Verdict,
+) -> Fault? {
+  opaque
+  outcome_of(case, case.boundary.at, stage, landing, judge)?.fault()
+}
+
+spec fn control_of(
+  case: Case,
+  stage: Stage,
+  landing: Landing?,
+  judge: fn(Trial) -> Verdict,
+) -> Control {
+  opaque
+  center = (if stage == :far { case.far_control } else { case.near_control }) else return :missing
+  match outcome_of(case, center, stage, landing, judge) {
+    some(:passed) => :passed
+    some(:failed(fault)) => :failed(fault)
+    some(:ran_out) | none => :missing
+  }
 }
 
 pub spec fn passes_far(case: Case, judge: fn(Trial) -> Verdict) -> Bool {
@@ -213,49 +297,23 @@ pub spec fn passes_far(case: Case, judge: fn(Trial) -> Verdict) -> Bool {
     and verdict_on(case.trial(case.boundary.at, :far), judge).outcome is not :failed(_)
 }
 
-spec fn landing_outcome(
-  case: Case,
-  center: Moment?,
-  landing: Landing?,
-  judge: fn(Trial) -> Verdict,
-) -> Outcome? {
-  judge(try landing?.trial(case.boundary, try center)).outcome
-}
-
-spec fn own_landing_fault(case: Case, landing: Landing?, judge: fn(Trial) -> Verdict) -> Fault? {
-  opaque
-  landing_outcome(case, case.boundary.at, landing, judge)?.fault()
-}
-
-spec fn landing_control_of(case: Case, landing: Landing?, judge: fn(Trial) -> Verdict) -> Control {
-  opaque
-  control_from(landing_outcome(case, case.near_control, landing, judge))
-}
-
 pub spec fn first_fault(case: Case, landing: Landing?, judge: fn(Trial) -> Verdict) -> Fault? {
-  own_fault(case, :near, judge)
-    else own_landing_fault(case, landing, judge)
-    else own_fault(case, :far, judge)
+  own_fault(case, :near, landing, judge)
+    else own_fault(case, :landing, landing, judge)
+    else own_fault(case, :far, landing, judge)
 }
 
-pub spec fn fault_on_control_alone(case: Case, judge: fn(Trial) -> Verdict) -> Fault? {
-  if own_fault(case, :near, judge) is none and case.near_control is some(center) {
-    judge(case.trial(center, :near)).outcome.fault()
-  } else {
-    none
-  }
-}
-
-spec fn fault_on_landing_control_alone(
+// Whether a case's near control found a fault, at a stage that the case itself got through.
+pub spec fn is_on_control_alone(
+  fault: Fault,
   case: Case,
   landing: Landing?,
   judge: fn(Trial) -> Verdict,
-) -> Fault? {
-  if own_fault(case, :near, judge) is none and own_landing_fault(case, landing, judge) is none {
-    if landing_control_of(case, landing, judge) is :failed(fault) { fault } else { none }
-  } else {
-    none
-  }
+) -> Bool {
+  own_fault(case, :near, landing, judge) is none
+    and (control_of(case, :near, landing, judge) == :failed(fault)
+      or (own_fault(case, :landing, landing, judge) is none
+        and control_of(case, :landing, landing, judge) == :failed(fault)))
 }
 
 // Whether an instant was probed by a control that passed.
@@ -273,17 +331,20 @@ pub spec fn is_cleared(at: Moment, judge: fn(Trial) -> Verdict) -> Bool {
 // Whether a failure records just what its trial and its control's trial found.
 pub spec fn is_genuine(failure: Failure, landing: Landing?, judge: fn(Trial) -> Verdict) -> Bool {
   case = failure.case
-  if failure.is_landing {
-    return is_told_as(own_landing_fault(case, landing, judge), failure.fault)
-      and failure.reach == :near
-      and failure.control_reach == :near
-      and is_control_told_as(landing_control_of(case, landing, judge), failure.control)
+  stage: Stage = if failure.is_landing {
+    :landing
+  } else if failure.reach == :far {
+    :far
+  } else {
+    :near
   }
 
-  is_far_control = failure.reach == :far and control_of(case, :near, judge) is :passed
-  is_told_as(own_fault(case, failure.reach, judge), failure.fault)
-    and (failure.control_reach == :far) == is_far_control
-    and is_control_told_as(control_of(case, failure.control_reach, judge), failure.control)
+  is_near_in_doubt = stage == :far and control_of(case, :near, landing, judge) is not :passed
+  control_stage: Stage = if is_near_in_doubt { :near } else { stage }
+  (failure.reach == :far) == (stage == :far)
+    and (failure.control_reach == :far) == (control_stage == :far)
+    and is_told_as(own_fault(case, stage, landing, judge), failure.fault)
+    and is_control_told_as(control_of(case, control_stage, landing, judge), failure.control)
 }
 
 spec fn is_control_told_as(found: Control, told: Control) -> Bool {
@@ -305,71 +366,4 @@ pub spec fn is_found(fault: Fault, judge: fn(Trial) -> Verdict) -> Bool {
 pub spec fn are_found(seen: Seen, judge: fn(Trial) -> Verdict) -> Bool {
   opaque
   every stray in seen.strays { is_found(stray.fault(), judge) }
-}
-
-spec fn control_of(case: Case, reach: Reach, judge: fn(Trial) -> Verdict) -> Control {
-  center = (if reach == :near { case.near_control } else { case.far_control }) else return :missing
-  control_from(judge(case.trial(center, reach)).outcome)
-}
-
-spec fn control_from(outcome: Outcome?) -> Control {
-  match outcome {
-    some(:passed) => :passed
-    some(:failed(fault)) => :failed(fault)
-    some(:ran_out) | none => :missing
-  }
-}
-
-fn try_case(case: Case, reach: Reach, edit seen: Seen, judge: fn(Trial) -> Verdict) -> Fault? {
-  attempt(case.trial(case.boundary.at, reach), edit seen, judge).fault()
-}
-
-fn try_control(case: Case, reach: Reach, edit seen: Seen, judge: fn(Trial) -> Verdict) -> Control {
-  center = case.control(reach) else return :missing
-  as_control(attempt(case.trial(center, reach), edit seen, judge))
-}
-
-fn try_landing(
-  case: Case,
-  landing: Landing?,
-  edit seen: Seen,
-  judge: fn(Trial) -> Verdict,
-) -> Fault? {
-  claim result == own_landing_fault(case, landing, judge)
-
-  attempt(try landing?.trial(case.boundary, case.boundary.at), edit seen, judge).fault()
-}
-
-fn try_landing_control(
-  case: Case,
-  landing: Landing?,
-  edit seen: Seen,
-  judge: fn(Trial) -> Verdict,
-) -> Control {
-  claim result == landing_control_of(case, landing, judge)
-
-  center = case.near_control else return :missing
-  aimed = landing?.trial(case.boundary, center) else return :missing
-  as_control(attempt(aimed, edit seen, judge))
-}
-
-fn attempt(made: Trial, edit seen: Seen, judge: fn(Trial) -> Verdict) -> Outcome {
-  claim verdict_on(made, judge) returns _ and result == verdict_on(made, judge).outcome
-  claim if result is :failed(fault) { is_found(fault, judge) }
-  claim if are_found(old seen, judge) { are_found(seen, judge) }
-
-  verdict = verdict_on(made, judge)
-  seen.add(verdict.seen)
-  verdict.outcome
-}
-
-// A claim can't name the calls of a closure, so they all go through here, and claims name these.
-pub fn verdict_on(made: Trial, judge: fn(Trial) -> Verdict) -> Verdict { judge(made) }
-
-fn as_control(outcome: Outcome) -> Control {
-  match outcome {
-    :passed => :passed
-    :failed(fault) => :failed(fault)
-    :ran_out => :missing
-  }
 }
