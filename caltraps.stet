@@ -275,9 +275,16 @@ pub fn Plan.check_occurrences<E: Shown>(
   // A trap is blamed only if the function really works on each of its case's ordinary days.
   claim every failure: Failure {
     every at: Moment {
-      if result.blames(failure) and failure.has_control_probe(at) {
+      if result.blames(failure) and not failure.is_landing and failure.has_control_probe(at) {
         next_after(at) returns value and value is some(next) and next > at
       }
+    }
+  }
+
+  // Only a relative schedule has landings, whose controls are asked from other days.
+  claim every failure: Failure {
+    if result.lists(failure) and failure.is_landing {
+      schedule.is_relative and failure.reach == :near
     }
   }
 
@@ -372,7 +379,9 @@ fn Plan.check(self, landing: Landing? = none, judge: fn(faults.Trial) -> Verdict
 
   claim every failure: Failure {
     every at: Moment {
-      if result.blames(failure) and failure.has_control_probe(at) { trials.is_cleared(at, judge) }
+      if result.blames(failure) and not failure.is_landing and failure.has_control_probe(at) {
+        trials.is_cleared(at, judge)
+      }
     }
   }
 
@@ -420,7 +429,7 @@ fn Plan.check(self, landing: Landing? = none, judge: fn(faults.Trial) -> Verdict
   prove every fault in findings.ordinary_faults { trials.is_found(fault, judge) }
   prove every i, failure in findings.failures {
     every at: Moment {
-      if failure.control is :passed and failure.has_control_probe(at) {
+      if failure.control is :passed and not failure.is_landing and failure.has_control_probe(at) {
         found.failures[i].has_control_probe(at) and trials.is_cleared(at, judge)
       }
     }

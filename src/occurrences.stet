@@ -117,6 +117,7 @@ pub fn survey<E: Shown>(
   schedule: Schedule,
   next_after: fn(Moment) -> Moment? fails E,
 ) -> Survey {
+  claim if result.landing is not none { schedule.is_relative }
   claim if result.first_fault is some(fault) { is_real(fault, schedule, next_after) }
   claim if result.first_fault is none and schedule.is_relative {
     every case in cases {

@@ -38,13 +38,10 @@ pub data Findings {
 
 pub fn Failure.trap(self) -> Trap { @case.boundary.trap }
 
-// Whether an instant is probed on one of the ordinary days that a failure is compared with. A
-// landing's control is asked from other days.
+// Whether an instant is probed on one of the ordinary days that a failure is compared with.
 pub spec fn Failure.has_control_probe(self, at: Moment) -> Bool {
   opaque
-  (not @is_landing
-      and @case.near_control is some(near)
-      and traps.is_probed(@case.boundary, near, at))
+  (@case.near_control is some(near) and traps.is_probed(@case.boundary, near, at))
     or (@reach == :far
       and @case.far_control is some(far)
       and traps.is_probed(@case.boundary, far, at))
@@ -64,10 +61,13 @@ pub fn run(cases: [Case], landing: Landing? = none, judge: fn(Trial) -> Verdict)
     cases.has(failure.case) and is_genuine(failure, landing, judge)
   }
 
-  // A control is said to have passed only if all of its failure's ordinary days did.
+  // A control is said to have passed only if all of its failure's ordinary days did. A landing's
+  // control is asked from other days.
   claim every failure in result.failures {
     every at: Moment {
-      if failure.control is :passed and failure.has_control_probe(at) { is_cleared(at, judge) }
+      if failure.control is :passed and not failure.is_landing and failure.has_control_probe(at) {
+        is_cleared(at, judge)
+      }
     }
   }
 
@@ -143,7 +143,7 @@ fn try_case(
     failure.case == case and is_genuine(failure, landing, judge) and is_found(failure.fault, judge)
   }
 
-  claim if result is some(failure) and failure.control is :passed {
+  claim if result is some(failure) and failure.control is :passed and not failure.is_landing {
     every at: Moment {
       if failure.has_control_probe(at) { is_cleared(at, judge) }
     }
@@ -341,7 +341,7 @@ pub spec fn is_genuine(failure: Failure, landing: Landing?, judge: fn(Trial) -> 
 
   is_near_in_doubt = stage == :far and control_of(case, :near, landing, judge) is not :passed
   control_stage: Stage = if is_near_in_doubt { :near } else { stage }
-  (failure.reach == :far) == (stage == :far)
+  (if failure.is_landing { landing is not none and failure.reach == :near })
     and (failure.control_reach == :far) == (control_stage == :far)
     and is_told_as(own_fault(case, stage, landing, judge), failure.fault)
     and is_control_told_as(control_of(case, control_stage, landing, judge), failure.control)
