@@ -18,7 +18,7 @@ import ./src/rules
 import ./src/sampling
 import ./src/timetables { Timetable }
 import ./src/traps { Span, Year }
-import ./src/trials { Verdict }
+import ./src/trials { TrialRecord }
 
 pub type Change = rules.Change
 pub type Rules = rules.Rules
@@ -303,7 +303,7 @@ pub fn Plan.check_occurrences<E: Shown>(
 
   timetable = @timetable()
   survey = occurrences.survey(@rules, @cases, schedule, next_after)
-  by_trial = @check(survey.landing, trial => Verdict {
+  by_trial = @check(survey.landing, trial => TrialRecord {
     outcome: occurrences.judge(trial, schedule, timetable, next_after),
   })
 
@@ -344,7 +344,7 @@ pub fn CadencePlan.check_occurrences<E: Shown>(
   // There's no false alarm for stopping: an occurrence that's said to be lacking is owed.
   claim if ends is some(end) and @plan.cadence is some(given) {
     every fault: Fault {
-      if result.shows(fault) and fault.problem is :no_occurrence {
+      if result.lists_fault(fault) and fault.problem is :no_occurrence {
         occurrences.is_owed(fault.at, @plan.rules, given, end, next_after)
       }
     }
@@ -364,7 +364,7 @@ fn Plan.timetable(self) -> Timetable? {
   Timetable.new(@rules, try @cadence, cases.extent(@cases))
 }
 
-fn Plan.check(self, landing: Landing? = none, judge: fn(faults.Trial) -> Verdict) -> Report {
+fn Plan.check(self, landing: Landing? = none, judge: fn(faults.Trial) -> TrialRecord) -> Report {
   // A trap is blamed only if its case's trial found the fault, and its control's found none.
   claim every group in result.groups {
     every incident in group.incidents {
@@ -409,14 +409,14 @@ fn Plan.check(self, landing: Landing? = none, judge: fn(faults.Trial) -> Verdict
 
   // No fault is made up.
   claim every fault: Fault {
-    if result.shows(fault) { trials.is_found(fault, judge) }
+    if result.lists_fault(fault) { trials.is_found(fault, judge) }
   }
 
   // Time that any trial saw covered is never called a gap.
-  claim every trials.verdict_on(_, _) returned verdict {
+  claim every trials.run_trial(_, _) returned record {
     every fault: Fault {
-      if result.holds(fault) {
-        every stretch in verdict.seen.stretches { gaps.is_clear_of(fault, stretch) }
+      if result.lists_fault(fault) or result.lists_control_fault(fault) {
+        every stretch in record.seen.stretches { gaps.is_clear_of(fault, stretch) }
       }
     }
   }

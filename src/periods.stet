@@ -10,51 +10,15 @@ import ./punctuality
 import ./rules { Rules, tick }
 import ./sampling
 import ./timetables { Timetable }
-import ./trials { Verdict }
+import ./trials { TrialRecord }
 
 type Answer = sampling.Answer<Period>
 
 pub fn judge<E: Shown>(
   trial: Trial,
-  timetable: Timetable?,
-  period_of: fn(Moment) -> Period fails E,
-) -> Verdict {
-  claim if result.outcome is not :failed(_) {
-    every at in trial.probes { meets_neighbors(at, trial.window, period_of) }
-  }
-
-  claim if result.outcome is not :failed(_)
-      and trial.window == calendar
-      and timetable is some(given) {
-    every at: Moment {
-      if punctuality.is_asked(trial, given, at) {
-        keeps_cadence(at, given.rules, given.cadence, period_of)
-      }
-    }
-  }
-
-  claim every at in trial.probes { sampling.ask_once(at: at) called }
-
-  claim every fault: Fault {
-    if result.shows(fault) {
-      is_real(fault, period_of)
-        or (timetable is some(given)
-          and breaks_cadence(fault, given.rules, given.cadence, period_of))
-    }
-  }
-
-  claim every sampling.ask_once<Period>(_, _) returned given {
-    gaps.is_within(given, result.seen.stretches)
-  }
-
-  examine(punctuality.with_due_probes(trial, timetable), timetable, period_of)
-}
-
-fn examine<E: Shown>(
-  trial: Trial,
   timetable: Timetable? = none,
   period_of: fn(Moment) -> Period fails E,
-) -> Verdict {
+) -> TrialRecord {
   // No gap or overlap at either end of a probe's period gets through.
   claim if result.outcome is not :failed(_) {
     every at in trial.probes { meets_neighbors(at, trial.window, period_of) }
@@ -79,24 +43,30 @@ fn examine<E: Shown>(
   claim if result.outcome is not :failed(_)
       and trial.window == calendar
       and timetable is some(given) {
-    every at in trial.probes { keeps_cadence(at, given.rules, given.cadence, period_of) }
+    every at: Moment {
+      if punctuality.is_asked(trial, given, at) {
+        keeps_cadence(at, given.rules, given.cadence, period_of)
+      }
+    }
   }
 
   // There's no false alarm.
-  claim if result.outcome is :failed(fault) {
-    is_real(fault, period_of)
-      or (timetable is some(given) and breaks_cadence(fault, given.rules, given.cadence, period_of))
+  claim every fault: Fault {
+    if result.has_found(fault) {
+      is_real(fault, period_of)
+        or (timetable is some(given)
+          and breaks_cadence(fault, given.rules, given.cadence, period_of))
+    }
   }
-
-  claim every stray in result.seen.strays { is_real(stray.fault(), period_of) }
 
   // Every period that the trial was given is kept, for its check to hold gaps against.
   claim every sampling.ask_once<Period>(_, _) returned given {
     gaps.is_within(given, result.seen.stretches)
   }
 
-  answers = sampling.gather(trial, period_of, edges) catch cut {
-    return verdict(cut.answers, cut.fault)
+  full_trial = punctuality.with_due_probes(trial, timetable)
+  answers = sampling.gather(full_trial, period_of, edges) catch cut {
+    return record(cut.answers, cut.fault)
   }
 
   // Each probe's period has an answer just before its start, and one at its end.
@@ -118,16 +88,16 @@ fn examine<E: Shown>(
 
   if tiling_fault(answers) is some(fault) {
     if fault.problem is :outside(given) and first_gap(answers) is some(gap) {
-      return verdict(answers, gap, [Stray { at: fault.at, given }])
+      return record(answers, gap, [Stray { at: fault.at, given }])
     }
 
-    return verdict(answers, fault)
+    return record(answers, fault)
   }
 
-  verdict(answers, if timetable is some(due) { cadence_fault(answers, trial, due) } else { none })
+  record(answers, if timetable is some(due) { cadence_fault(answers, trial, due) } else { none })
 }
 
-fn verdict(answers: [Answer], fault: Fault?, take strays: List<Stray> = []) -> Verdict {
+fn record(answers: [Answer], fault: Fault?, take strays: List<Stray> = []) -> TrialRecord {
   claim if fault is some(found) {
     result.outcome == :failed(found)
   } else {
@@ -138,7 +108,7 @@ fn verdict(answers: [Answer], fault: Fault?, take strays: List<Stray> = []) -> V
   claim every answer in answers { gaps.is_within(answer.value, result.seen.stretches) }
 
   stretches = gaps.stretches(answers.map(answer => answer.value), has_passed: fault is none)
-  Verdict {
+  TrialRecord {
     outcome: if fault is some(found) { :failed(found) } else { :passed },
     seen: Seen { stretches, strays },
   }

@@ -1,7 +1,7 @@
 import ./helpers { NoSuchDate, period, trial_at, us }
 
 fn find_fault<E: Shown>(trial: Trial, period_of: fn(Moment) -> Period fails E) -> Fault? {
-  examine(trial, period_of).outcome.fault()
+  judge(trial, period_of).outcome.fault()
 }
 
 fn tens(at: Moment) -> Period {

@@ -61,13 +61,12 @@ pub spec fn Report.lists(self, failure: Failure) -> Bool {
     or @groups.any(group => group.incidents.any(incident => incident.failures.has(failure)))
 }
 
-pub spec fn Report.shows(self, fault: Fault) -> Bool {
+pub spec fn Report.lists_fault(self, fault: Fault) -> Bool {
   @ordinary_faults.has(fault) or any failure: Failure { failure.fault == fault and @lists(failure) }
 }
 
-// Takes in the faults of failures' controls too.
-pub spec fn Report.holds(self, fault: Fault) -> Bool {
-  @shows(fault) or any failure: Failure { failure.control == :failed(fault) and @lists(failure) }
+pub spec fn Report.lists_control_fault(self, fault: Fault) -> Bool {
+  any failure: Failure { failure.control == :failed(fault) and @lists(failure) }
 }
 
 pub spec fn Report.lists_case(self, case: Case) -> Bool {

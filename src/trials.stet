@@ -6,10 +6,10 @@ import ./gaps { Coverage, Seen, is_told_as }
 import ./landings { Landing }
 import ./traps { Trap }
 
-// What came of one trial. A trial of occurrences sees no periods.
-pub data Verdict { outcome: Outcome, seen: Seen = Seen {} }
+// All that's kept of one trial: how it ended, and what it saw of any periods.
+pub data TrialRecord { outcome: Outcome, seen: Seen = Seen {} }
 
-pub spec fn Verdict.shows(self, fault: Fault) -> Bool {
+pub spec fn TrialRecord.has_found(self, fault: Fault) -> Bool {
   @outcome == :failed(fault) or any stray in @seen.strays { stray.fault() == fault }
 }
 
@@ -55,7 +55,7 @@ table Stage | reach: Reach {
   far       | :far
 }
 
-pub fn run(cases: [Case], landing: Landing? = none, judge: fn(Trial) -> Verdict) -> Findings {
+pub fn run(cases: [Case], landing: Landing? = none, judge: fn(Trial) -> TrialRecord) -> Findings {
   // A listed fault is the one that its case's trial found, and the same goes for its control.
   claim every failure in result.failures {
     cases.has(failure.case) and is_genuine(failure, landing, judge)
@@ -100,15 +100,15 @@ pub fn run(cases: [Case], landing: Landing? = none, judge: fn(Trial) -> Verdict)
   claim are_found(result.seen, judge)
 
   // Nothing that a trial saw is forgotten.
-  claim every verdict_on(_, _) returned verdict {
-    every stretch in verdict.seen.stretches { result.seen.stretches.has(stretch) }
+  claim every run_trial(_, _) returned record {
+    every stretch in record.seen.stretches { result.seen.stretches.has(stretch) }
   }
 
   var findings = Findings {}
   for index, case in cases {
     invariant are_found(findings.seen, judge)
-    invariant every verdict_on(_, _) returned verdict {
-      every stretch in verdict.seen.stretches { findings.seen.stretches.has(stretch) }
+    invariant every run_trial(_, _) returned record {
+      every stretch in record.seen.stretches { findings.seen.stretches.has(stretch) }
     }
 
     invariant every done in cases[..index] {
@@ -135,7 +135,7 @@ fn try_case(
   landing: Landing?,
   edit ordinary_faults: List<Fault>,
   edit seen: Seen,
-  judge: fn(Trial) -> Verdict,
+  judge: fn(Trial) -> TrialRecord,
 ) -> Failure? {
   claim result?.fault == first_fault(case, landing, judge)
   claim if result is none { passes_far(case, judge) }
@@ -190,9 +190,9 @@ fn Stage.trial(self, case: Case, center: Moment?, landing: Landing?) -> Trial? {
   }
 }
 
-fn attempt(trial: Trial?, edit seen: Seen, judge: fn(Trial) -> Verdict) -> Outcome? {
+fn attempt(trial: Trial?, edit seen: Seen, judge: fn(Trial) -> TrialRecord) -> Outcome? {
   claim if trial is some(made) {
-    verdict_on(made, judge) returns _ and result == verdict_on(made, judge).outcome
+    run_trial(made, judge) returns _ and result == run_trial(made, judge).outcome
   } else {
     result is none
   }
@@ -200,13 +200,13 @@ fn attempt(trial: Trial?, edit seen: Seen, judge: fn(Trial) -> Verdict) -> Outco
   claim if result is some(:failed(fault)) { is_found(fault, judge) }
   claim if are_found(old seen, judge) { are_found(seen, judge) }
 
-  verdict = verdict_on(try trial, judge)
-  seen.add(verdict.seen)
-  verdict.outcome
+  record = run_trial(try trial, judge)
+  seen.add(record.seen)
+  record.outcome
 }
 
 // A claim can't name the calls of a closure, so they all go through here, and claims name these.
-pub fn verdict_on(made: Trial, judge: fn(Trial) -> Verdict) -> Verdict { judge(made) }
+pub fn run_trial(made: Trial, judge: fn(Trial) -> TrialRecord) -> TrialRecord { judge(made) }
 
 fn as_control(outcome: Outcome?) -> Control {
   match outcome {
@@ -258,7 +258,7 @@ spec fn outcome_of(
   center: Moment,
   stage: Stage,
   landing: Landing?,
-  judge: fn(Trial) -> Verdict,
+  judge: fn(Trial) -> TrialRecord,
 ) -> Outcome? {
   match stage {
     :near => judge(case.trial(center, :near)).outcome
@@ -271,7 +271,7 @@ spec fn own_fault(
   case: Case,
   stage: Stage,
   landing: Landing?,
-  judge: fn(Trial) -> Verdict,
+  judge: fn(Trial) -> TrialRecord,
 ) -> Fault? {
   opaque
   outcome_of(case, case.boundary.at, stage, landing, judge)?.fault()
@@ -281,7 +281,7 @@ spec fn control_of(
   case: Case,
   stage: Stage,
   landing: Landing?,
-  judge: fn(Trial) -> Verdict,
+  judge: fn(Trial) -> TrialRecord,
 ) -> Control {
   opaque
   center = (if stage == :far { case.far_control } else { case.near_control }) else return :missing
@@ -292,12 +292,12 @@ spec fn control_of(
   }
 }
 
-pub spec fn passes_far(case: Case, judge: fn(Trial) -> Verdict) -> Bool {
-  verdict_on(case.trial(case.boundary.at, :far), judge) returns _
-    and verdict_on(case.trial(case.boundary.at, :far), judge).outcome is not :failed(_)
+pub spec fn passes_far(case: Case, judge: fn(Trial) -> TrialRecord) -> Bool {
+  run_trial(case.trial(case.boundary.at, :far), judge) returns _
+    and run_trial(case.trial(case.boundary.at, :far), judge).outcome is not :failed(_)
 }
 
-pub spec fn first_fault(case: Case, landing: Landing?, judge: fn(Trial) -> Verdict) -> Fault? {
+pub spec fn first_fault(case: Case, landing: Landing?, judge: fn(Trial) -> TrialRecord) -> Fault? {
   own_fault(case, :near, landing, judge)
     else own_fault(case, :landing, landing, judge)
     else own_fault(case, :far, landing, judge)
@@ -308,7 +308,7 @@ pub spec fn is_on_control_alone(
   fault: Fault,
   case: Case,
   landing: Landing?,
-  judge: fn(Trial) -> Verdict,
+  judge: fn(Trial) -> TrialRecord,
 ) -> Bool {
   own_fault(case, :near, landing, judge) is none
     and (control_of(case, :near, landing, judge) == :failed(fault)
@@ -317,19 +317,23 @@ pub spec fn is_on_control_alone(
 }
 
 // Whether an instant was probed by a control that passed.
-pub spec fn is_cleared(at: Moment, judge: fn(Trial) -> Verdict) -> Bool {
+pub spec fn is_cleared(at: Moment, judge: fn(Trial) -> TrialRecord) -> Bool {
   any case: Case {
     any reach: Reach {
       case.control(reach) is some(center)
         and traps.is_probed(case.boundary, center, at)
-        and verdict_on(case.trial(center, reach), judge) returns _
-        and verdict_on(case.trial(center, reach), judge).outcome is :passed
+        and run_trial(case.trial(center, reach), judge) returns _
+        and run_trial(case.trial(center, reach), judge).outcome is :passed
     }
   }
 }
 
 // Whether a failure records just what its trial and its control's trial found.
-pub spec fn is_genuine(failure: Failure, landing: Landing?, judge: fn(Trial) -> Verdict) -> Bool {
+pub spec fn is_genuine(
+  failure: Failure,
+  landing: Landing?,
+  judge: fn(Trial) -> TrialRecord,
+) -> Bool {
   case = failure.case
   stage: Stage = if failure.is_landing {
     :landing
@@ -356,14 +360,14 @@ spec fn is_control_told_as(found: Control, told: Control) -> Bool {
 }
 
 // Whether some trial showed a fault.
-pub spec fn is_found(fault: Fault, judge: fn(Trial) -> Verdict) -> Bool {
+pub spec fn is_found(fault: Fault, judge: fn(Trial) -> TrialRecord) -> Bool {
   opaque
   any made: Trial {
-    verdict_on(made, judge) returns _ and verdict_on(made, judge).shows(fault)
+    run_trial(made, judge) returns _ and run_trial(made, judge).has_found(fault)
   }
 }
 
-pub spec fn are_found(seen: Seen, judge: fn(Trial) -> Verdict) -> Bool {
+pub spec fn are_found(seen: Seen, judge: fn(Trial) -> TrialRecord) -> Bool {
   opaque
   every stray in seen.strays { is_found(stray.fault(), judge) }
 }

@@ -11,12 +11,12 @@ fn spring() -> Case {
 
 fn fault_at(text: Str) -> Fault { Fault { at: instant(text), problem: :no_occurrence } }
 
-const passed = Verdict { outcome: :passed }
+const passed = TrialRecord { outcome: :passed }
 
 // Finds the first of these faults that's in the trial's window.
-fn planted(trial: Trial, faults: [Fault]) -> Verdict {
+fn planted(trial: Trial, faults: [Fault]) -> TrialRecord {
   found = faults.first_where(fault => trial.window.has(fault.at)) else return passed
-  Verdict { outcome: :failed(found) }
+  TrialRecord { outcome: :failed(found) }
 }
 
 test "a sound function has no findings" { expect run([spring()], _ => passed) == Findings {} }
@@ -52,7 +52,7 @@ test "a far failure is compared with the far control" {
 test "a fault on the control day alone is kept" {
   fault = fault_at("2024-03-17T01:00:00Z")
   expect run([spring()], trial => if trial.probes.has(fault.at) {
-    Verdict { outcome: :failed(fault) }
+    TrialRecord { outcome: :failed(fault) }
   } else {
     passed
   }) == Findings { ordinary_faults: [fault] }
