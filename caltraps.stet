@@ -423,7 +423,7 @@ fn Plan.check(self, landing: Landing? = none, judge: fn(faults.Trial) -> TrialRe
 
   unconfirmed = trials.run(@cases, landing, judge)
   spec found = unconfirmed
-  findings = trials.confirm_gaps(unconfirmed)
+  findings = gaps.confirm(unconfirmed)
   prove every failure in findings.failures { trials.is_genuine(failure, landing, judge) }
   prove every failure in findings.failures { trials.is_found(failure.fault, judge) }
   prove every fault in findings.ordinary_faults { trials.is_found(fault, judge) }

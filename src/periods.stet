@@ -5,7 +5,7 @@ import ./cases { Case }
 import ./comparison
 import ./due { is_in_local_years, is_right_ahead, is_right_behind, is_wrong_ahead, is_wrong_behind }
 import ./faults { Fault, Period, Trial, calendar }
-import ./gaps { Seen, Stray }
+import ./gaps
 import ./punctuality
 import ./rules { Rules, tick }
 import ./sampling
@@ -66,7 +66,7 @@ pub fn judge<E: Shown>(
 
   full_trial = punctuality.with_due_probes(trial, timetable)
   answers = sampling.gather(full_trial, period_of, edges) catch cut {
-    return record(cut.answers, cut.fault)
+    return gaps.record(cut.answers, cut.fault)
   }
 
   // Each probe's period has an answer just before its start, and one at its end.
@@ -86,32 +86,12 @@ pub fn judge<E: Shown>(
     }
   }
 
-  if tiling_fault(answers) is some(fault) {
-    if fault.problem is :outside(given) and first_gap(answers) is some(gap) {
-      return record(answers, gap, [Stray { at: fault.at, given }])
-    }
-
-    return record(answers, fault)
+  if tiling_fault(answers) is some(fault) { return gaps.record(answers, fault) }
+  if timetable is some(due) and cadence_fault(answers, trial, due) is some(fault) {
+    return gaps.record(answers, fault)
   }
 
-  record(answers, if timetable is some(due) { cadence_fault(answers, trial, due) } else { none })
-}
-
-fn record(answers: [Answer], fault: Fault?, take strays: List<Stray> = []) -> TrialRecord {
-  claim if fault is some(found) {
-    result.outcome == :failed(found)
-  } else {
-    result.outcome is :passed
-  }
-
-  claim result.seen.strays == old strays
-  claim every answer in answers { gaps.is_within(answer.value, result.seen.stretches) }
-
-  stretches = gaps.stretches(answers.map(answer => answer.value), has_passed: fault is none)
-  TrialRecord {
-    outcome: if fault is some(found) { :failed(found) } else { :passed },
-    seen: Seen { stretches, strays },
-  }
+  gaps.record(answers, none)
 }
 
 fn cadence_fault(answers: [Answer], trial: Trial, timetable: Timetable) -> Fault? {
@@ -291,48 +271,4 @@ fn overlap(earlier: Period, later: Period) -> Fault? {
   start = max(earlier.start, later.start)
   if earlier == later or start >= min(earlier.end, later.end) { return none }
   Fault { at: start, problem: :overlap(earlier, later) }
-}
-
-// The first instant that isn't in its period starts a gap if one period ends right there, the
-// function goes straight on to one that starts later, and no answer covers any time between them.
-fn first_gap(answers: [Answer]) -> Fault? {
-  claim if result is some(fault) {
-    fault.problem is :gap(a, b)
-      and a.end == fault.at
-      and fault.at < b.start
-      and shows_step(answers, a, b)
-      and any answer in answers { answer.at == fault.at and not answer.value.has(answer.at) }
-  }
-
-  index = try answers.find_where(answer => not answer.value.has(answer.at))
-  at = answers[index].at
-  if index > 0
-      and answers[index - 1].value.end == at
-      and successor(answers, index - 1) is some(later)
-      and later.start > at
-      and answers.all(answer => answer.value.end <= at or later.start <= answer.value.start) {
-    return Fault { at, problem: :gap(answers[index - 1].value, later) }
-  }
-
-  none
-}
-
-// The period that the function gives next after an answer's. It's none if any instant between them
-// wasn't asked about, since other periods may lie there.
-fn successor(answers: [Answer], index: Int) -> Period? {
-  proved require 0 <= index < answers.size
-  claim if result is some(later) { shows_step(answers, answers[index].value, later) }
-
-  for next in index + 1..answers.size {
-    if answers[next].value == answers[index].value { continue }
-    return if answers[next].at - tick == answers[next - 1].at { answers[next].value } else { none }
-  }
-
-  none
-}
-
-spec fn shows_step(answers: [Answer], a: Period, b: Period) -> Bool {
-  any i in 1..answers.size {
-    answers[i - 1].value == a and answers[i].value == b and answers[i].at - 1us == answers[i - 1].at
-  }
 }

@@ -2,7 +2,7 @@
 
 import ./cases { Case, Reach }
 import ./faults { Fault, Outcome, Trial }
-import ./gaps { Coverage, Seen, is_told_as }
+import ./gaps { Seen, is_told_as }
 import ./landings { Landing }
 import ./traps { Trap }
 
@@ -214,41 +214,6 @@ fn as_control(outcome: Outcome?) -> Control {
     some(:failed(fault)) => :failed(fault)
     some(:ran_out) | none => :missing
   }
-}
-
-// Reports each gap that any trial's periods put in doubt as an instant that's outside its period.
-pub fn confirm_gaps(take findings: Findings) -> Findings {
-  spec found = old findings
-  claim result.failures.size == found.failures.size
-  claim every i, told in result.failures { is_confirmed(found.failures[i], told, found.seen) }
-  claim result.ordinary_faults.size == found.ordinary_faults.size
-  claim every i, told in result.ordinary_faults {
-    gaps.is_confirmed(found.ordinary_faults[i], told, found.seen)
-  }
-
-  coverage = Coverage.new(take findings.seen)
-  Findings {
-    failures: findings.failures.map(failure => Failure {
-      ..failure,
-      fault: coverage.confirm(failure.fault),
-      control: if failure.control is :failed(fault) {
-        :failed(coverage.confirm(fault))
-      } else {
-        failure.control
-      },
-    }),
-    ordinary_faults: findings.ordinary_faults.map(fault => coverage.confirm(fault)),
-  }
-}
-
-pub spec fn is_confirmed(found: Failure, told: Failure, seen: Seen) -> Bool {
-  told == Failure { ..found, fault: told.fault, control: told.control }
-    and gaps.is_confirmed(found.fault, told.fault, seen)
-    and if found.control is :failed(fault) {
-      told.control is :failed(shown) and gaps.is_confirmed(fault, shown, seen)
-    } else {
-      told.control == found.control
-    }
 }
 
 // The rest of this file defines words for the claims, apart from the code that they check.
