@@ -253,7 +253,7 @@ pub fn Plan.check_occurrences<E: Shown>(
   claim if result.passed() and schedule.is_relative {
     every case in @cases {
       every days in 1..32 {
-        occurrences.survives_landing(@rules, case.boundary, days, schedule, next_after)
+        landings.survives_landing(@rules, case.boundary, days, schedule, next_after)
       }
     }
   }
@@ -302,7 +302,7 @@ pub fn Plan.check_occurrences<E: Shown>(
   }
 
   timetable = @timetable()
-  survey = occurrences.survey(@rules, @cases, schedule, next_after)
+  survey = landings.survey(@rules, @cases, schedule, next_after)
   by_trial = @check(survey.landing, trial => TrialRecord {
     outcome: occurrences.judge(trial, schedule, timetable, next_after),
   })

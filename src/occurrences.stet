@@ -5,12 +5,10 @@ import ./cases { Case }
 import ./comparison
 import ./due { is_due, is_right_ahead, is_wrong_ahead }
 import ./faults { Fault, Outcome, Period, Problem, Trial, calendar }
-import ./landings { Landing, Poll }
 import ./punctuality
 import ./rules { Rules }
 import ./sampling
 import ./timetables { Timetable }
-import ./traps { Boundary }
 
 // What a next-occurrence function is meant to do.
 pub data Schedule {
@@ -106,63 +104,6 @@ fn cadence_fault(answers: [Answer], trial: Trial, timetable: Timetable) -> Fault
   punctuality.earliest(timetable.rules, trial, found)
 }
 
-// What came of asking a relative schedule from each of the 31 days before each clock change. The
-// landing is none unless its answers show how far ahead they land.
-pub data Survey { landing: Landing? = none, first_fault: Fault? = none }
-
-// Every distance is tried, so that a wrong guess at the schedule's own can't let it pass.
-pub fn survey<E: Shown>(
-  rules: Rules,
-  cases: [Case],
-  schedule: Schedule,
-  next_after: fn(Moment) -> Moment? fails E,
-) -> Survey {
-  claim if result.landing is not none { schedule.is_relative }
-  claim if result.first_fault is some(fault) { is_real(fault, schedule, next_after) }
-  claim if result.first_fault is none and schedule.is_relative {
-    every case in cases {
-      every days in 1..32 {
-        survives_landing(rules, case.boundary, days, schedule, next_after)
-      }
-    }
-  }
-
-  if not schedule.is_relative { return Survey {} }
-
-  var poll = Poll.new(), first_fault: Fault? = none
-  for index, case in cases {
-    invariant if first_fault is none {
-      every done in cases[..index] {
-        every days in 1..32 {
-          survives_landing(rules, done.boundary, days, schedule, next_after)
-        }
-      }
-    }
-
-    if not case.boundary.trap.is_clock_change() { continue }
-    for days in 1..landings.max_days + 1 {
-      invariant if first_fault is none {
-        every done in 1..days {
-          survives_landing(rules, case.boundary, done, schedule, next_after)
-        }
-      }
-
-      trial = landings.trial_from(rules, case.boundary, days)
-      answers = sampling.gather(trial, next_after, edges) catch cut {
-        if first_fault is none { first_fault = cut.fault }
-        continue
-      }
-
-      if first_fault is none { first_fault = advance_fault(answers, schedule) }
-      for answer in answers {
-        if answer.value is some(next) { poll.add(rules, answer.at, next) }
-      }
-    }
-  }
-
-  Survey { landing: poll.distance().map(distance => Landing { rules, distance }), first_fault }
-}
-
 // Trials that each passed may still have been told of different occurrences for the same time.
 pub fn find_fault_between<E: Shown>(
   cases: [Case],
@@ -206,26 +147,6 @@ pub spec fn advances_twice<E>(
     and (if value is some(due) and window.start <= due < window.end {
       next_after(due) returns following and advances(Answer { at: due, value: following }, schedule)
     })
-}
-
-// If any instants are this many days before the times that a clock change skips or repeats, the
-// function has a sound answer for one of them.
-pub spec fn survives_landing<E>(
-  rules: Rules,
-  boundary: Boundary,
-  days: Int,
-  schedule: Schedule,
-  next_after: fn(Moment) -> Moment? fails E,
-) -> Bool {
-  opaque
-  if boundary.trap.is_clock_change()
-      and any at: Moment { landings.lands_in(rules, boundary.at, days, at) } {
-    any at: Moment {
-      landings.lands_in(rules, boundary.at, days, at)
-        and next_after(at) returns value
-        and advances(Answer { at, value }, schedule)
-    }
-  }
 }
 
 // The function really does what a fault says, which one that keeps to its schedule never would.
@@ -311,7 +232,7 @@ fn covers(answer: Answer, at: Moment) -> Bool {
   answer.value is some(due) and answer.at <= at < due
 }
 
-fn advance_fault(answers: [Answer], schedule: Schedule) -> Fault? {
+pub fn advance_fault(answers: [Answer], schedule: Schedule) -> Fault? {
   claim (result is none)
     == ((every answer in answers { advances(answer, schedule) })
       and (schedule.is_relative
@@ -358,7 +279,7 @@ fn problem_with(answer: Answer, promised: Moment?, schedule: Schedule) -> Proble
   none
 }
 
-spec fn advances(answer: Answer, schedule: Schedule) -> Bool {
+pub spec fn advances(answer: Answer, schedule: Schedule) -> Bool {
   match answer.value {
     some(next) => next > answer.at
     none => schedule.ends is some(end) and end <= answer.at

@@ -17,7 +17,8 @@ pub type Report {
   pub readonly groups: List<Group>,
   // Incidents for which no trap can be blamed.
   pub readonly unexplained: List<Incident>,
-  // Faults on control days or between trials, where the days around the traps were sound.
+  // Faults that a control found though its case didn't. If every trial passed, it may instead hold
+  // one from the 31 days before a clock change, for a relative schedule, or a clash between trials.
   pub readonly ordinary_faults: List<Fault>,
 }
 

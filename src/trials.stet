@@ -29,9 +29,10 @@ pub data Failure {
   is_landing: Bool = false,
 }
 
-// `ordinary_faults` were found on control days, though the days around their traps were sound.
 pub data Findings {
   failures: List<Failure> = [],
+  // Faults that are no case's own. `run` lists those on a control alone. If it finds nothing at
+  // all, a check may list one from its survey of landings, or from comparing its trials.
   ordinary_faults: List<Fault> = [],
   seen: Seen = Seen {},
 }
