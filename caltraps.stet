@@ -9,8 +9,7 @@ import ./src/cases
 import ./src/blame
 import ./src/due
 import ./src/faults
-import ./src/gaps
-import ./src/landings { Landing }
+import ./src/landings
 import ./src/occurrences
 import ./src/periods
 import ./src/report
@@ -19,6 +18,7 @@ import ./src/sampling
 import ./src/timetables { Timetable }
 import ./src/traps { Span, Year }
 import ./src/trials { TrialRecord }
+import ./src/checks
 
 pub type Change = rules.Change
 pub type Rules = rules.Rules
@@ -162,17 +162,8 @@ pub fn Plan.check_periods<E: Shown>(self, period_of: fn(Moment) -> Period fails 
   }
 
   // There's no false alarm: the function really has each fault that's reported.
-  claim every fault in result.ordinary_faults {
-    periods.is_real(fault, period_of)
-      or (@cadence is some(given) and periods.breaks_cadence(fault, @rules, given, period_of))
-  }
-
-  claim every failure: Failure {
-    if result.lists(failure) {
-      periods.is_real(failure.fault, period_of)
-        or (@cadence is some(given)
-          and periods.breaks_cadence(failure.fault, @rules, given, period_of))
-    }
+  claim every fault: Fault {
+    if result.lists_fault(fault) { periods.is_true_alarm(fault, @rules, @cadence, period_of) }
   }
 
   // A trap is blamed only if the function really works on each of its case's ordinary days.
@@ -198,13 +189,11 @@ pub fn Plan.check_periods<E: Shown>(self, period_of: fn(Moment) -> Period fails 
   }
 
   timetable = @timetable()
-  by_trial = @check(trial => periods.judge(trial, timetable, period_of))
+  by_trial = checks.run_cases(@rules, @cases, trial => periods.judge(trial, timetable, period_of))
   prove every case in @cases { sampling.was_tried(case.boundary.at) }
   prove every failure: Failure {
     if by_trial.lists(failure) {
-      periods.is_real(failure.fault, period_of)
-        or (@cadence is some(given)
-          and periods.breaks_cadence(failure.fault, @rules, given, period_of))
+      periods.is_true_alarm(failure.fault, @rules, @cadence, period_of)
     }
   }
 
@@ -259,16 +248,9 @@ pub fn Plan.check_occurrences<E: Shown>(
   }
 
   // There's no false alarm: the function really has each fault that's reported.
-  claim every fault in result.ordinary_faults {
-    occurrences.is_real(fault, schedule, next_after)
-      or (@cadence is some(given) and occurrences.breaks_cadence(fault, @rules, given, next_after))
-  }
-
-  claim every failure: Failure {
-    if result.lists(failure) {
-      occurrences.is_real(failure.fault, schedule, next_after)
-        or (@cadence is some(given)
-          and occurrences.breaks_cadence(failure.fault, @rules, given, next_after))
+  claim every fault: Fault {
+    if result.lists_fault(fault) {
+      occurrences.is_true_alarm(fault, @rules, @cadence, schedule, next_after)
     }
   }
 
@@ -303,7 +285,7 @@ pub fn Plan.check_occurrences<E: Shown>(
 
   timetable = @timetable()
   survey = landings.survey(@rules, @cases, schedule, next_after)
-  by_trial = @check(survey.landing, trial => TrialRecord {
+  by_trial = checks.run_cases(@rules, @cases, survey.landing, trial => TrialRecord {
     outcome: occurrences.judge(trial, schedule, timetable, next_after),
   })
 
@@ -362,87 +344,4 @@ fn Plan.timetable(self) -> Timetable? {
   }
 
   Timetable.new(@rules, try @cadence, cases.extent(@cases))
-}
-
-fn Plan.check(self, landing: Landing? = none, judge: fn(faults.Trial) -> TrialRecord) -> Report {
-  // A trap is blamed only if its case's trial found the fault, and its control's found none.
-  claim every group in result.groups {
-    every incident in group.incidents {
-      report.is_fair_blame(group.trap, incident)
-        and every failure in incident.failures { trials.is_genuine(failure, landing, judge) }
-    }
-  }
-
-  claim every failure: Failure {
-    if result.lists(failure) { trials.is_genuine(failure, landing, judge) }
-  }
-
-  claim every failure: Failure {
-    every at: Moment {
-      if result.blames(failure) and not failure.is_landing and failure.has_control_probe(at) {
-        trials.is_cleared(at, judge)
-      }
-    }
-  }
-
-  // What each case finds is in the report.
-  claim every case in @cases { result.lists_case(case) or trials.passes_far(case, judge) }
-  claim every case in @cases {
-    if trials.first_fault(case, landing, judge) is some(fault) {
-      any failure: Failure {
-        failure.case == case and gaps.is_told_as(fault, failure.fault) and result.lists(failure)
-      }
-    }
-  }
-
-  claim every case in @cases {
-    every fault: Fault {
-      if trials.is_on_control_alone(fault, case, landing, judge) {
-        any told in result.ordinary_faults { gaps.is_told_as(fault, told) }
-      }
-    }
-  }
-
-  claim if result.passed() {
-    every case in @cases { trials.passes_far(case, judge) }
-  }
-
-  // No fault is made up.
-  claim every fault: Fault {
-    if result.lists_fault(fault) { trials.is_found(fault, judge) }
-  }
-
-  // Time that any trial saw covered is never called a gap.
-  claim every trials.run_trial(_, _) returned record {
-    every fault: Fault {
-      if result.lists_fault(fault) or result.lists_control_fault(fault) {
-        every stretch in record.seen.stretches { gaps.is_clear_of(fault, stretch) }
-      }
-    }
-  }
-
-  unconfirmed = trials.run(@cases, landing, judge)
-  spec found = unconfirmed
-  findings = gaps.confirm(unconfirmed)
-  prove every failure in findings.failures { trials.is_genuine(failure, landing, judge) }
-  prove every failure in findings.failures { trials.is_found(failure.fault, judge) }
-  prove every fault in findings.ordinary_faults { trials.is_found(fault, judge) }
-  prove every i, failure in findings.failures {
-    every at: Moment {
-      if failure.control is :passed and not failure.is_landing and failure.has_control_probe(at) {
-        found.failures[i].has_control_probe(at) and trials.is_cleared(at, judge)
-      }
-    }
-  }
-
-  prove every i, failure in found.failures {
-    findings.failures[i].case == failure.case
-      and gaps.is_told_as(failure.fault, findings.failures[i].fault)
-  }
-
-  prove every i, fault in found.ordinary_faults {
-    gaps.is_told_as(fault, findings.ordinary_faults[i])
-  }
-
-  report.build(@rules, @cases, findings)
 }

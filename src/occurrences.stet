@@ -149,6 +149,18 @@ pub spec fn advances_twice<E>(
     })
 }
 
+// The function really breaks its schedule as a fault says, or the cadence if there is one.
+pub spec fn is_true_alarm<E>(
+  fault: Fault,
+  rules: Rules,
+  cadence: Cadence?,
+  schedule: Schedule,
+  next_after: fn(Moment) -> Moment? fails E,
+) -> Bool {
+  is_real(fault, schedule, next_after)
+    or (cadence is some(given) and breaks_cadence(fault, rules, given, next_after))
+}
+
 // The function really does what a fault says, which one that keeps to its schedule never would.
 pub spec fn is_real<E>(
   fault: Fault,
@@ -183,7 +195,7 @@ pub spec fn keeps_cadence<E>(
 }
 
 // The function really misses an instant, or gives one that isn't due, as a fault says.
-pub spec fn breaks_cadence<E>(
+spec fn breaks_cadence<E>(
   fault: Fault,
   rules: Rules,
   cadence: Cadence,

@@ -161,6 +161,17 @@ pub spec fn meets_neighbors<E>(
     })
 }
 
+// The function really fails to tile as a fault says, or breaks the cadence if there is one.
+pub spec fn is_true_alarm<E>(
+  fault: Fault,
+  rules: Rules,
+  cadence: Cadence?,
+  period_of: fn(Moment) -> Period fails E,
+) -> Bool {
+  is_real(fault, period_of)
+    or (cadence is some(given) and breaks_cadence(fault, rules, given, period_of))
+}
+
 // The function really does what a fault says, which one that tiles time never would.
 pub spec fn is_real<E>(fault: Fault, period_of: fn(Moment) -> Period fails E) -> Bool {
   opaque
@@ -195,7 +206,7 @@ pub spec fn keeps_cadence<E>(
 }
 
 // The function really misses an instant, or gives one that isn't due, as a fault says.
-pub spec fn breaks_cadence<E>(
+spec fn breaks_cadence<E>(
   fault: Fault,
   rules: Rules,
   cadence: Cadence,
