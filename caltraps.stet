@@ -4,21 +4,19 @@
 pub module
 
 import time
+import ./src/blame
 import ./src/cadences
 import ./src/cases
-import ./src/blame
-import ./src/due
+import ./src/checks
 import ./src/faults
-import ./src/landings
+import ./src/guarantees
 import ./src/occurrences
 import ./src/periods
 import ./src/report
 import ./src/rules
-import ./src/sampling
-import ./src/timetables { Timetable }
+import ./src/timetables
 import ./src/traps { Span, Year }
-import ./src/trials { TrialRecord }
-import ./src/checks
+import ./src/trials
 
 pub type Change = rules.Change
 pub type Rules = rules.Rules
@@ -49,11 +47,7 @@ pub type Fault = faults.Fault
 pub type Problem = faults.Problem
 
 // The cases for one zone and one span of years, in order of time. It can check many functions.
-pub type Plan {
-  rules: Rules,
-  pub readonly cases: List<Case>,
-  cadence: Cadence? = none,  // Only the plan inside a CadencePlan has one.
-}
+pub type Plan { rules: Rules, pub readonly cases: List<Case> }
   claim every case in @cases { case.boundary.width >= 0s }
 
 pub data InvalidSpan { first_year: Int, last_year: Int }
@@ -67,7 +61,6 @@ pub InvalidSpan is Shown {
 // Both years are included.
 pub fn Plan.new(rules: Rules, first_year: Int, last_year: Int) -> Plan fails InvalidSpan {
   claim succeeds == (1 <= first_year <= last_year <= 9998)
-  claim if succeeds { result.cadence is none }
   claim if succeeds {
     every change in rules.changes {
       if first_year <= time.date(change.at).year <= last_year {
@@ -136,73 +129,15 @@ pub fn Plan.with_control_weeks(self, weeks: Int) -> Plan fails InvalidControlWee
 // Checks that each instant is in the period that `period_of` gives it, and that adjacent periods
 // meet with no gap or overlap. If `period_of` fails, that's reported as a fault.
 pub fn Plan.check_periods<E: Shown>(self, period_of: fn(Moment) -> Period fails E) -> Report {
-  // Every boundary is tried just before, at and just after its instant.
-  claim every case in @cases { sampling.was_tried(case.boundary.at) }
-
-  // No gap or overlap gets through, at either end of any period around a boundary.
-  claim if result.passed() {
-    every case in @cases {
-      every at: Moment {
-        if traps.is_probed(case.boundary, case.boundary.at, at) {
-          periods.meets_neighbors(at, faults.calendar, period_of)
-        }
-      }
-    }
-  }
-
-  // Nor does an instant that's missed or not due.
-  claim if result.passed() and @cadence is some(given) {
-    every case in @cases {
-      every at: Moment {
-        if due.is_probed(@rules, given, case.boundary, at) {
-          periods.keeps_cadence(at, @rules, given, period_of)
-        }
-      }
-    }
-  }
-
-  // There's no false alarm: the function really has each fault that's reported.
+  claim guarantees.every_boundary_was_tried(@cases)
+  claim guarantees.unlisted_cases_tile(result, @cases, period_of)
+  claim guarantees.blame_is_fair(result)
+  claim guarantees.periods_hold_on_controls(result, period_of)
   claim every fault: Fault {
-    if result.lists_fault(fault) { periods.is_true_alarm(fault, @rules, @cadence, period_of) }
+    if result.lists_fault(fault) { periods.is_real(fault, period_of) }
   }
 
-  // A trap is blamed only if the function really works on each of its case's ordinary days.
-  claim every failure: Failure {
-    every at: Moment {
-      if result.blames(failure) and failure.has_control_probe(at) {
-        period_of(at) returns period and period.start <= at < period.end
-      }
-    }
-  }
-
-  claim every group in result.groups {
-    every incident in group.incidents { report.is_fair_blame(group.trap, incident) }
-  }
-
-  // One failure never hides another case's.
-  claim every case in @cases {
-    result.lists_case(case) or every at: Moment {
-      if traps.is_probed(case.boundary, case.boundary.at, at) {
-        periods.meets_neighbors(at, faults.calendar, period_of)
-      }
-    }
-  }
-
-  timetable = @timetable()
-  by_trial = checks.run_cases(@rules, @cases, trial => periods.judge(trial, timetable, period_of))
-  prove every case in @cases { sampling.was_tried(case.boundary.at) }
-  prove every failure: Failure {
-    if by_trial.lists(failure) {
-      periods.is_true_alarm(failure.fault, @rules, @cadence, period_of)
-    }
-  }
-
-  // Comparing trials that failed would report their faults a second time.
-  if by_trial.passed() and periods.find_fault_between(@cases, period_of) is some(fault) {
-    return report.build(@rules, @cases, trials.Findings { ordinary_faults: [fault] })
-  }
-
-  by_trial
+  checks.check_periods(@rules, @cases, cadence: none, period_of)
 }
 
 // Checks that `next_after` always gives an occurrence that's strictly later, and keeps to it until
@@ -213,98 +148,28 @@ pub fn Plan.check_occurrences<E: Shown>(
   schedule: Schedule = Schedule {},
   next_after: fn(Moment) -> Moment? fails E,
 ) -> Report {
-  // Every boundary is tried just before, at and just after its instant.
-  claim every case in @cases { sampling.was_tried(case.boundary.at) }
-
-  // No occurrence that fails to advance gets through, around a boundary or at the one after.
+  claim guarantees.every_boundary_was_tried(@cases)
+  claim guarantees.unlisted_cases_advance(result, @cases, schedule, next_after)
   claim if result.passed() {
-    every case in @cases {
-      every at: Moment {
-        if traps.is_probed(case.boundary, case.boundary.at, at) {
-          occurrences.advances_twice(at, faults.calendar, schedule, next_after)
-        }
-      }
-    }
+    guarantees.landings_are_survived(@rules, @cases, schedule, next_after)
   }
 
-  // Nor does an instant that's missed or not due.
-  claim if result.passed() and @cadence is some(given) {
-    every case in @cases {
-      every at: Moment {
-        if due.is_probed(@rules, given, case.boundary, at) {
-          occurrences.keeps_cadence(at, @rules, given, next_after)
-        }
-      }
-    }
-  }
-
-  // Nor does a relative schedule that fails on landing in a change's time, from up to 31 days away.
-  claim if result.passed() and schedule.is_relative {
-    every case in @cases {
-      every days in 1..32 {
-        landings.survives_landing(@rules, case.boundary, days, schedule, next_after)
-      }
-    }
-  }
-
-  // There's no false alarm: the function really has each fault that's reported.
+  claim guarantees.blame_is_fair(result)
+  claim guarantees.occurrences_advance_on_controls(result, schedule, next_after)
   claim every fault: Fault {
-    if result.lists_fault(fault) {
-      occurrences.is_true_alarm(fault, @rules, @cadence, schedule, next_after)
-    }
+    if result.lists_fault(fault) { occurrences.is_real(fault, schedule, next_after) }
   }
 
-  // A trap is blamed only if the function really works on each of its case's ordinary days.
-  claim every failure: Failure {
-    every at: Moment {
-      if result.blames(failure) and not failure.is_landing and failure.has_control_probe(at) {
-        next_after(at) returns value and value is some(next) and next > at
-      }
-    }
-  }
-
-  // Only a relative schedule has landings, whose controls are asked from other days.
-  claim every failure: Failure {
-    if result.lists(failure) and failure.is_landing {
-      schedule.is_relative and failure.reach == :near
-    }
-  }
-
-  claim every group in result.groups {
-    every incident in group.incidents { report.is_fair_blame(group.trap, incident) }
-  }
-
-  // One failure never hides another case's.
-  claim every case in @cases {
-    result.lists_case(case) or every at: Moment {
-      if traps.is_probed(case.boundary, case.boundary.at, at) {
-        occurrences.advances_twice(at, faults.calendar, schedule, next_after)
-      }
-    }
-  }
-
-  timetable = @timetable()
-  survey = landings.survey(@rules, @cases, schedule, next_after)
-  by_trial = checks.run_cases(@rules, @cases, survey.landing, trial => TrialRecord {
-    outcome: occurrences.judge(trial, schedule, timetable, next_after),
-  })
-
-  prove every case in @cases { sampling.was_tried(case.boundary.at) }
-  if by_trial.passed()
-      and (survey.first_fault else occurrences.find_fault_between(@cases, schedule, next_after))
-        is some(fault) {
-    return report.build(@rules, @cases, trials.Findings { ordinary_faults: [fault] })
-  }
-
-  by_trial
+  checks.check_occurrences(@rules, @cases, cadence: none, schedule, next_after)
 }
 
 // A plan whose checks also hold a function to a cadence. They take no Schedule, so that a cadence
-// can't be given with a relative one.
-pub type CadencePlan { plan: Plan }
+// can't be given with a relative one. They run the same checks as a Plan, so their claims here are
+// just those that the cadence adds.
+pub type CadencePlan { plan: Plan, cadence: Cadence }
 
 pub fn Plan.with_cadence(self, cadence: Cadence) -> CadencePlan {
-  CadencePlan { plan: Plan { ..self, cadence } }
+  CadencePlan { plan: self, cadence }
 }
 
 // Also checks that each period runs from the last due instant at or before the instant that was
@@ -313,7 +178,11 @@ pub fn CadencePlan.check_periods<E: Shown>(
   self,
   period_of: fn(Moment) -> Period fails E,
 ) -> Report {
-  @plan.check_periods(period_of)
+  claim if result.passed() {
+    guarantees.periods_are_due(@plan.rules, @plan.cases, @cadence, period_of)
+  }
+
+  checks.check_periods(@plan.rules, @plan.cases, @cadence, period_of)
 }
 
 // Also checks that each occurrence is the first due instant after the instant that was asked about.
@@ -323,25 +192,23 @@ pub fn CadencePlan.check_occurrences<E: Shown>(
   ends: Moment? = none,
   next_after: fn(Moment) -> Moment? fails E,
 ) -> Report {
+  claim if result.passed() {
+    guarantees.occurrences_are_due(@plan.rules, @plan.cases, @cadence, next_after)
+  }
+
   // There's no false alarm for stopping: an occurrence that's said to be lacking is owed.
-  claim if ends is some(end) and @plan.cadence is some(given) {
+  claim if ends is some(end) {
     every fault: Fault {
       if result.lists_fault(fault) and fault.problem is :no_occurrence {
-        occurrences.is_owed(fault.at, @plan.rules, given, end, next_after)
+        occurrences.is_owed(fault.at, @plan.rules, @cadence, end, next_after)
       }
     }
   }
 
-  cadence = @plan.cadence else panic("a CadencePlan has a cadence")
-  last_due = ends.map(end => timetables.last_through(@plan.rules, cadence, end))
-  @plan.check_occurrences(Schedule { ends: last_due }, next_after)
-}
-
-fn Plan.timetable(self) -> Timetable? {
-  claim (result is none) == (@cadence is none)
-  claim if result is some(made) {
-    identical(made.rules, @rules) and @cadence is some(given) and identical(made.cadence, given)
-  }
-
-  Timetable.new(@rules, try @cadence, cases.extent(@cases))
+  // A Schedule's end is the first instant at which the answer may be none. Here `ends` is a closing
+  // date, and a sound function has nothing more to give once the last instant that's due by then
+  // has come.
+  last_due = ends.map(end => timetables.last_through(@plan.rules, @cadence, end))
+  schedule = Schedule { ends: last_due }
+  checks.check_occurrences(@plan.rules, @plan.cases, @cadence, schedule, next_after)
 }

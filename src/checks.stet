@@ -1,15 +1,105 @@
-// Takes a check from its cases to its report.
+// Takes each check from its cases to its report, with or without a cadence.
 
-import ./cases { Case }
-import ./faults { Fault, Trial }
+import ./cadences { Cadence }
+import ./cases { Case, extent }
+import ./faults { Fault, Period, Trial }
 import ./gaps
+import ./guarantees
 import ./landings { Landing }
+import ./occurrences { Schedule }
+import ./periods
 import ./report { Report }
 import ./rules { Rules }
-import ./trials { Failure, TrialRecord }
+import ./timetables { Timetable }
+import ./trials { Failure, Findings, TrialRecord }
+
+pub fn check_periods<E: Shown>(
+  rules: Rules,
+  cases: [Case],
+  cadence: Cadence?,
+  period_of: fn(Moment) -> Period fails E,
+) -> Report {
+  claim guarantees.every_boundary_was_tried(cases)
+  claim guarantees.unlisted_cases_tile(result, cases, period_of)
+  claim if result.passed() and cadence is some(given) {
+    guarantees.periods_are_due(rules, cases, given, period_of)
+  }
+
+  claim guarantees.blame_is_fair(result)
+  claim guarantees.periods_hold_on_controls(result, period_of)
+  claim every fault: Fault {
+    if result.lists_fault(fault) { periods.is_true_alarm(fault, rules, cadence, period_of) }
+  }
+
+  timetable = timetable_for(rules, cases, cadence)
+  by_trial = run_cases(rules, cases, trial => periods.judge(trial, timetable, period_of))
+  prove guarantees.every_boundary_was_tried(cases)
+  prove every failure: Failure {
+    if by_trial.lists(failure) {
+      periods.is_true_alarm(failure.fault, rules, cadence, period_of)
+    }
+  }
+
+  // Comparing trials that failed would report their faults a second time.
+  if by_trial.passed() and periods.find_fault_between(cases, period_of) is some(fault) {
+    return report.build(rules, cases, Findings { ordinary_faults: [fault] })
+  }
+
+  by_trial
+}
+
+pub fn check_occurrences<E: Shown>(
+  rules: Rules,
+  cases: [Case],
+  cadence: Cadence?,
+  schedule: Schedule,
+  next_after: fn(Moment) -> Moment? fails E,
+) -> Report {
+  claim guarantees.every_boundary_was_tried(cases)
+  claim guarantees.unlisted_cases_advance(result, cases, schedule, next_after)
+  claim if result.passed() {
+    guarantees.landings_are_survived(rules, cases, schedule, next_after)
+  }
+
+  claim if result.passed() and cadence is some(given) {
+    guarantees.occurrences_are_due(rules, cases, given, next_after)
+  }
+
+  claim guarantees.blame_is_fair(result)
+  claim guarantees.occurrences_advance_on_controls(result, schedule, next_after)
+  claim every fault: Fault {
+    if result.lists_fault(fault) {
+      occurrences.is_true_alarm(fault, rules, cadence, schedule, next_after)
+    }
+  }
+
+  timetable = timetable_for(rules, cases, cadence)
+  survey = landings.survey(rules, cases, schedule, next_after)
+  by_trial = run_cases(rules, cases, survey.landing, trial => TrialRecord {
+    outcome: occurrences.judge(trial, schedule, timetable, next_after),
+  })
+
+  prove guarantees.every_boundary_was_tried(cases)
+  if by_trial.passed()
+      and (survey.first_fault else occurrences.find_fault_between(cases, schedule, next_after))
+        is some(fault) {
+    return report.build(rules, cases, Findings { ordinary_faults: [fault] })
+  }
+
+  by_trial
+}
+
+fn timetable_for(rules: Rules, cases: [Case], cadence: Cadence?) -> Timetable? {
+  claim (result is none) == (cadence is none)
+  claim if result is some(made) {
+    identical(made.rules, rules) and cadence is some(given) and identical(made.cadence, given)
+  }
+
+  Timetable.new(rules, try cadence, extent(cases))
+}
 
 // Runs every case beside its controls, and reports what they found.
-pub fn run_cases(
+fn run_cases(
   rules: Rules,
   cases: [Case],
   landing: Landing? = none,
