@@ -81,7 +81,7 @@ pub fn Plan.new(rules: Rules, first_year: Int, last_year: Int) -> Plan fails Inv
 
   // An ordinary day really is ordinary, and matches its trap.
   claim if succeeds {
-    every case in result.cases { case.has_fair_controls(rules) }
+    every case in result.cases { case.controls_meet_usual_rule(rules) }
   }
 
   if Year.of(first_year) is some(first) and Year.of(last_year) is some(last) and first <= last {
@@ -119,7 +119,7 @@ pub fn Plan.with_control_weeks(self, weeks: Int) -> Plan fails InvalidControlWee
 
   // An ordinary day really is ordinary, whatever the number.
   claim if succeeds {
-    every case in result.cases { case.has_calm_control(@rules) }
+    every case in result.cases { case.is_near_control_trap_free(@rules) }
   }
 
   chosen = cases.ControlWeeks.of(weeks) else fail InvalidControlWeeks { weeks }

@@ -32,7 +32,7 @@ pub fn incidents(rules: Rules, cases: [Case], failures: [Failure]) -> List<Incid
 
   // Nor is a month end blamed for periods that each hold several.
   claim every incident in result {
-    if incident.cause is some(cause) { not is_guess(cause) }
+    if incident.cause is some(cause) { not is_too_long_spec(cause) }
   }
 
   // No failure is left out, and none is made up.
@@ -52,17 +52,6 @@ pub fn incidents(rules: Rules, cases: [Case], failures: [Failure]) -> List<Incid
       Incident { failures: cluster, cause: chosen }
     }
   })
-}
-
-// Whether a failure is a month end's, and its fault shows only periods of over 63 days.
-pub spec fn is_guess(failure: Failure) -> Bool {
-  opaque
-  failure.case.boundary.trap is :leap_day | :short_february | :short_month | :month_end | :year_end
-    and match failure.fault.problem {
-      :outside(a) => a.end - a.start > 24h * 63
-      :gap(a, b) | :overlap(a, b) => a.end - a.start > 24h * 63 and b.end - b.start > 24h * 63
-      else => false
-    }
 }
 
 // Gathers the failures whose stretches overlap, directly or through others.
@@ -153,35 +142,49 @@ fn yields_to_month_end(rules: Rules, failure: Failure) -> Bool {
 // Whether a fault shows periods that all start and end at the same local time of day, or a given
 // and a due instant that share one.
 fn is_off_by_whole_days(rules: Rules, fault: Fault) -> Bool {
-  edges: List<Moment> = match fault.problem {
-    :outside(given) => [given.start, given.end]
-    :gap(earlier, later) | :overlap(earlier, later) => [
-      earlier.start,
-      earlier.end,
-      later.start,
-      later.end,
-    ]
-    :missed(other) | :not_due(other) => [fault.at, other]
-    :failed(_) | :no_occurrence | :not_advancing(_) | :changed(_, _) => return false
+  edges: List<Moment> = if fault.problem is :missed(other) | :not_due(other) {
+    [fault.at, other]
+  } else {
+    shown_periods(fault).flat_map(period => [period.start, period.end])
   }
 
-  edges.all(edge => rules.time_of_day(edge) == rules.time_of_day(edges[0]))
+  not edges.is_empty() and edges.all(edge => rules.time_of_day(edge) == rules.time_of_day(edges[0]))
 }
 
 // Two months fit in this. A longer period holds several month ends, whatever its fault's cause.
 const max_period = 24h * 63
 
 fn is_too_long(failure: Failure) -> Bool {
-  claim result == is_guess(failure)
+  claim result == is_too_long_spec(failure)
 
-  shortest = match failure.fault.problem {
-    :outside(given) => given.length()
-    :gap(earlier, later) | :overlap(earlier, later) => min(earlier.length(), later.length())
-    :failed(_) | :no_occurrence | :not_advancing(_) | :changed(_, _) | :missed(_) | :not_due(_) =>
-      return false
+  shown = shown_periods(failure.fault)
+  not failure.trap().is_clock_change()
+    and not shown.is_empty()
+    and shown.all(period => period.length() > max_period)
+}
+
+// Whether a failure is a month end's, and its fault shows only periods of over 63 days.
+pub spec fn is_too_long_spec(failure: Failure) -> Bool {
+  opaque
+  failure.case.boundary.trap is :leap_day | :short_february | :short_month | :month_end | :year_end
+    and match failure.fault.problem {
+      :outside(a) => a.end - a.start > 24h * 63
+      :gap(a, b) | :overlap(a, b) => a.end - a.start > 24h * 63 and b.end - b.start > 24h * 63
+      else => false
+    }
+}
+
+fn shown_periods(fault: Fault) -> List<Period> {
+  match fault.problem {
+    :outside(given) => [given]
+    :gap(earlier, later) | :overlap(earlier, later) => [earlier, later]
+    :failed(_)
+      | :no_occurrence
+      | :not_advancing(_)
+      | :changed(_, _)
+      | :missed(_)
+      | :not_due(_) => []
   }
-
-  not failure.trap().is_clock_change() and shortest > max_period
 }
 
 // A far fault that's outside the span may belong to a trap there, which has no case to claim it.

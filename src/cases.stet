@@ -1,4 +1,11 @@
 // Matches each boundary with ordinary days, which are its controls, and lays out their trials.
+//
+// A control's days are always trap free, which means that they have no clock change, month end or
+// leap day. Two rules see to that.
+// - The usual rule is the strict one, since the search for a control has other weeks to try. The
+//   days have to lie from the 2nd to the 27th, over two days from any clock change.
+// - A week that the user chose is turned down only if one of its days starts or ends a month, or
+//   has a clock change.
 
 import time
 import ./faults { Period, Trial, calendar }
@@ -35,7 +42,7 @@ pub fn build(rules: Rules, span: Span) -> List<Case> {
     if span.has_end_of(month) { result.any(case => case.boundary.is_end_of(month, rules)) }
   }
 
-  claim every case in result { case.has_fair_controls(rules) }
+  claim every case in result { case.controls_meet_usual_rule(rules) }
 
   traps.boundaries(rules, span)
     .map(boundary => with_controls(rules, boundary))
@@ -46,7 +53,7 @@ pub fn build(rules: Rules, span: Span) -> List<Case> {
 pub fn move_control(rules: Rules, case: Case, weeks: ControlWeeks) -> Case {
   claim result.boundary == case.boundary and result.far_control == case.far_control
   claim if case.boundary.width >= 0s {
-    result.follows_choice(rules, weeks) and result.has_calm_control(rules)
+    result.follows_choice(rules, weeks) and result.is_near_control_trap_free(rules)
   }
 
   center = chosen_control(rules, case.boundary, weeks) else near_control(rules, case.boundary)
@@ -100,14 +107,14 @@ pub fn extent(cases: [Case]) -> Period {
   }
 }
 
-pub spec fn Case.has_fair_controls(self, rules: Rules) -> Bool {
-  (if @near_control is some(center) { is_fair_control(rules, @boundary, center) })
-    and (if @far_control is some(center) { is_fair_control(rules, @boundary, center) })
+pub spec fn Case.controls_meet_usual_rule(self, rules: Rules) -> Bool {
+  (if @near_control is some(center) { meets_usual_rule(rules, @boundary, center) })
+    and (if @far_control is some(center) { meets_usual_rule(rules, @boundary, center) })
 }
 
 // A control has its boundary's weekday and local time. The days that are tried around it neither
 // start nor end a month, in a leap year or any other, and no clock changes within two days of them.
-spec fn is_fair_control(rules: Rules, boundary: Boundary, center: Moment) -> Bool {
+spec fn meets_usual_rule(rules: Rules, boundary: Boundary, center: Moment) -> Bool {
   opaque
   radius = 25h + boundary.width
   shift = (center + rules.offset_at(center)) - (boundary.at + rules.offset_at(boundary.at - 1us))
@@ -121,18 +128,18 @@ spec fn is_fair_control(rules: Rules, boundary: Boundary, center: Moment) -> Boo
 }
 
 // The near control is at its boundary's local time, this many weeks away, if those days are
-// ordinary. If they aren't, it's as fair as any other control.
+// ordinary. If they aren't, it meets the usual rule.
 pub spec fn Case.follows_choice(self, rules: Rules, weeks: Int) -> Bool {
   wall = @boundary.at + rules.offset_at(@boundary.at - 1us) + 168h * weeks
-  if are_days_ordinary(rules, wall, 25h + @boundary.width) {
+  if suits_chosen_control(rules, wall, 25h + @boundary.width) {
     @near_control is some(center) and rules.shows(center, wall)
   } else {
-    if @near_control is some(center) { is_fair_control(rules, @boundary, center) }
+    if @near_control is some(center) { meets_usual_rule(rules, @boundary, center) }
   }
 }
 
 // No day that's this near to a wall time starts or ends a month, or has a clock change.
-spec fn are_days_ordinary(rules: Rules, wall: Moment, radius: Duration) -> Bool {
+spec fn suits_chosen_control(rules: Rules, wall: Moment, radius: Duration) -> Bool {
   first_midnight = time.date_of(wall - radius).start_of_day()
   last_midnight = time.date_of(wall + radius).start_of_day() + 24h
   are_inner_days(wall - radius, wall + radius)
@@ -146,11 +153,11 @@ spec fn are_inner_days(start: Moment, end: Moment) -> Bool {
 }
 
 // Wherever the near control is, its trial meets no clock change, month end or leap day.
-pub spec fn Case.has_calm_control(self, rules: Rules) -> Bool {
-  if @near_control is some(center) { is_calm(rules, center, 25h + @boundary.width) }
+pub spec fn Case.is_near_control_trap_free(self, rules: Rules) -> Bool {
+  if @near_control is some(center) { is_trap_free(rules, center, 25h + @boundary.width) }
 }
 
-spec fn is_calm(rules: Rules, center: Moment, radius: Duration) -> Bool {
+spec fn is_trap_free(rules: Rules, center: Moment, radius: Duration) -> Bool {
   (every change in rules.changes { (change.at - center).abs() > radius }) and every at: Moment {
     if center - radius <= at <= center + radius {
       is_inner_day(time.date_of(at + rules.offset_at(at)))
@@ -164,7 +171,7 @@ spec fn is_inner_day(date: time.Date) -> Bool {
 
 fn with_controls(rules: Rules, boundary: Boundary) -> Case {
   claim result.boundary == boundary
-  claim if boundary.width >= 0s { result.has_fair_controls(rules) }
+  claim if boundary.width >= 0s { result.controls_meet_usual_rule(rules) }
 
   Case {
     boundary,
@@ -179,7 +186,7 @@ fn with_controls(rules: Rules, boundary: Boundary) -> Case {
 fn near_control(rules: Rules, boundary: Boundary) -> Moment? {
   month = time.date(wall_time(rules, boundary)).year_month()
   for weeks in [2, -2, 3, -3, 1, -1] {
-    control = control_at(rules, boundary, weeks) else continue
+    control = usual_control_at(rules, boundary, weeks) else continue
     if rules.date_at(control).year_month() == month { return control }
   }
 
@@ -188,22 +195,24 @@ fn near_control(rules: Rules, boundary: Boundary) -> Moment? {
 
 fn first_control(rules: Rules, boundary: Boundary, min_weeks: Size) -> Moment? {
   for weeks in min_weeks..=max_weeks {
-    if control_at(rules, boundary, weeks) is some(control) { return control }
+    if usual_control_at(rules, boundary, weeks) is some(control) { return control }
   }
 
   none
 }
 
-// Returns the boundary's local time some weeks away, if the days around that are ordinary.
-fn control_at(rules: Rules, boundary: Boundary, weeks: Int) -> Moment? {
+// Returns the boundary's local time some weeks away, if the days around that meet the usual rule.
+fn usual_control_at(rules: Rules, boundary: Boundary, weeks: Int) -> Moment? {
   proved require -max_weeks <= weeks <= max_weeks
   claim if result is some(control) and boundary.width >= 0s {
-    is_fair_control(rules, boundary, control)
+    meets_usual_rule(rules, boundary, control)
   }
 
   wall = wall_time(rules, boundary) + 24h * 7 * weeks
   center = rules.first_reaching(wall)
-  if not is_ordinary(rules, center - boundary.radius(), center + boundary.radius()) { return none }
+  if not suits_usual_control(rules, center - boundary.radius(), center + boundary.radius()) {
+    return none
+  }
 
   // The clock doesn't jump here, so it shows just the time that it was to reach.
   proof if boundary.width >= 0s {
@@ -216,7 +225,7 @@ fn control_at(rules: Rules, boundary: Boundary, weeks: Int) -> Moment? {
 }
 
 // Every month has the days from the 2nd to the 27th, and none of them starts or ends one.
-fn is_ordinary(rules: Rules, start: Moment, end: Moment) -> Bool {
+fn suits_usual_control(rules: Rules, start: Moment, end: Moment) -> Bool {
   claim if result {
     every change in rules.changes { change.at <= start - 52h or change.at > end + 52h }
   }
@@ -235,16 +244,15 @@ fn is_ordinary(rules: Rules, start: Moment, end: Moment) -> Bool {
     and rules.is_steady(start, end)
 }
 
-// Like `control_at`, which can afford wide margins since it has other weeks to try. A week that the
-// user chose is turned down only if one of its days starts or ends a month, or has a clock change.
+// Returns the boundary's local time in the chosen week, unless that week is turned down.
 fn chosen_control(rules: Rules, boundary: Boundary, weeks: ControlWeeks) -> Moment? {
   spec target = boundary.at + rules.offset_at(boundary.at - 1us) + 168h * weeks
   claim if boundary.width >= 0s {
-    (result is not none) == are_days_ordinary(rules, target, 25h + boundary.width)
+    (result is not none) == suits_chosen_control(rules, target, 25h + boundary.width)
   }
 
   claim if boundary.width >= 0s and result is some(center) {
-    rules.shows(center, target) and is_calm(rules, center, 25h + boundary.width)
+    rules.shows(center, target) and is_trap_free(rules, center, 25h + boundary.width)
   }
 
   wall = wall_time(rules, boundary) + 24h * 7 * weeks

@@ -83,7 +83,7 @@ pub spec fn is_fair_blame(trap: Trap, incident: Incident) -> Bool {
     and incident.failures.has(cause)
     and cause.case.boundary.trap == trap
     and cause.control is :passed
-    and not blame.is_guess(cause)
+    and not blame.is_too_long_spec(cause)
     and every failure in incident.failures { failure.reach == :far or failure.control is :passed }
 }
 
