@@ -10,6 +10,7 @@ import ./occurrences { Schedule }
 import ./periods
 import ./report { Report }
 import ./rules { Rules }
+import ./sampling
 import ./timetables { Timetable }
 import ./trials { Failure, Findings, TrialRecord }
 
@@ -33,6 +34,10 @@ pub fn check_periods<E: Shown>(
 
   timetable = timetable_for(rules, cases, cadence)
   by_trial = run_cases(rules, cases, trial => periods.judge(trial, timetable, period_of))
+  prove every trials.run_trial(made, _) returned _ {
+    every at in made.probes { sampling.ask_once(at: at) called }
+  }
+
   prove guarantees.every_boundary_was_tried(cases)
   prove every failure: Failure {
     if by_trial.lists(failure) {
@@ -78,6 +83,10 @@ pub fn check_occurrences<E: Shown>(
   by_trial = run_cases(rules, cases, survey.landing, trial => TrialRecord {
     outcome: occurrences.judge(trial, schedule, timetable, next_after),
   })
+
+  prove every trials.run_trial(made, _) returned _ {
+    every at in made.probes { sampling.ask_once(at: at) called }
+  }
 
   prove guarantees.every_boundary_was_tried(cases)
   if by_trial.passed()
@@ -125,7 +134,8 @@ fn run_cases(
     }
   }
 
-  // What each case finds is in the report.
+  // Every case is run, and what it finds is in the report.
+  claim every case in cases { trials.was_run(case) }
   claim every case in cases { result.lists_case(case) or trials.passes_far(case, judge) }
   claim every case in cases {
     if trials.first_fault(case, landing, judge) is some(fault) {

@@ -73,6 +73,7 @@ pub fn run(cases: [Case], landing: Landing? = none, judge: fn(Trial) -> TrialRec
   }
 
   // Every case is run, and the first fault that it finds is listed.
+  claim every case in cases { was_run(case) }
   claim every case in cases {
     if first_fault(case, landing, judge) is some(fault) {
       result.failures.any(failure => failure.case == case and failure.fault == fault)
@@ -107,6 +108,7 @@ pub fn run(cases: [Case], landing: Landing? = none, judge: fn(Trial) -> TrialRec
 
   var findings = Findings {}
   for index, case in cases {
+    invariant every done in cases[..index] { was_run(done) }
     invariant are_found(findings.seen, judge)
     invariant every run_trial(_, _) returned record {
       every stretch in record.seen.stretches { findings.seen.stretches.has(stretch) }
@@ -138,6 +140,7 @@ fn try_case(
   edit seen: Seen,
   judge: fn(Trial) -> TrialRecord,
 ) -> Failure? {
+  claim was_run(case)
   claim result?.fault == first_fault(case, landing, judge)
   claim if result is none { passes_far(case, judge) }
   claim if result is some(failure) {
@@ -160,9 +163,19 @@ fn try_case(
   }
 
   claim if are_found(old seen, judge) { are_found(seen, judge) }
+  claim every stretch in old seen.stretches { seen.stretches.has(stretch) }
+  claim every run_trial(_, _) returned record {
+    every stretch in record.seen.stretches { seen.stretches.has(stretch) }
+  }
 
   var near_control = Control.missing
-  for stage in Stage.all {
+  for index, stage in Stage.all {
+    invariant if index > 0 { was_run(case) }
+    invariant every stretch in old seen.stretches { seen.stretches.has(stretch) }
+    invariant every run_trial(_, _) returned record {
+      every stretch in record.seen.stretches { seen.stretches.has(stretch) }
+    }
+
     reach = stage.reach
     found = attempt(stage.trial(case, case.boundary.at, landing), edit seen, judge)?.fault()
 
@@ -218,6 +231,10 @@ fn as_control(outcome: Outcome?) -> Control {
 }
 
 // The rest of this file defines words for the claims, apart from the code that they check.
+
+pub spec fn was_run(case: Case) -> Bool {
+  run_trial(made: case.trial(case.boundary.at, :near)) returned _
+}
 
 spec fn outcome_of(
   case: Case,
