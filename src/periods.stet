@@ -19,9 +19,11 @@ pub fn judge<E: Shown>(
   timetable: Timetable? = none,
   period_of: fn(Moment) -> Period fails E,
 ) -> TrialRecord {
+  spec probes = punctuality.with_due_probes(trial, timetable).probes
+
   // No gap or overlap at either end of a probe's period gets through.
   claim if result.outcome is not :failed(_) {
-    every at in trial.probes { meets_neighbors(at, trial.window, period_of) }
+    every at in probes { meets_neighbors(at, trial.window, period_of) }
   }
 
   // Every answer is judged: it holds its instant, and it overlaps no other.
@@ -37,7 +39,7 @@ pub fn judge<E: Shown>(
     }
   }
 
-  claim every at in trial.probes { sampling.ask_once(at: at) called }
+  claim every at in probes { sampling.ask_once(at: at) called }
 
   // No start or end that's missed or not due gets through a far trial.
   claim if result.outcome is not :failed(_)
@@ -70,7 +72,7 @@ pub fn judge<E: Shown>(
   }
 
   // Each probe's period has an answer just before its start, and one at its end.
-  prove every at in trial.probes {
+  prove every at in full_trial.probes {
     period = period_of(at)
     if trial.window.start < period.start <= trial.window.end {
       sampling.sides(period.start, trial.window).has(period.start - 1us)
@@ -78,7 +80,7 @@ pub fn judge<E: Shown>(
     }
   }
 
-  prove every at in trial.probes {
+  prove every at in full_trial.probes {
     period = period_of(at)
     if trial.window.start <= period.end < trial.window.end {
       sampling.sides(period.end, trial.window).has(period.end)
