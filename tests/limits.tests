@@ -4,7 +4,7 @@
 import caltraps { Cadence, Change, Plan, Rules, Schedule, Trap }
 import time { Date }
 import ../src/helpers { instant }
-import ./samples { day, next_nine, nine_until, place, plan, plus_months, tally, today }
+import ./samples { day, next_nine, nine_until, place, plan, plus_months, tally, today, week }
 
 // Unlike NoSuchDate, this has no text of its own, so a report shows its name.
 data NotInTable {}
@@ -86,4 +86,17 @@ test "a monthly reminder that's fixed in UTC is blamed on month ends" {
   incident = "{report}".cut_text("  end of a 31-day month at 2026-04-01T00:00-04:00\n").1
   expect incident?.lines().get(2)
     == "    also failing here: skipped local time, end of a 28-day February, end of a 31-day month"
+}
+
+test "a change that keeps the offset can take a year end's blame" {
+  here = place("UTC")
+  rules = Rules.new(0s, [Change { at: instant("2021-01-01T00:00:00Z"), offset: 0s }])
+
+  // The bug: a week that starts in December is lost in January.
+  report = Plan.new(rules, 2021, 2025).check_periods(at => {
+    if today(here, at).monday().year != today(here, at).year { fail NotInTable {} }
+    week(here, at)
+  })
+
+  expect tally(report) == [(Trap.same_offset, 1, 1), (Trap.year_end, 4, 6)]
 }
